@@ -1,0 +1,5 @@
+// What an INI file holds. A setting or a section that's absent has no entry, and one that's empty
+// has an empty entry. `==` tells those apart, and ignores order.
+
+pub type Section = Map<Text, Text>
+pub type Config = Map<Text, Section>

@@ -1,0 +1,47 @@
+"""The Python side of ini.stet."""
+import configparser
+import io
+
+from stet import Encoding, Malformed, Mistake
+
+CODECS = {
+    Encoding.utf8: "utf-8",
+    Encoding.utf8_with_bom: "utf-8-sig",
+    Encoding.windows_1252: "cp1252",
+}
+
+
+def literal_parser():
+    """Returns a parser that doesn't expand %, change a key's case or merge [DEFAULT] into other sections."""
+    # No header can hold a line break, so this makes [DEFAULT] an ordinary section.
+    parser = configparser.ConfigParser(interpolation=None, default_section="\n")
+    parser.optionxform = str
+    return parser
+
+
+def parse(contents, encoding):
+    parser = literal_parser()
+
+    # Python's own messages quote the line, which may hold a secret, so only its number is passed on.
+    try:
+        parser.read_file(io.StringIO(contents.decode(CODECS[encoding]), newline=None))
+    except UnicodeDecodeError as error:
+        raise Malformed(len(error.object[: error.start + 1].splitlines()), Mistake.bad_encoding) from None
+    except configparser.MissingSectionHeaderError as error:
+        raise Malformed(error.lineno, Mistake.no_section) from None
+    except configparser.DuplicateSectionError as error:
+        raise Malformed(error.lineno, Mistake.duplicate_section) from None
+    except configparser.DuplicateOptionError as error:
+        raise Malformed(error.lineno, Mistake.duplicate_key) from None
+    except configparser.ParsingError as error:
+        raise Malformed(error.errors[0][0], Mistake.bad_line) from None
+
+    return {name: dict(parser.items(name)) for name in parser.sections()}
+
+
+def render(settings, encoding):
+    parser = literal_parser()
+    parser.read_dict(settings)
+    text = io.StringIO()
+    parser.write(text)
+    return text.getvalue().encode(CODECS[encoding])

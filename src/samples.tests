@@ -1,0 +1,43 @@
+// Settings for the other tests, written by hand or generated.
+import ./config { Config }
+import ./ini { Ini }
+
+pub fn parsed(text: Str) -> Config { Ini.parse(text, :utf8) }
+
+// There are few names and values, so that generated files overlap.
+pub table SectionName | text: Str {
+  web                 | "web"
+  database            | "db"
+  defaults            | "DEFAULT"
+  odd                 | " a] [ü "
+}
+
+pub table KeyName | text: Str {
+  root            | "root"
+  upper_root      | "Root"
+  size            | "max größe"
+  password        | "password"
+}
+
+pub table Value | text: Str {
+  empty         | ""
+  on            | "on"
+  path          | "/srv/anna/www"
+  twice         | "bert@bert.example"
+  braces        | "\{account} \{\{anna}}"
+  symbols       | "100% = %(root)s ; # €"
+  lines         | "\na\n\n[b]\nc = d"
+}
+
+// A line with no setting only adds its section.
+pub data Line { section: SectionName, setting: (KeyName, Value)? }
+
+pub fn config_of(lines: [Line]) -> Config {
+  var settings: Config = Map()
+  for line in lines {
+    edit section = settings.get_or_insert(line.section.text, Map())
+    if line.setting is some((key, value)) { section[key.text] = value.text }
+  }
+
+  settings
+}
