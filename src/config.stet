@@ -3,3 +3,8 @@
 
 pub type Section = Map<Text, Text>
 pub type Config = Map<Text, Section>
+
+// Returns none if the setting is absent.
+pub fn value_of(settings: Config, section: Str, key: Str) -> Text? {
+  (try settings.get(section)).get(key)
+}
