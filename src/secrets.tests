@@ -1,0 +1,39 @@
+import ./samples { parsed }
+
+test "the usual names are secret without being asked for" {
+  expect is_marked([], "db", each("password", "DB_Passwort", "API-SCHLÜSSEL", "ftp_pw_2", "apikey"))
+  expect is_marked([], each("Secrets", "Passwörter"), "ftp")
+  expect not is_marked([], "ftp", each("passive_mode", "keyboard", "user"))
+}
+
+test "a pattern marks a key anywhere, or in one section and in DEFAULT" {
+  expect is_marked(["iban"], "billing", "IBAN")
+  expect is_marked(["bill*:i?an"], each("Billing", "DEFAULT"), "iban")
+  expect is_marked(["site:shop:pin"], "site:shop", "pin")
+  expect not is_marked(["billing:iban"], "mail", "iban")
+  expect not is_marked(["iban"], "billing", "iban_checked")
+}
+
+test "a misspelled pattern marks nothing" {
+  customers = [Customer.parse("anna", "[billing]\niban=1")]
+  expect marks_anything("iban", customers) and not marks_anything("ibna", customers)
+}
+
+test "a marked setting is left out even if it's empty, and its section stays" {
+  customers = [Customer.parse("anna", "[db]\npassword=\n[web]\npin=1\nroot=")]
+  expect redact(customers, ["pin"])[0].settings == parsed("[db]\n[web]\nroot=")
+}
+
+test "a copy of anyone's secret is withheld" {
+  anna = Customer.parse("anna", "[db]\nurl=db://bert:sesam1@host\nnote=sesam1\nhint=sesam")
+  bert = Customer.parse("bert", "[db]\npassword=sesam1")
+  redacted = redact([anna, bert], [])
+  expect redacted[0].settings == parsed("[db]\nhint=sesam")
+  expect redacted[0].withheld.keys() == [("db", "url"), ("db", "note")]
+}
+
+test "a short value, a switch or the account name doesn't hide other settings" {
+  value = each("", "3600", "Enabled", "mueller")
+  customers = [Customer.parse("mueller", "[db]\ntoken={value}\nother={value}")]
+  expect redact(customers, [])[0].settings == parsed("[db]\nother={value}")
+}
