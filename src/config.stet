@@ -8,3 +8,10 @@ pub type Config = Map<Text, Section>
 pub fn value_of(settings: Config, section: Str, key: Str) -> Text? {
   (try settings.get(section)).get(key)
 }
+
+// Every section and key of `part` is also in `whole`, whatever its value.
+pub spec fn names_within(part: Config, whole: Config) -> Bool {
+  every name, section in part {
+    whole.has(name) and every key, _ in section { whole[name].has(key) }
+  }
+}

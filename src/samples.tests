@@ -1,8 +1,15 @@
 // Settings for the other tests, written by hand or generated.
+import ./blanks { Outline }
 import ./config { Config }
+import ./customer { Customer }
 import ./ini { Ini }
+import ./secrets
 
 pub fn parsed(text: Str) -> Config { Ini.parse(text, :utf8) }
+
+pub fn outlines_of(customers: [Customer]) -> List<Outline> {
+  blanks.recognize(secrets.redact(customers, []))
+}
 
 // There are few names and values, so that generated files overlap.
 pub table SectionName | text: Str {
