@@ -48,3 +48,15 @@ pub fn config_of(lines: [Line]) -> Config {
 
   settings
 }
+
+// Names the customers c0, c1 and so on.
+pub fn customers_with(files: [Config]) -> List<Customer> {
+  List.filled_by(files.size, i => Customer { account: "c{i}", settings: files[i] })
+}
+
+// Takes files with a space for each line break, and how many customers have each.
+pub fn fleet(files: [(Int, Str)]) -> List<Customer> {
+  customers_with(
+    files.flat_map(((copies, text)) => List.filled(copies, parsed(text.replace(" ", "\n"))))
+  )
+}
