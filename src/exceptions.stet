@@ -110,6 +110,13 @@ fn apply_to_keys(base: Section?, changes: KeyExceptions) -> Section {
 pub fn apply(base: Config, exceptions: Exceptions) -> Config {
   claim give(base, exceptions, result)
 
+  // Exceptions have only one meaning, so this undoes `between`.
+  claim every wanted: Config {
+    if give(base, exceptions, wanted) { result == wanted }
+  } by {
+    if give(base, exceptions, wanted) { have_one_meaning(base, exceptions, result, wanted) }
+  }
+
   var settings = copy base
   for name, change in exceptions {
     if change is some(changes) {
@@ -122,7 +129,7 @@ pub fn apply(base: Config, exceptions: Exceptions) -> Config {
   settings
 }
 
-pub proof fn have_one_meaning(base: Config, exceptions: Exceptions, first: Config, second: Config) {
+proof fn have_one_meaning(base: Config, exceptions: Exceptions, first: Config, second: Config) {
   require give(base, exceptions, first), give(base, exceptions, second)
   claim first == second
 }

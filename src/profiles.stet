@@ -1,0 +1,58 @@
+// Builds the profile that each group shares.
+import ./blanks { Outline }
+import ./config { Config }
+import ./groups
+
+// The members are positions in the list of customers.
+pub data Profile { name: Text, members: List<Size>, templates: Config }
+
+pub spec fn comes_from(templates: Config, outlines: [Outline]) -> Bool {
+  every name, section in templates {
+    every key, _ in section {
+      any outline in outlines {
+        outline.templates.has(name) and outline.templates[name].has(key)
+      }
+    }
+  }
+}
+
+// Returns the sections and the settings that more than half of the members have.
+fn consensus(outlines: [Outline], members: [Size]) -> Config {
+  claim comes_from(result, outlines)
+
+  var sections = Map<Text, Int>(), settings = Map<(Text, Text, Text), Int>()
+  for member in members {
+    for name, section in outlines[member].templates {
+      sections.increment(name)
+      for key, template in section { settings.increment((name, key, template)) }
+    }
+  }
+
+  var templates: Config = Map()
+  for member in members {
+    for name, section in outlines[member].templates {
+      if 2 * sections[name] <= members.size { continue }
+      edit shared = templates.get_or_insert(name, Map())
+      for key, template in section {
+        if 2 * settings[(name, key, template)] > members.size { shared[key] = template }
+      }
+    }
+  }
+
+  templates
+}
+
+pub fn build(outlines: [Outline]) -> List<Profile> {
+  claim every profile in result { comes_from(profile.templates, outlines) }
+
+  var profiles = List<Profile>()
+  for i, members in groups.find(outlines) {
+    profiles.push(Profile {
+      name: "profile-{i + 1}",
+      members,
+      templates: consensus(outlines, members),
+    })
+  }
+
+  profiles
+}
