@@ -1,0 +1,48 @@
+import ./samples { Line, config_of, fleet, parsed }
+
+fn three_customers() -> List<Customer> { fleet([(2, "[s] a=1 b=1 c="), (1, "[s] a=1 b=1")]) }
+
+test "an absent setting that came back empty is caught" {
+  customers = three_customers()
+  var factored = factoring.factor(customers, [])
+  factored.records[2].exceptions.clear()
+  expect Output.checked(customers, factored) fails Mismatch { account: "c2" }
+}
+
+test "a wrong or a missing profile is caught" {
+  customers = three_customers()
+  var factored = factoring.factor(customers, [])
+  factored.profiles[0].templates["extra"] = Map()
+  expect Output.checked(customers, factored) fails Mismatch { account: "c0" }
+  factored.profiles.clear()
+  expect Output.checked(customers, factored) fails Mismatch { account: "c0" }
+}
+
+test "a file that Python wrote wrongly is caught" {
+  customers = three_customers()
+  Ini.render.answer_next(each("", "nonsense", "[s]\na=1\nb=1", "[s]\na=1\nb=2\nc=").bytes)
+  expect Output.checked(customers, factoring.factor(customers, [])) fails Mismatch { account: "c0" }
+}
+
+// Some of these are in the sample values, by design or by chance.
+const accounts: List<Text> = ["anna", "bert", "n", "account", `{`, "€"]
+
+test "every generated customer is regenerated exactly" (
+  common: List<Line>,
+  files: [(Bool, List<Line>, ini.Encoding); 6],
+) {
+  customers = List.filled_by(accounts.size, i => {
+    (is_copy, own, encoding) = files[i]
+    Customer {
+      account: accounts[i],
+      settings: config_of(if is_copy { common + own } else { own }),
+      encoding,
+    }
+  })
+
+  made = Output.checked(customers, factoring.factor(customers, []))
+  for customer in customers {
+    expect Ini.parse(made.files["regenerated/{customer.account}.ini"], customer.encoding)
+      == customer.settings
+  }
+}
