@@ -1,0 +1,44 @@
+import ./samples { fleet, outlines_of }
+
+// Takes all of the files as one group.
+fn found_in(files: [(Int, Str)], percent: Percent = 5) -> List<Text> {
+  outlines = outlines_of(fleet(files))
+  in_group(outlines, List.filled_by(outlines.size, i => Size(i)), percent)
+    .map(found => "{found.account} {found.key else found.section} {label(found.state)}")
+}
+
+fn label(state: State) -> Text {
+  if state is :value(template) { "={template}" } else { "{state}" }
+}
+
+test "a changed, an empty, a missing and an added key are told apart" {
+  expect found_in([(1, "[s] a=2"), (1, "[s] a="), (1, "[s]"), (1, "[s] a=1 b="), (8, "[s] a=1")])
+    == ["c0 a =2", "c1 a =", "c2 a absent", "c3 b ="]
+}
+
+test "a whole section is one deviation" {
+  expect found_in([(1, "[t] a=1 b=1"), (3, "[s] a=1 b=1")]) == ["c0 t present", "c0 s absent"]
+}
+
+test "a value is rare up to the percentage, or if only one has it" {
+  expect found_in([(2, "[s] a=2"), (38, "[s] a=1")]) == ["c0 a =2", "c1 a =2"]
+  expect found_in([(2, "[s] a=2"), (37, "[s] a=1")]).is_empty()
+  expect found_in([(2, "[s] a=2"), (6, "[s] a=1")], 25).size == 2
+  expect found_in([(1, "[s] a=2"), (2, "[s] a=1")], 0) == ["c0 a =2"]
+}
+
+test "of two that differ, neither deviates" {
+  expect found_in([(1, "[s] a=1"), (1, "[s] a=2")]).is_empty()
+}
+
+test "a rare value stands out among several common ones" {
+  expect found_in([(1, "[s] a=9"), (5, "[s] a=1"), (5, "[s] a=2")]) == ["c0 a =9"]
+}
+
+test "a setting that varies by customer isn't reported" {
+  expect found_in([(1, "[s] id=1"), (1, "[s] id=2"), (1, "[s] id=3"), (2, "[s] id=4")]).is_empty()
+}
+
+test "a secret isn't reported, and a withheld copy isn't called absent" {
+  expect found_in([(1, "[s] token=sesam1 url=x:sesam1"), (5, "[s] token=other1 url=x")]).is_empty()
+}
