@@ -18,6 +18,7 @@ pub data Deviation {
 
 // Above a quarter, `rare_among` would take the setting to vary by customer.
 pub type Percent = Int where 0 <= it <= 25
+pub const default_percent: Percent = 5
 
 // Takes the accounts that hold each state of one section or key.
 fn rare_among(

@@ -3,16 +3,18 @@ import json { Json }
 import ./blanks
 import ./config { Config }
 import ./customer { Customer }
+import ./deviations { Percent, default_percent }
 import ./exceptions { Exceptions }
 import ./ini { Encoding }
 import ./profiles { Profile }
+import ./report
 import ./secrets { has_none_marked }
 
 // All that's kept of one customer. No profile has secrets, so they're among the exceptions.
 pub data Record is Json { profile: Text?, encoding: Encoding, exceptions: Exceptions }
 
 // There's a record for each customer, in the customers' order.
-pub data Factoring { profiles: List<Profile>, records: List<Record> }
+pub data Factoring { profiles: List<Profile>, records: List<Record>, report: Text }
 
 // Takes the templates of the record's profile, which are empty if it has none.
 pub fn Record.rebuild(self, account: Str, templates: Config) -> Config {
@@ -28,7 +30,11 @@ fn Record.new(customer: Customer, profile: Text?, templates: Config) -> Record {
   Record { profile, encoding: customer.encoding, exceptions: differences }
 }
 
-pub fn factor(customers: [Customer], secret_patterns: [Text]) -> Factoring {
+pub fn factor(
+  customers: [Customer],
+  secret_patterns: [Text],
+  rare: Percent = default_percent,
+) -> Factoring {
   claim result.records.size == customers.size
 
   // No profile has a setting that's marked as secret.
@@ -44,5 +50,5 @@ pub fn factor(customers: [Customer], secret_patterns: [Text]) -> Factoring {
     })
   }
 
-  Factoring { profiles: shared, records }
+  Factoring { profiles: shared, records, report: report.write(outlines, shared, rare) }
 }

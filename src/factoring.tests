@@ -1,3 +1,4 @@
+import ./config { line_count }
 import ./samples { Line, config_of, customers_with, fleet, parsed }
 
 test "a profile has what most members have, and the rest are exceptions" {
@@ -32,5 +33,3 @@ test "factoring never makes the whole longer" (common: List<Line>, files: List<L
   shared = factored.profiles.sum(profile => line_count(profile.templates))
   expect shared + factored.records.sum(record => exceptions.count(record.exceptions)) <= before
 }
-
-fn line_count(settings: Config) -> Int { settings.values().sum(section => 1 + section.size) }

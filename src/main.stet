@@ -3,8 +3,11 @@
 // Reduces a folder of customers' INI files to shared profiles and lists of exceptions.
 import cli
 import io
+import ./config { line_count }
 import ./customer { Customer }
-import ./factoring
+import ./deviations { Percent, default_percent }
+import ./exceptions
+import ./factoring { Factoring }
 import ./ini
 import ./output { Output }
 import ./secrets
@@ -14,13 +17,14 @@ claim never uses files except [files.read, Output.save]
 
 // Reduces customers' INI files to shared profiles and lists of exceptions.
 data Options {
-  input: cli.File,     // a folder with an ACCOUNT.ini for each customer
-  output: cli.File,    // a new folder for the result
+  input: cli.File,  // a folder with an ACCOUNT.ini for each customer
+  output: cli.File,  // a new folder for the result
   secret: List<Text>,  // also treat KEY or SECTION:KEY as secret, with * and ? as wildcards
+  rare: Percent = default_percent,  // report values that at most this much of a group has
 }
 
 Options is cli.Cli {
-  input as "INPUT", output as "OUTPUT", secret as "--secret PATTERN"
+  input as "INPUT", output as "OUTPUT", secret as "--secret PATTERN", rare as "--rare PERCENT"
 }
 
 table Cause     | exit_code: u8 {
@@ -80,7 +84,7 @@ fn run(options: Options) {
     }
   }
 
-  factored = factoring.factor(customers, options.secret)
+  factored = factoring.factor(customers, options.secret, options.rare)
   checked = Output.checked(customers, factored) catch e {
     fail Failure {
       cause: :check_failed,
@@ -92,9 +96,18 @@ fn run(options: Options) {
     fail Failure { cause: :write_failed, message: "couldn't create {options.output}: {e}" }
   }
 
-  Console.print(
-    "Regenerated and reread {customers.size.with_noun("file", "files")}, and found no difference."
-  )
+  print_summary(customers, factored)
+  Console.print("The report is in {options.output}/report.txt.")
+}
+
+fn print_summary(customers: [Customer], factored: Factoring) {
+  before = customers.sum(customer => line_count(customer.settings))
+  shared = factored.profiles.sum(profile => line_count(profile.templates))
+  own = factored.records.sum(record => exceptions.count(record.exceptions))
+  Console.print("Customers:  {customers.size}, with {before.with_noun("line", "lines")}")
+  Console.print("Profiles:   {factored.profiles.size}, with {shared.with_noun("line", "lines")}")
+  Console.print("Exceptions: {own}, including secrets")
+  Console.print("Every file was regenerated and reread, and has its original settings.")
 }
 
 fn warn(message: Str) { io.print_error("inifactor: {message}") }

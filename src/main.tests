@@ -6,6 +6,15 @@ import server/scenarios {
 const anna = "[web]\nroot = /srv/anna\nindex =\npin = 1234\n"
 const bert = "[web]\nroot = /srv/bert\npin = 1234\n"
 
+const summary = """
+  Customers:  2, with 7 lines
+  Profiles:   1, with 2 lines
+  Exceptions: 3, including secrets
+  Every file was regenerated and reread, and has its original settings.
+  The report is in out/report.txt.
+
+  """
+
 fn with_tool(scene: fn()) {
   scenarios.run(
     main,
@@ -23,11 +32,22 @@ fn without_spaces(path: Str) -> Text? { (try read_file(path)).words().list().joi
 
 test "it writes profiles, exceptions and regenerated files" with scenarios {
   with_tool(() => {
-    expect run_command("--secret web:pin in out").exit_code == 0
+    expect run_command("--secret web:pin in out") == CommandResult { stdout: summary }
     expect without_spaces("out/profiles/profile-1.json") == `{"web":{"root":"/srv/{account}"}}`
     expect without_spaces("out/customers/anna.json")
       == `{"profile":"profile-1","encoding":"utf8","exceptions":{"web":{"index":"","pin":"1234"}}}`
     expect read_file("out/regenerated/bert.ini") == "{bert}\n"
+  })
+}
+
+test "--rare sets what's reported" with scenarios {
+  with_tool(() => {
+    for i in 0..8 { write_file("many/c{i}.ini", "[s]\na=1\nb=1\ndebug={i < 2}") }
+    expect run_command("many strict").exit_code == 0
+    expect (read_file("strict/report.txt") else "").contains("There are no rare deviations.")
+    expect run_command("many loose --rare 25").exit_code == 0
+    expect (read_file("loose/report.txt") else "").count(`debug is "true" (2 of 8)`) == 2
+    expect run_command("many out --rare 26").exit_code == 2
   })
 }
 

@@ -46,6 +46,7 @@ pub fn Output.checked(customers: [Customer], factored: Factoring) -> Output {
   require factored.records.size == customers.size
 
   var files: Files = Map()
+  files["report.txt"] = factored.report.bytes
   for profile in factored.profiles {
     files[profile_path(profile.name)] = json_file(json.encode(profile.templates))
   }

@@ -1,0 +1,59 @@
+import ./customer { Customer }
+import ./factoring
+import ./samples { Line, config_of, customers_with, fleet }
+
+fn report_on(customers: [Customer]) -> Text { factoring.factor(customers, []).report }
+
+test "the report lists profiles, and each customer's deviations" {
+  customers = fleet([
+    (1, "[s] a= b=/c0 c=1 d=1 e=1 [debug]"),
+    (1, "[s] b=/c0 c=1 d=1 e=1"),
+    (1, "[other] password=sesam1 url=x:sesam1"),
+    (2, "[mail] a=1"),
+    (6, "[s] a=1 b=/c0 c=1 d=1 e=1"),
+  ])
+
+  expect report_on(customers) == """
+    Profiles
+      profile-1: 8 customers
+      profile-2: c3, c4
+      no profile, and so not compared: c2
+
+    Rare deviations, which may be forgotten temporary fixes
+      c0 (profile-1)
+        [s] a is empty (1 of 8), but usually "1" (6)
+        [debug] is present (1 of 8), but usually absent (7)
+      c1 (profile-1)
+        [s] a is absent (1 of 8), but usually "1" (6)
+
+    Secret settings weren't compared.
+    Other values left out for containing a secret: 1
+
+    """
+}
+
+test "an earlier customer's name that was left in a copy is reported" {
+  expect report_on(fleet([(1, "[s] a=1 b=/c0"), (2, "[s] a=1 b=/c1")]))
+    .contains(`[s] b is "/c1" (1 of 3), but usually "/{account}" (2)`)
+}
+
+test "a file can't send control characters to the reader's terminal" {
+  expect report_on(fleet([(3, "[s] a=1"), (1, "[s] a=1 \u{1b}c=\u{1b}")]))
+    .contains("[s] \u{fffd}c is \"\\u001b\"")
+}
+
+test "whether a secret is there, and what it is, changes neither profiles nor report" (
+  common: List<Line>,
+  files: List<(List<Line>, u8?)>,
+) {
+  without = customers_with(files.map(file => config_of(common + file.0)))
+  var with_pins = copy without
+  for i, (_, pin) in files {
+    number = pin else continue
+    for _, edit section in with_pins[i].settings { section["pin"] = "hidden {number % 3}" }
+  }
+
+  first = factoring.factor(without, ["pin"])
+  second = factoring.factor(with_pins, ["pin"])
+  expect first.profiles == second.profiles and first.report == second.report
+}
