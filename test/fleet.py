@@ -1,0 +1,126 @@
+#!/usr/bin/env python3
+"""fleet.py [CUSTOMERS]
+
+Runs $PROGRAM on an invented company with four plans and a few forgotten fixes. It then rebuilds
+every customer from the saved JSON as README.md describes it, using none of the program's code.
+"""
+import configparser
+import json
+import os
+import random
+import subprocess
+import sys
+from pathlib import Path
+
+PLANS = 4
+
+# Each is a customer's number, a section, a key, its new value or None, and the report's words.
+FIXES = [
+    (5, "php", "display_errors", "On", '[php] display_errors is "On"'),
+    (18, "php", "disable_functions", "", "[php] disable_functions is empty"),
+    (27, "php", "disable_functions", None, "[php] disable_functions is absent"),
+    (40, "web", "root", "/srv/kunde00036/www", '[web] root is "/srv/kunde00036/www"'),
+    (41, "web", "Maintenance", "bis Montag", '[web] Maintenance is "bis Montag"'),
+]
+
+
+def account_of(number):
+    return f"kunde{number:05}"
+
+
+def invent(number, rng):
+    account, plan = account_of(number), number % PLANS
+    password = f"VERTRAULICH{rng.getrandbits(64):x}"
+    settings = {
+        "DEFAULT": {"ort": "Nürnberg", "kundennummer": str(70000 + number)},
+        "web": {"root": f"/srv/{account}/www", "log": "%h %{Referer}i", "alias": f"\n{account}.de\nwww.{account}.de"},
+        "php": {"display_errors": "Off", "disable_functions": "exec", "prepend": ""},
+        "limits": {f"limit_{i}": str(i * (plan + 1 if i < 20 else 1)) for i in range(80)},
+        "db": {"Passwort": password, "url": f"mysql://{account}:{password}@db"},
+        "support": {"pin": "VERTRAULICH für alle"},
+        f"plan {plan}": {},
+    }
+    for customer, section, key, value, _ in FIXES:
+        if customer == number and value is None:
+            del settings[section][key]
+        elif customer == number:
+            settings[section][key] = value
+    return settings
+
+
+def ini_text(settings):
+    lines = ["; Kopiert vom letzten Kunden"]
+    for name, section in settings.items():
+        lines.append(f"[{name}]")
+        lines += [key + "=" + value.replace("\n", "\n  ") for key, value in section.items()]
+    return "\n".join(lines)
+
+
+def as_an_application_reads(path, encoding):
+    parser = configparser.RawConfigParser()
+    parser.read_string(path.read_text(encoding))
+    return {name: dict(section) for name, section in parser.items()}
+
+
+def merge_patch(target, patch):
+    """RFC 7396."""
+    if not isinstance(patch, dict):
+        return patch
+    merged = dict(target or {})
+    for name, value in patch.items():
+        if value is None:
+            del merged[name]
+        else:
+            merged[name] = merge_patch(merged.get(name), value)
+    return merged
+
+
+def check_customer(account, settings, encoding):
+    record = json.loads(Path(f"out/customers/{account}.json").read_bytes())
+    profile = json.loads(Path(f"out/profiles/{record['profile']}.json").read_bytes())
+    filled = {
+        name: {key: template.format(account=account) for key, template in section.items()}
+        for name, section in profile.items()
+    }
+    assert merge_patch(filled, record["exceptions"]) == settings, account
+
+    # That's the customer number, three secrets, and any fix.
+    fixes = sum(account_of(fix[0]) == account for fix in FIXES)
+    assert sum(map(len, record["exceptions"].values())) == 4 + fixes, account
+
+    original = as_an_application_reads(Path(f"in/{account}.ini"), encoding)
+    assert as_an_application_reads(Path(f"out/regenerated/{account}.ini"), encoding) == original, account
+
+
+def check_report():
+    lines = Path("out/report.txt").read_text("utf-8").splitlines()
+    found = [
+        (previous.split()[0], line.strip().split(" (")[0])
+        for previous, line in zip(lines, lines[1:])
+        if line.startswith("    [")
+    ]
+    assert sorted(found) == [(account_of(fix[0]), fix[-1]) for fix in FIXES], found
+
+
+def main():
+    rng = random.Random(1)
+    count = int(sys.argv[1]) if sys.argv[1:] else 900
+    customers = [(account_of(i), invent(i, rng), rng.choice(["utf-8", "latin-1"])) for i in range(count)]
+    Path("in").mkdir()
+    for account, settings, encoding in customers:
+        Path(f"in/{account}.ini").write_text(ini_text(settings), encoding)
+
+    run = subprocess.run([os.environ["PROGRAM"], "in", "out", "--secret", "support:pin"], capture_output=True)
+    assert (run.returncode, run.stderr) == (0, b""), run.stderr
+
+    for customer in customers:
+        check_customer(*customer)
+    check_report()
+
+    profiles = list(Path("out/profiles").iterdir())
+    assert len(profiles) == PLANS, profiles
+    for public in [run.stdout, Path("out/report.txt").read_bytes(), *map(Path.read_bytes, profiles)]:
+        assert not any(word in public for word in [b"VERTRAULICH", b"Passwort", b"pin"]), public
+
+
+main()
