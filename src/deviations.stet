@@ -6,11 +6,10 @@ pub type State = absent | present | value(Text)
 
 // The key is none if the deviation is a whole section.
 pub data Deviation {
-  account: Text,
   section: Text,
   key: Text?,
   state: State,
-  holders: Int,
+  accounts: List<Text>,
   usual: State,
   usual_holders: Int,
   compared: Int,
@@ -37,16 +36,15 @@ fn rare_among(
     return []
   }
 
-  rare.flat_map(state => state.value.map(account => Deviation {
-    account,
+  rare.map(state => Deviation {
     section,
     key,
     state: state.key,
-    holders: state.value.size,
+    accounts: state.value,
     usual: usual.key,
     usual_holders: usual.value.size,
     compared,
-  }))
+  })
 }
 
 // Returns the keys of each section that any member has.

@@ -4,7 +4,7 @@ import ./samples { fleet, outlines_of }
 fn found_in(files: [(Int, Str)], percent: Percent = 5) -> List<Text> {
   outlines = outlines_of(fleet(files))
   in_group(outlines, List.filled_by(outlines.size, i => Size(i)), percent)
-    .map(found => "{found.account} {found.key else found.section} {label(found.state)}")
+    .map(found => "{found.accounts.join(" ")} {found.key else found.section} {label(found.state)}")
 }
 
 fn label(state: State) -> Text {
@@ -21,9 +21,9 @@ test "a whole section is one deviation" {
 }
 
 test "a value is rare up to the percentage, or if only one has it" {
-  expect found_in([(2, "[s] a=2"), (38, "[s] a=1")]) == ["c0 a =2", "c1 a =2"]
+  expect found_in([(2, "[s] a=2"), (38, "[s] a=1")]) == ["c0 c1 a =2"]
   expect found_in([(2, "[s] a=2"), (37, "[s] a=1")]).is_empty()
-  expect found_in([(2, "[s] a=2"), (6, "[s] a=1")], 25).size == 2
+  expect found_in([(2, "[s] a=2"), (6, "[s] a=1")], 25) == ["c0 c1 a =2"]
   expect found_in([(1, "[s] a=2"), (2, "[s] a=1")], 0) == ["c0 a =2"]
 }
 

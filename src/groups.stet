@@ -87,13 +87,19 @@ fn Group.is_like(self, other: Group) -> Bool {
 fn single_groups(outlines: [Outline]) -> List<Group> {
   var holders = Map<Line, Int>(), names = Map<(Text, Text?), Int>(), groups = List<Group>()
   for outline in outlines {
-    for line in lines_of(outline) { holders.increment(line) }
+    for line in lines_of(outline) {
+      holders.increment(line)
+      names.increment((line.section, line.key))
+    }
   }
 
   for member, outline in outlines {
     var tallies = List<Tally>()
     for line in lines_of(outline) {
-      name = names.get_or_insert((line.section, line.key), names.size)
+      name = names.position((line.section, line.key)) else panic("every name was counted")
+
+      // A name that nobody else has never affects a saving, and would slow down a large group.
+      if names.value_at(name) == 1 { continue }
       number = holders.position(line) else panic("every line was counted")
       tallies.push(Tally {
         name,

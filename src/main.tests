@@ -46,7 +46,9 @@ test "--rare sets what's reported" with scenarios {
     expect run_command("many strict").exit_code == 0
     expect (read_file("strict/report.txt") else "").contains("There are no rare deviations.")
     expect run_command("many loose --rare 25").exit_code == 0
-    expect (read_file("loose/report.txt") else "").count(`debug is "true" (2 of 8)`) == 2
+    expect (read_file("loose/report.txt") else "").contains(
+      "c0, c1 (profile-1)\n    [s] debug is \"true\" (2 of 8)"
+    )
     expect run_command("many out --rare 26").exit_code == 2
   })
 }

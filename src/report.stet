@@ -45,24 +45,30 @@ fn describe(state: State) -> Text {
 
 fn deviation_line(deviation: Deviation) -> Text {
   key = if deviation.key is some(name) { " {name}" } else { "" }
-  found = "{describe(deviation.state)} ({deviation.holders} of {deviation.compared})"
+  found = "{describe(deviation.state)} ({deviation.accounts.size} of {deviation.compared})"
   usual = "{describe(deviation.usual)} ({deviation.usual_holders})"
   "    [{deviation.section}]{key} is {found}, but usually {usual}"
 }
 
+// The rarest come first, since a change that was copied many times is likelier to be meant.
 fn deviation_lines(outlines: [Outline], shared: [Profile], percent: Percent) -> List<Text> {
-  var lines = List<Text>()
+  var found = List<(Text, Deviation)>()
   for profile in shared {
-    found =
-      deviations.in_group(outlines, profile.members, percent).sorted_by(each => each.account[..])
-    for of_account in found.chunks_by(each => each.account[..]) {
-      lines.push("  {of_account[0].account} ({profile.name})")
-      lines.append(of_account.map(deviation => deviation_line(deviation)))
+    for deviation in deviations.in_group(outlines, profile.members, percent) {
+      found.push((profile.name, deviation))
     }
   }
 
-  if lines.is_empty() { return ["There are no rare deviations."] }
-  ["Rare deviations, which may be forgotten temporary fixes"] + lines
+  if found.is_empty() { return ["There are no rare deviations."] }
+  found.sort_by(((_, deviation)) => deviation.accounts.size)
+
+  var lines: List<Text> = ["Rare deviations, which may be forgotten temporary fixes"]
+  for (profile_name, deviation) in found {
+    lines.push("  {deviation.accounts.join(", ")} ({profile_name})")
+    lines.push(deviation_line(deviation))
+  }
+
+  lines
 }
 
 pub fn write(outlines: [Outline], shared: [Profile], percent: Percent) -> Text uses nothing {

@@ -22,14 +22,26 @@ test "the report lists profiles, and each customer's deviations" {
     Rare deviations, which may be forgotten temporary fixes
       c0 (profile-1)
         [s] a is empty (1 of 8), but usually "1" (6)
-        [debug] is present (1 of 8), but usually absent (7)
       c1 (profile-1)
         [s] a is absent (1 of 8), but usually "1" (6)
+      c0 (profile-1)
+        [debug] is present (1 of 8), but usually absent (7)
 
     Secret settings weren't compared.
     Other values left out for containing a secret: 1
 
     """
+}
+
+test "a copied fix is listed once, after the rarer ones" {
+  expect report_on(fleet([(2, "[s] a=2 b=1"), (1, "[s] a=1 b=2"), (37, "[s] a=1 b=1")]))
+      .lines()[4..8]
+    == [
+      "  c2 (profile-1)",
+      `    [s] b is "2" (1 of 40), but usually "1" (39)`,
+      "  c0, c1 (profile-1)",
+      `    [s] a is "2" (2 of 40), but usually "1" (38)`,
+    ]
 }
 
 test "an earlier customer's name that was left in a copy is reported" {
