@@ -7,6 +7,8 @@
 - **Where does the account name come from?** Here it's the file's name without `.ini`.
 - **Do comments, spacing and order have to survive?** The spec lists sections, keys and values, so
   here they don't.
+- **Should files be regenerated later, from edited profiles?** The spec only asks for regeneration as
+  part of the run, so there's no separate command for it.
 
 ## Rules that must always hold
 1. Every customer's regenerated file has exactly the original's sections, keys and values.
@@ -15,3 +17,29 @@
 4. No secret setting is in the report.
 5. The original files are never changed.
 6. The output is complete and checked, or there is none. No customer is silently left out.
+
+## Other rules
+Reading
+- Values are taken literally: `%` isn't expanded, keys keep their case, and `[DEFAULT]` is kept as a section of its own.
+- A repeated section or key, or a line with no `=` or `:`, is an error. Errors give the line's number, and never its text.
+- A file that isn't UTF-8 is read as Windows-1252. Each is regenerated in its own encoding, with LF line ends.
+- Anything in the input folder that isn't named ACCOUNT.ini is skipped with a warning. A link that leaves the folder is an error.
+
+Secrets
+- The built-in words are at the top of src/secrets.stet. They can't be turned off.
+- A `--secret` pattern that matches no setting is an error, since it's probably misspelled.
+- `SECTION:KEY` also marks that key in `[DEFAULT]`, from which the section would inherit it.
+- A value that contains any customer's secret is treated as secret too. That leaves out secrets of under 6 bytes, the owner's account name, and switch words such as `enabled`.
+- Section names and account names are never secret.
+
+Profiles
+- Two groups are merged if that saves lines, and they have at least half of their usual settings in common.
+- A profile has at least two members, and holds what more than half of them have.
+- A customer that's like no other has no profile, and all of its settings are exceptions.
+- Blanks are only in values, not in the names of sections or keys, and match the account name's exact case.
+- An account name isn't made a blank where other customers show that it's there by chance.
+
+The report
+- Customers are compared only within their group. The members of a profile of five or fewer are named, since it may itself be a copied fix.
+- A setting isn't reported if over a quarter of the group (rounded up) has rare values for it, as with a customer number.
+- An added or missing section is one deviation. Keys are compared only among those who have the section.
