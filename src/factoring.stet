@@ -11,7 +11,9 @@ import ./report
 import ./secrets { has_none_marked }
 
 // All that's kept of one customer. No profile has secrets, so they're among the exceptions.
-pub data Record is Json { profile: Text?, encoding: Encoding, exceptions: Exceptions }
+pub data Record { profile: Text?, encoding: Encoding, exceptions: Exceptions }
+
+pub Record is Json { is_saved = true }
 
 // There's a record for each customer, in the customers' order.
 pub data Factoring { profiles: List<Profile>, records: List<Record>, report: Text }
