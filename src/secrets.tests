@@ -6,6 +6,40 @@ test "the usual names are secret without being asked for" {
   expect not is_marked([], "ftp", each("passive_mode", "keyboard", "user"))
 }
 
+// These two spell the words out, so that taking one from secrets.stet fails a test.
+test "each built-in word marks a key or a section, anywhere in its name and in any case" {
+  word = each(
+    "password",
+    "passwort",
+    "passwörter",
+    "passwoerter",
+    "passwd",
+    "passphrase",
+    "kennwort",
+    "kennwörter",
+    "kennwoerter",
+    "secret",
+    "geheim",
+    "token",
+    "credential",
+    "zugangsdaten",
+    "schlüssel",
+    "schluessel",
+  )
+  for name in [copy word, "db{word}_alt", unicode.upper("db_{word}_alt")] {
+    expect is_marked([], "db", name) and is_marked([], name, "ftp")
+  }
+}
+
+test "each built-in ending marks a key, even a numbered one, but only at its end" {
+  ending = each("pass", "pw", "pwd", "key", "salt")
+  for key in [copy ending, "db{ending}", "DB_{ending.upper_ascii()}", "{ending}_0123456789-."] {
+    expect is_marked([], "db", key)
+  }
+
+  expect not is_marked([], "db", "{ending}_size") and not is_marked([], ending, "size")
+}
+
 test "a pattern marks a key anywhere, or in one section and in DEFAULT" {
   expect is_marked(["iban"], "billing", "IBAN")
   expect is_marked(["bill*:i?an"], each("Billing", "DEFAULT"), "iban")
