@@ -113,6 +113,10 @@ fn print_summary(customers: [Customer], factored: Factoring) {
 fn warn(message: Str) { io.print_error("inifactor: {message}") }
 
 fn main() -> u8 {
+  // Once the arguments are accepted, it exits with 0 exactly if the output was saved.
+  claim not run called or (result == 0) == (Output.save returned _)
+  claim if Output.checked failed _ { result == 4 }
+
   options = cli.read<Options>("inifactor") catch e { return cli.report(e) }
   run(options) catch failure {
     warn(failure.message)

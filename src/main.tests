@@ -2,6 +2,7 @@
 import server/scenarios {
   CommandResult, check_all_or_nothing, check_concurrent, read_file, run_command, write_file,
 }
+import ./ini { Ini }
 
 const anna = "[web]\nroot = /srv/anna\nindex =\npin = 1234\n"
 const bert = "[web]\nroot = /srv/bert\npin = 1234\n"
@@ -83,6 +84,16 @@ test "a misspelled secret stops the run" with scenarios {
   with_tool(() => {
     expect run_command("in out --secret pni") == refusal(2, ["--secret pni matches no setting"])
     expect read_file("out/profiles/profile-1.json") is none
+  })
+}
+
+test "a file that comes back changed exits with 4, and nothing is written" with scenarios {
+  with_tool(() => {
+    Ini.render.answer_next(anna.bytes)
+    Ini.render.answer_next("{bert}index =\n".bytes)
+    expect run_command("in out")
+      == refusal(4, ["bert.ini wasn't regenerated exactly, so nothing was written"])
+    expect read_file("out/regenerated/anna.ini") is none and read_file("out/report.txt") is none
   })
 }
 
