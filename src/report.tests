@@ -54,6 +54,16 @@ test "a file can't send control characters to the reader's terminal" {
     .contains("[s] \u{fffd}c is \"\\u001b\"")
 }
 
+test "a password that's indented under another key isn't reported" {
+  customers = fleet([(1, "[db] a=1 b=1 user=u \tpassword=Xy9921abc"), (3, "[db] a=1 b=1 user=u")])
+  expect report_on(customers).lines()[3..] == [
+    "There are no rare deviations.",
+    "",
+    "Secret settings weren't compared.",
+    "Other values left out for containing a secret: 1",
+  ]
+}
+
 test "whether a secret is there, and what it is, changes neither profiles nor report" (
   common: List<Line>,
   files: List<(List<Line>, u8?)>,

@@ -2,6 +2,7 @@
 // what's left.
 import glob
 import unicode
+import ./apparent { Setting }
 import ./config { Config }
 import ./customer { Customer }
 
@@ -50,8 +51,18 @@ pub fn is_marked(patterns: [Text], section: Str, key: Str) -> Bool {
 
 // A pattern that marks nothing is probably misspelled, and would leave a secret exposed.
 pub fn marks_anything(pattern: Str, customers: [Customer]) -> Bool {
-  customers.any(customer => {
-    customer.settings.any((name, section) => section.any((key, _) => matches(pattern, name, key)))
+  customers.any(customer => apparent.settings_of(customer.settings).any(setting => {
+    matches(pattern, setting.section, setting.key)
+      or matches(pattern, setting.source.0, setting.key)
+  }))
+}
+
+// Under an indented header, a setting is in one section for a person and another for configparser.
+// Either can mark it.
+fn marked_in(customer: Customer, patterns: [Text]) -> List<Setting> {
+  apparent.settings_of(customer.settings).filter(setting => {
+    is_marked(patterns, setting.source.0, setting.key)
+      or (setting.section != setting.source.0 and is_marked(patterns, setting.section, setting.key))
   })
 }
 
@@ -62,12 +73,11 @@ type SecretValues { by_prefix: Map<List<u8>, Set<Text>> }
 fn SecretValues.new(customers: [Customer], patterns: [Text]) -> SecretValues {
   var by_prefix = Map<List<u8>, Set<Text>>()
   for customer in customers {
-    for name, section in customer.settings {
-      for key, value in section {
-        if value.size < min_searched_bytes or not is_marked(patterns, name, key) { continue }
-        if value == customer.account or switch_words.has(value.lower_ascii()) { continue }
-        by_prefix.get_or_insert(value.bytes[..min_searched_bytes], Set()).add(value)
-      }
+    for setting in marked_in(customer, patterns) {
+      value = setting.value
+      if value.size < min_searched_bytes { continue }
+      if value == customer.account or switch_words.has(value.lower_ascii()) { continue }
+      by_prefix.get_or_insert(value.bytes[..min_searched_bytes], Set()).add(value)
     }
   }
 
@@ -102,12 +112,17 @@ pub spec fn has_none_marked(settings: Config, patterns: [Text]) -> Bool {
 fn redact_one(customer: Customer, patterns: [Text], values: SecretValues) -> Redacted {
   claim has_none_marked(result.settings, patterns)
 
+  sources = Set.of(marked_in(customer, patterns).map(setting => copy setting.source))
   var settings: Config = Map(), withheld = Set<(Text, Text)>()
   for name, section in customer.settings {
     var kept: config.Section = Map()
     for key, value in section {
       if is_marked(patterns, name, key) { continue }
-      if values.occur_in(value) { withheld.add((name, key)) } else { kept[key] = value }
+      if sources.has((name, key)) or values.occur_in(value) {
+        withheld.add((name, key))
+      } else {
+        kept[key] = value
+      }
     }
 
     settings[name] = kept
