@@ -21,6 +21,43 @@ test "a secret isn't shared even if everyone has the same one" {
   expect json.encode(factored.records[2].exceptions) == `{"s":{"password":"x","pin":"1"}}`
 }
 
+// Each is a secret's setting, and a copy of that secret in another.
+const copies: List<(Text, Text)> = [
+  (`password="Sommer2020"`, "url=mysql://u:Sommer2020@db"),
+  ("password=Sommer2020 ; neu", "url=mysql://u:Sommer2020@db"),
+  ("password=Sommer2020;neu", "note=Sommer2020"),
+  ("password=Sommer2020#neu", "note=Sommer2020"),
+  ("password=Sommer2020\tneu", "note=Sommer2020"),
+  ("password=Sommer2020 // neu", "note=Sommer2020"),
+  ("password=Sommer2020 (neu)", "note=Sommer2020"),
+  ("password=So;m,m#er ; neu", "note=So;m,m#er"),
+  ("password=So;m,m#er # neu", "note=So;m,m#er"),
+  ("password='So ;mmer' ; neu", "note=So ;mmer"),
+  (`password="So\"mmer"`, `note=So"mmer`),
+  ("password=Sommer2020\n  host=db", "note=Sommer2020"),
+  ("password=\n  Winter2019\n  Sommer2020", "note=Sommer2020"),
+  ("tokens='Winter2019', 'Sommer2020' ; neu", "note=Sommer2020"),
+  ("tokens=Winter2019,Sommer2020 # neu", "note=Sommer2020"),
+  ("user=u\n  password = 'Sommer2020' ; neu", "note=Sommer2020"),
+  ("password=Som@mer/20", "url=mysql://u:[REDACTED]@db"),
+  ("password=Som%%mer", "note=Som%mer"),
+  ("password=4711", "url=mysql://u:4711@db"),
+  ("token=Sommer2020", "Sommer2020=admin"),
+]
+
+test "however a secret is written, no copy is shared or reported" {
+  (secret, copied) = copies[each(0..copies.size)]
+  plain = parsed("[db]\na=1\nb=1")
+  with_copy = parsed("[db]\na=1\nb=1\n{secret}\n{copied}")
+
+  // What all have would be shared, and what one has would be reported.
+  holders = each(4, 1)
+  files = List.filled(holders, with_copy) + List.filled(4 - holders, plain)
+  factored = factor(customers_with(files), [])
+  expect factored.profiles.map(profile => copy profile.templates) == [plain]
+  expect factored.report.contains("There are no rare deviations.")
+}
+
 test "a customer like no other has no profile" {
   factored = factor(fleet([(2, "[s] a=1"), (1, "[t] b=1")]), [])
   expect json.encode(factored.records[2]) == `{"encoding":"utf8","exceptions":{"t":{"b":"1"}}}`

@@ -5,6 +5,7 @@ import unicode
 import ./apparent { Setting }
 import ./config { Config }
 import ./customer { Customer }
+import ./spellings
 
 // A section or a key is secret if its name contains one of these.
 const secret_words: List<Text> = [
@@ -66,18 +67,35 @@ fn marked_in(customer: Customer, patterns: [Text]) -> List<Setting> {
   })
 }
 
-// The values of all customers' marked settings, by their first bytes. Since the files were copied,
-// one customer's password may be in another's connection string.
+fn is_distinctive(secret: Str, account: Str) -> Bool {
+  secret.size >= min_searched_bytes
+    and secret != account
+    and not switch_words.has(secret.lower_ascii())
+}
+
+// Returns the texts that would give a customer's secrets away. One that could be anywhere by chance
+// is searched for only as the password in a URL.
+fn giveaways_of(customer: Customer, patterns: [Text]) -> List<Text> {
+  var found = List<Text>()
+  for setting in marked_in(customer, patterns) {
+    for secret in spellings.of(setting.value) {
+      text = if is_distinctive(secret, customer.account) { copy secret } else { ":{secret}@" }
+      if text.size >= min_searched_bytes { found.push(text) }
+    }
+  }
+
+  found
+}
+
+// The giveaways of all customers, by their first bytes. Since the files were copied, one customer's
+// password may be in another's connection string.
 type SecretValues { by_prefix: Map<List<u8>, Set<Text>> }
 
 fn SecretValues.new(customers: [Customer], patterns: [Text]) -> SecretValues {
   var by_prefix = Map<List<u8>, Set<Text>>()
   for customer in customers {
-    for setting in marked_in(customer, patterns) {
-      value = setting.value
-      if value.size < min_searched_bytes { continue }
-      if value == customer.account or switch_words.has(value.lower_ascii()) { continue }
-      by_prefix.get_or_insert(value.bytes[..min_searched_bytes], Set()).add(value)
+    for text in giveaways_of(customer, patterns) {
+      by_prefix.get_or_insert(text.bytes[..min_searched_bytes], Set()).add(text)
     }
   }
 
@@ -91,6 +109,10 @@ fn SecretValues.occur_in(self, value: [u8]) -> Bool {
   }
 
   false
+}
+
+fn SecretValues.are_revealed_by(self, text: Str) -> Bool {
+  @occur_in(text) or @occur_in(spellings.unescaped(text))
 }
 
 // What may be shared or shown of a customer. Only this module can make one.
@@ -117,8 +139,8 @@ fn redact_one(customer: Customer, patterns: [Text], values: SecretValues) -> Red
   for name, section in customer.settings {
     var kept: config.Section = Map()
     for key, value in section {
-      if is_marked(patterns, name, key) { continue }
-      if sources.has((name, key)) or values.occur_in(value) {
+      if is_marked(patterns, name, key) or values.are_revealed_by(key) { continue }
+      if sources.has((name, key)) or values.are_revealed_by(value) {
         withheld.add((name, key))
       } else {
         kept[key] = value
