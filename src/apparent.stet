@@ -54,7 +54,18 @@ fn inside_value(value: Str, source: (Text, Text), edit header: Text) -> List<Set
   found
 }
 
+pub spec fn lists(settings: [Setting], section: Str, key: Str, value: Str) -> Bool {
+  any setting in settings {
+    setting.source.0 == section and setting.key == key and setting.value == value
+  }
+}
+
 pub fn settings_of(settings: Config) -> List<Setting> {
+  // These include all of configparser's.
+  claim every name, section in settings {
+    every key, value in section { lists(result, name, key, value) }
+  }
+
   var found = List<Setting>()
   for name, section in settings {
     var header = copy name

@@ -1,7 +1,7 @@
 // Recognizes values that differ only by the account name. A template is a value in which
 // `{account}` is the blank and other braces are doubled, as for Python's str.format.
 import ./config { Config, Section, names_within }
-import ./secrets { Redacted }
+import ./redaction { Redacted }
 
 const blank = `{account}`
 

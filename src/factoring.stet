@@ -8,7 +8,7 @@ import ./exceptions { Exceptions }
 import ./ini { Encoding }
 import ./profiles { Profile }
 import ./report
-import ./secrets { has_none_marked }
+import ./redaction { has_none_marked }
 
 // All that's kept of one customer. No profile has secrets, so they're among the exceptions.
 pub data Record { profile: Text?, encoding: Encoding, exceptions: Exceptions }
@@ -42,7 +42,7 @@ pub fn factor(
   // No profile has a setting that's marked as secret.
   claim every profile in result.profiles { has_none_marked(profile.templates, secret_patterns) }
 
-  outlines = blanks.recognize(secrets.redact(customers, secret_patterns))
+  outlines = blanks.recognize(redaction.redact(customers, secret_patterns))
   shared = profiles.build(outlines)
   var records = List<Record>()
   for i, customer in customers {

@@ -3,12 +3,12 @@ import ./blanks { Outline }
 import ./config { Config }
 import ./customer { Customer }
 import ./ini { Ini }
-import ./secrets
+import ./redaction
 
 pub fn parsed(text: Str) -> Config { Ini.parse(text, :utf8) }
 
 pub fn outlines_of(customers: [Customer]) -> List<Outline> {
-  blanks.recognize(secrets.redact(customers, []))
+  blanks.recognize(redaction.redact(customers, []))
 }
 
 // There are few names and values, so that generated files overlap.

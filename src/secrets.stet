@@ -1,10 +1,9 @@
-// Decides which settings are secret, and takes them out. Profiles and the report are made from
-// what's left.
+// Decides which settings are secret, and which others would give a secret away.
 import glob
 import unicode
 import ./apparent { Setting }
-import ./config { Config }
 import ./customer { Customer }
+import ./search { Search }
 import ./spellings
 
 // A section or a key is secret if its name contains one of these.
@@ -61,6 +60,12 @@ pub fn marks_anything(pattern: Str, customers: [Customer]) -> Bool {
 // Under an indented header, a setting is in one section for a person and another for configparser.
 // Either can mark it.
 fn marked_in(customer: Customer, patterns: [Text]) -> List<Setting> {
+  claim every name, section in customer.settings {
+    every key, value in section {
+      if is_marked(patterns, name, key) { apparent.lists(result, name, key, value) }
+    }
+  }
+
   apparent.settings_of(customer.settings).filter(setting => {
     is_marked(patterns, setting.source.0, setting.key)
       or (setting.section != setting.source.0 and is_marked(patterns, setting.section, setting.key))
@@ -68,95 +73,117 @@ fn marked_in(customer: Customer, patterns: [Text]) -> List<Setting> {
 }
 
 fn is_distinctive(secret: Str, account: Str) -> Bool {
+  claim result or secret.size < 6 or secret == account or switch_words.has(secret.lower_ascii())
+
   secret.size >= min_searched_bytes
     and secret != account
     and not switch_words.has(secret.lower_ascii())
 }
 
-// Returns the texts that would give a customer's secrets away. One that could be anywhere by chance
-// is searched for only as the password in a URL.
-fn giveaways_of(customer: Customer, patterns: [Text]) -> List<Text> {
-  var found = List<Text>()
-  for setting in marked_in(customer, patterns) {
-    for secret in spellings.of(setting.value) {
-      text = if is_distinctive(secret, customer.account) { copy secret } else { ":{secret}@" }
-      if text.size >= min_searched_bytes { found.push(text) }
-    }
+// Returns the texts that would give a secret away. One that could be anywhere by chance is searched
+// for only as the password in a URL.
+fn giveaways_of(value: Str, account: Str) -> List<Text> {
+  claim every text in result { text.size >= min_searched_bytes }
+  claim if is_distinctive(value, account) { result.has(value) }
+
+  spellings.of(value)
+    .map(secret => if is_distinctive(secret, account) { copy secret } else { ":{secret}@" })
+    .filter(text => text.size >= min_searched_bytes)
+}
+
+fn giveaways_among(marked: [Setting], account: Str) -> List<Text> {
+  claim every text in result { text.size >= min_searched_bytes }
+  claim every setting in marked {
+    if is_distinctive(setting.value, account) { result.has(setting.value) }
   }
+
+  var found = List<Text>()
+  for setting in marked { found.append(giveaways_of(setting.value, account)) }
 
   found
 }
 
-// The giveaways of all customers, by their first bytes. Since the files were copied, one customer's
-// password may be in another's connection string.
-type SecretValues { by_prefix: Map<List<u8>, Set<Text>> }
-
-fn SecretValues.new(customers: [Customer], patterns: [Text]) -> SecretValues {
-  var by_prefix = Map<List<u8>, Set<Text>>()
-  for customer in customers {
-    for text in giveaways_of(customer, patterns) {
-      by_prefix.get_or_insert(text.bytes[..min_searched_bytes], Set()).add(text)
-    }
-  }
-
-  SecretValues { by_prefix }
-}
-
-fn SecretValues.occur_in(self, value: [u8]) -> Bool {
-  for start in 0..=value.size - min_searched_bytes {
-    candidates = @by_prefix.get(value[start..start + min_searched_bytes]) else continue
-    if candidates.any(candidate => value[start..].starts_with(candidate)) { return true }
-  }
-
-  false
-}
-
-fn SecretValues.are_revealed_by(self, text: Str) -> Bool {
-  @occur_in(text) or @occur_in(spellings.unescaped(text))
-}
-
-// What may be shared or shown of a customer. Only this module can make one.
-pub type Redacted {
-  pub readonly account: Text,
-  pub readonly settings: Config,
-
-  // The sections and keys of settings that aren't marked, but were left out for containing a
-  // secret.
-  pub readonly withheld: Set<(Text, Text)>,
-}
-
-pub spec fn has_none_marked(settings: Config, patterns: [Text]) -> Bool {
-  every name, section in settings {
-    every key, _ in section { not is_marked(patterns, name, key) }
-  }
-}
-
-fn redact_one(customer: Customer, patterns: [Text], values: SecretValues) -> Redacted {
-  claim has_none_marked(result.settings, patterns)
-
-  sources = Set.of(marked_in(customer, patterns).map(setting => copy setting.source))
-  var settings: Config = Map(), withheld = Set<(Text, Text)>()
-  for name, section in customer.settings {
-    var kept: config.Section = Map()
-    for key, value in section {
-      if is_marked(patterns, name, key) or values.are_revealed_by(key) { continue }
-      if sources.has((name, key)) or values.are_revealed_by(value) {
-        withheld.add((name, key))
-      } else {
-        kept[key] = value
+// The value of each marked setting is among the texts, unless it could be anywhere by chance.
+spec fn lists_secrets_of(texts: [Text], customer: Customer, patterns: [Text]) -> Bool {
+  every name, section in customer.settings {
+    every key, value in section {
+      if is_marked(patterns, name, key) and is_distinctive(value, customer.account) {
+        texts.has(value)
       }
     }
-
-    settings[name] = kept
   }
-
-  Redacted { account: customer.account, settings, withheld }
 }
 
-pub fn redact(customers: [Customer], patterns: [Text]) -> List<Redacted> {
-  claim result.size == customers.size
-  claim every customer in result { has_none_marked(customer.settings, patterns) }
+// These are all customers' secrets. Since the files were copied, one customer's password may be in
+// another's connection string.
+pub type Secrets {
+  pub readonly patterns: List<Text>,
+  pub readonly giveaways: Search,
 
-  values = SecretValues(customers, patterns)
-  customers.map(customer => redact_one(customer, patterns, values))
+  // The account, section and key of each value in which a person would see a marked setting.
+  sources: Set<(Text, (Text, Text))>,
+}
+
+// The text doesn't contain the value of anyone's marked setting. That leaves out other spellings,
+// and values that could be anywhere by chance.
+pub spec fn quotes_no_secret(text: Str, customers: [Customer], patterns: [Text]) -> Bool {
+  opaque
+  every owner in customers {
+    every name, section in owner.settings {
+      every key, value in section {
+        if is_marked(patterns, name, key) and is_distinctive(value, owner.account) {
+          not text.contains(value)
+        }
+      }
+    }
+  }
+}
+
+pub spec fn Secrets.cover(self, customers: [Customer]) -> Bool {
+  every text: Text {
+    @occur_in(text) or quotes_no_secret(text, customers, @patterns)
+  }
+}
+
+pub fn Secrets.new(customers: [Customer], patterns: [Text]) -> Secrets {
+  claim result.patterns == patterns
+  claim result.cover(customers)
+
+  var giveaways = List<Text>(), sources = Set<(Text, (Text, Text))>()
+  for done, customer in customers {
+    invariant every i in 0..done { lists_secrets_of(giveaways, customers[i], patterns) }
+
+    marked = marked_in(customer, patterns)
+    giveaways.append(giveaways_among(marked, customer.account))
+    for setting in marked { sources.add((customer.account, setting.source)) }
+  }
+
+  Secrets { patterns, giveaways: Search(giveaways), sources }
+}
+
+spec fn Secrets.occur_in(self, text: Text) -> Bool {
+  any giveaway in @giveaways.texts { text.contains(giveaway) }
+}
+
+pub spec fn Secrets.are_absent_from(self, section: Text, key: Text, value: Text) -> Bool {
+  not is_marked(@patterns, section, key) and not @occur_in(key) and not @occur_in(value)
+}
+
+fn Secrets.are_revealed_by(self, text: Str) -> Bool {
+  @giveaways.finds_any_in(text) or @giveaways.finds_any_in(spellings.unescaped(text))
+}
+
+// Nothing is shown of a secret setting. A withheld one has a harmless key, and is only counted.
+pub type Verdict = public | withheld | secret
+
+pub fn Secrets.verdict(self, account: Text, section: Text, key: Text, value: Text) -> Verdict {
+  claim result is :secret or not (is_marked(@patterns, section, key) or @occur_in(key))
+  claim if result is :public { @are_absent_from(section, key, value) }
+
+  if is_marked(@patterns, section, key) or @are_revealed_by(key) { return :secret }
+  if @sources.has((account, (section, key))) or @are_revealed_by(value) {
+    :withheld
+  } else {
+    :public
+  }
 }

@@ -28,6 +28,8 @@ pub fn unescaped(text: Str) -> Text {
 
 // Returns the value, and each part of it that may be the secret itself.
 pub fn of(value: Str) -> List<Text> {
+  claim result.has(value)
+
   var parts = List<Str>()
   for line in value.lines() {
     for start in comment_starts { parts.push(line.cut_text(start).0) }

@@ -1,0 +1,116 @@
+// Takes the secrets out. Profiles and the report are made from what's left.
+import ./config { Config, Section }
+import ./customer { Customer }
+import ./secrets { Secrets, is_marked, quotes_no_secret }
+
+// What may be shared or shown of a customer. Only this module can make one.
+pub type Redacted {
+  pub readonly account: Text,
+  pub readonly settings: Config,
+
+  // The sections and keys of settings that aren't marked, but were left out for containing a
+  // secret.
+  pub readonly withheld: Set<(Text, Text)>,
+}
+
+pub spec fn has_none_marked(settings: Config, patterns: [Text]) -> Bool {
+  every name, section in settings {
+    every key, _ in section { not is_marked(patterns, name, key) }
+  }
+}
+
+pub spec fn has_no_copies(settings: Config, customers: [Customer], patterns: [Text]) -> Bool {
+  every _, section in settings {
+    every key, value in section {
+      quotes_no_secret(key, customers, patterns) and quotes_no_secret(value, customers, patterns)
+    }
+  }
+}
+
+// It has the customer's sections, exactly the public settings, and only the keys of withheld ones.
+pub spec fn Redacted.is_public_part(self, customer: Customer, known: Secrets) -> Bool {
+  @account == customer.account
+    and (every name, _ in @settings { customer.settings.has(name) })
+    and (every name, section in customer.settings {
+      @settings.has(name) and is_public_section(@settings[name], @account, name, section, known)
+    })
+    and every place in @withheld {
+      customer.settings.get(place.0) is some(section)
+        and is_withheld(place, @account, section, known)
+    }
+}
+
+spec fn is_public_section(
+  kept: Section,
+  account: Text,
+  name: Text,
+  whole: Section,
+  known: Secrets,
+) -> Bool {
+  opaque
+  (every key, value in kept { whole.get(key) == value }) and every key, value in whole {
+    kept.has(key) == (known.verdict(account, name, key, value) is :public)
+  }
+}
+
+spec fn is_withheld(place: (Text, Text), account: Text, section: Section, known: Secrets) -> Bool {
+  section.get(place.1) is some(value)
+    and known.verdict(account, place.0, place.1, value) is :withheld
+}
+
+fn redact_section(
+  account: Text,
+  name: Text,
+  section: Section,
+  known: Secrets,
+  edit withheld: Set<(Text, Text)>,
+) -> Section {
+  claim is_public_section(result, account, name, section, known)
+  claim every key, value in result { known.are_absent_from(name, key, value) }
+  claim every place in withheld {
+    (old withheld).has(place) or (place.0 == name and is_withheld(place, account, section, known))
+  }
+
+  var kept: Section = Map()
+  for key, value in section {
+    invariant every other, copied in kept {
+      section.get(other) == copied and known.verdict(account, name, other, copied) is :public
+    }
+
+    match known.verdict(account, name, key, value) {
+      :public => kept[key] = value
+      :withheld => withheld.add((name, key))
+      :secret => {}
+    }
+  }
+
+  kept
+}
+
+fn redact_one(customer: Customer, known: Secrets) -> Redacted {
+  claim result.is_public_part(customer, known)
+  claim every name, section in result.settings {
+    every key, value in section { known.are_absent_from(name, key, value) }
+  }
+
+  var settings: Config = Map(), withheld = Set<(Text, Text)>()
+  for name, section in customer.settings {
+    settings[name] = redact_section(customer.account, name, section, known, edit withheld)
+  }
+
+  Redacted { account: customer.account, settings, withheld }
+}
+
+pub fn redact(customers: [Customer], patterns: [Text]) -> List<Redacted> {
+  claim result.size == customers.size
+  claim every i, customer in customers {
+    result[i].is_public_part(customer, Secrets(customers, patterns))
+  }
+
+  // What's left has no marked setting, and no copy of anyone's.
+  claim every customer in result { has_none_marked(customer.settings, patterns) }
+  claim every customer in result { has_no_copies(customer.settings, customers, patterns) }
+
+  known = Secrets(customers, patterns)
+  customers.map(customer => redact_one(customer, known))
+}

@@ -1,0 +1,53 @@
+import ./samples { parsed }
+import ./secrets { marks_anything }
+
+test "a marked setting is left out even if it's empty, and its section stays" {
+  customers = [Customer.parse("anna", "[db]\npassword=\n[web]\npin=1\nroot=")]
+  expect redact(customers, ["pin"])[0].settings == parsed("[db]\n[web]\nroot=")
+}
+
+test "a copy of anyone's secret is withheld" {
+  anna = Customer.parse("anna", "[db]\nurl=db://bert:sesam1@host\nnote=sesam1\nhint=sesam")
+  bert = Customer.parse("bert", "[db]\npassword=sesam1")
+  redacted = redact([anna, bert], [])
+  expect redacted[0].settings == parsed("[db]\nhint=sesam")
+  expect redacted[0].withheld.keys() == [("db", "url"), ("db", "note")]
+}
+
+test "a short value, a switch or the account name doesn't hide other settings" {
+  value = each("", "3600", "Enabled", "mueller")
+  customers = [Customer.parse("mueller", "[db]\ntoken={value}\nother={value}")]
+  expect redact(customers, [])[0].settings == parsed("[db]\nother={value}")
+}
+
+test "a value with a marked setting inside it is withheld, however short that is" {
+  value = each(
+    "u\n  password=x",
+    "u\n\n\tKennwort : x\n  host=db",
+    "u\n  pin=",
+    "u\n  [Zugangsdaten]\n  ftp=x",
+    "u\n  [web]\n  pin=1",
+    "u ; password=x",
+    "host=db;pwd=x",
+  )
+  redacted = redact([Customer.parse("anna", "[db]\nuser={value}")], ["db:pin"])
+  expect redacted[0].settings == parsed("[db]") and redacted[0].withheld.keys() == [("db", "user")]
+}
+
+test "a secret inside a value is searched for elsewhere" {
+  value = each("u\n  password=Xy9921abc", "host=db;password=Xy9921abc;port=1")
+  customers = [Customer.parse("anna", "[db]\nuser={value}\nurl=db://u:Xy9921abc@db\nhost=db")]
+  expect redact(customers, [])[0].settings == parsed("[db]\nhost=db")
+}
+
+test "a header marks the settings below it even if it's indented" {
+  customers = [Customer.parse("anna", "[db]\nuser=u\n  [support]\npin=1\n[web]\npin=2")]
+  expect marks_anything("support:pin", customers) and marks_anything("db:pin", customers)
+  expect redact(customers, ["support:pin"])[0].settings
+    == parsed("[db]\nuser=u\n  [support]\n[web]\npin=2")
+}
+
+test "a value with only harmless settings inside it stays" {
+  customers = [Customer.parse("anna", "[php]\nflags=a=1;b=2\n  memory_limit=128M")]
+  expect redact(customers, [])[0].settings == customers[0].settings
+}
