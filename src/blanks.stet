@@ -19,6 +19,14 @@ fn fill_value(template: Str, account: Str) -> Text {
   pieces.join(`{`)
 }
 
+// The template was made from the value, or else gives that value when it's filled in.
+pub spec fn stands_for(template: Text, value: Text, account: Text) -> Bool {
+  opaque
+  template == escape(value)
+    or template == with_all_blanks(value, account)
+    or fill_value(template, account) == value
+}
+
 pub fn fill(templates: Config, account: Str) -> Config {
   var settings: Config = Map()
   for name, section in templates {
@@ -55,7 +63,9 @@ fn Votes.new(customers: [Redacted]) -> Votes {
 
 // An account name may be in a value by chance, as "www" is in /var/www/www. So the template that
 // most customers agree on decides which occurrences are blanks.
-fn Votes.template_for(self, section: Str, key: Str, value: Str, account: Str) -> Text {
+fn Votes.template_for(self, section: Str, key: Str, value: Text, account: Text) -> Text {
+  claim stands_for(result, value, account)
+
   if not value.contains(account) { return escape(value) }
   var best = with_all_blanks(value, account), most = 0
   for template, count in @by_setting[(section, key)] {
@@ -75,8 +85,21 @@ pub type Outline {
   pub readonly withheld: Set<(Text, Text)>,
 }
 
+pub spec fn is_template_of(customer: Redacted, section: Text, key: Text, template: Text) -> Bool {
+  customer.settings.has(section)
+    and customer.settings[section].get(key) is some(value)
+    and stands_for(template, value, customer.account)
+}
+
+pub spec fn Outline.is_of(self, customer: Redacted) -> Bool {
+  every name, section in @templates {
+    every key, template in section { is_template_of(customer, name, key, template) }
+  }
+}
+
 fn outline_of(customer: Redacted, votes: Votes) -> Outline {
   claim names_within(result.templates, customer.settings)
+  claim result.is_of(customer)
 
   var templates: Config = Map()
   for name, section in customer.settings {
@@ -94,6 +117,7 @@ fn outline_of(customer: Redacted, votes: Votes) -> Outline {
 pub fn recognize(customers: [Redacted]) -> List<Outline> {
   claim result.size == customers.size
   claim every i, outline in result { names_within(outline.templates, customers[i].settings) }
+  claim every i, outline in result { outline.is_of(customers[i]) }
 
   votes = Votes(customers)
   customers.map(customer => outline_of(customer, votes))

@@ -8,7 +8,8 @@ import ./exceptions { Exceptions }
 import ./ini { Encoding }
 import ./profiles { Profile }
 import ./report
-import ./redaction { has_none_marked }
+import ./secrets { quotes_no_secret }
+import ./redaction { Redacted, has_none_marked }
 
 // All that's kept of one customer. No profile has secrets, so they're among the exceptions.
 pub data Record { profile: Text?, encoding: Encoding, exceptions: Exceptions }
@@ -32,6 +33,36 @@ fn Record.new(customer: Customer, profile: Text?, templates: Config) -> Record {
   Record { profile, encoding: customer.encoding, exceptions: differences }
 }
 
+// Returns the profiles and the report, which is all that others may see.
+fn publish(customers: [Redacted], rare: Percent) -> (List<Profile>, Text) uses nothing {
+  claim every profile in result.0 {
+    every name, section in profile.templates {
+      every key, template in section {
+        any customer in customers { blanks.is_template_of(customer, name, key, template) }
+      }
+    }
+  }
+
+  outlines = blanks.recognize(customers)
+  shared = profiles.build(outlines)
+  text = report.write(outlines, shared, rare)
+  (shared, text)
+}
+
+// Each template stands for a customer's value, and neither that nor its key has a secret in it.
+spec fn shares_no_secret(templates: Config, customers: [Customer], patterns: [Text]) -> Bool {
+  every name, section in templates {
+    every key, template in section {
+      quotes_no_secret(key, customers, patterns) and any customer in customers {
+        customer.settings.has(name)
+          and customer.settings[name].get(key) is some(value)
+          and blanks.stands_for(template, value, customer.account)
+          and quotes_no_secret(value, customers, patterns)
+      }
+    }
+  }
+}
+
 pub fn factor(
   customers: [Customer],
   secret_patterns: [Text],
@@ -39,11 +70,19 @@ pub fn factor(
 ) -> Factoring {
   claim result.records.size == customers.size
 
-  // No profile has a setting that's marked as secret.
+  // No profile has a setting that's marked as secret, or a copy of one.
   claim every profile in result.profiles { has_none_marked(profile.templates, secret_patterns) }
+  claim every profile in result.profiles {
+    shares_no_secret(profile.templates, customers, secret_patterns)
+  }
 
-  outlines = blanks.recognize(redaction.redact(customers, secret_patterns))
-  shared = profiles.build(outlines)
+  // The profiles and the report depend on nothing but what's left once the secrets are taken out.
+  claim identical(
+    (result.profiles, result.report),
+    publish(redaction.redact(customers, secret_patterns), rare),
+  )
+
+  (shared, text) = publish(redaction.redact(customers, secret_patterns), rare)
   var records = List<Record>()
   for i, customer in customers {
     records.push(match shared.first_where(each => each.members.has(i)) {
@@ -52,5 +91,5 @@ pub fn factor(
     })
   }
 
-  Factoring { profiles: shared, records, report: report.write(outlines, shared, rare) }
+  Factoring { profiles: shared, records, report: text }
 }

@@ -8,9 +8,9 @@ pub data Profile { name: Text, members: List<Size>, templates: Config }
 
 pub spec fn comes_from(templates: Config, outlines: [Outline]) -> Bool {
   every name, section in templates {
-    every key, _ in section {
+    every key, template in section {
       any outline in outlines {
-        outline.templates.has(name) and outline.templates[name].has(key)
+        outline.templates.has(name) and outline.templates[name].get(key) == template
       }
     }
   }
