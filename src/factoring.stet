@@ -24,17 +24,42 @@ pub fn Record.rebuild(self, account: Str, templates: Config) -> Config {
   exceptions.apply(blanks.fill(templates, account), @exceptions)
 }
 
+spec fn Record.gives(self, customer: Customer, templates: Config) -> Bool {
+  if @rebuild(customer.account, templates) returns settings { settings == customer.settings }
+}
+
 fn Record.new(customer: Customer, profile: Text?, templates: Config) -> Record {
   // The customer's sections, keys and values all survive, whatever the profile holds.
   claim result.rebuild(customer.account, templates) == customer.settings
-  claim result.profile == profile
+  claim result.profile == profile and result.encoding == customer.encoding
 
   differences = exceptions.between(blanks.fill(templates, customer.account), customer.settings)
   Record { profile, encoding: customer.encoding, exceptions: differences }
 }
 
+// The profile that the record names is there, and the two give exactly the customer's settings.
+pub spec fn Record.restores(self, customer: Customer, shared: [Profile]) -> Bool {
+  opaque
+  @encoding == customer.encoding and match @profile {
+    some(name) => any profile in shared {
+      profile.name == name and @gives(customer, profile.templates)
+    }
+    none => @gives(customer, Map())
+  }
+}
+
+fn record_for(customer: Customer, position: Size, shared: [Profile]) -> Record {
+  claim result.restores(customer, shared)
+
+  match shared.first_where(profile => profile.members.has(position)) {
+    some(profile) => Record(customer, profile.name, profile.templates)
+    none => Record(customer, none, Map())
+  }
+}
+
 // Returns the profiles and the report, which is all that others may see.
 fn publish(customers: [Redacted], rare: Percent) -> (List<Profile>, Text) uses nothing {
+  claim profiles.have_distinct_names(result.0)
   claim every profile in result.0 {
     every name, section in profile.templates {
       every key, template in section {
@@ -70,6 +95,10 @@ pub fn factor(
 ) -> Factoring {
   claim result.records.size == customers.size
 
+  // Every customer's settings survive, and no name could mean two profiles.
+  claim every i, customer in customers { result.records[i].restores(customer, result.profiles) }
+  claim profiles.have_distinct_names(result.profiles)
+
   // No profile has a setting that's marked as secret, or a copy of one.
   claim every profile in result.profiles { has_none_marked(profile.templates, secret_patterns) }
   claim every profile in result.profiles {
@@ -83,13 +112,6 @@ pub fn factor(
   )
 
   (shared, text) = publish(redaction.redact(customers, secret_patterns), rare)
-  var records = List<Record>()
-  for i, customer in customers {
-    records.push(match shared.first_where(each => each.members.has(i)) {
-      some(profile) => Record(customer, profile.name, profile.templates)
-      none => Record(customer, none, Map())
-    })
-  }
-
+  records = List.filled_by(customers.size, i => record_for(customers[i], i, shared))
   Factoring { profiles: shared, records, report: text }
 }

@@ -42,11 +42,20 @@ fn consensus(outlines: [Outline], members: [Size]) -> Config {
   templates
 }
 
+pub spec fn have_distinct_names(profiles: [Profile]) -> Bool {
+  every j in 0..profiles.size {
+    every i in 0..j { profiles[i].name != profiles[j].name }
+  }
+}
+
 pub fn build(outlines: [Outline]) -> List<Profile> {
   claim every profile in result { comes_from(profile.templates, outlines) }
+  claim have_distinct_names(result)
 
   var profiles = List<Profile>()
   for i, members in groups.find(outlines) {
+    invariant profiles.size == i and every at in 0..i { profiles[at].name == "profile-{at + 1}" }
+
     profiles.push(Profile {
       name: "profile-{i + 1}",
       members,
