@@ -1,6 +1,6 @@
 // Lays out the files of the result, and checks them by regenerating and rereading every customer.
 import file_trees
-import json
+import json { Json }
 import system
 import ./config { Config }
 import ./customer { Customer }
@@ -15,8 +15,11 @@ pub type Output { files: Files }
 
 pub data Mismatch { account: Text }
 
+const report_path: Text = "report.txt"
+
 fn profile_path(name: Str) -> Text { "profiles/{name}.json" }
 fn record_path(account: Str) -> Text { "customers/{account}.json" }
+fn regenerated_path(account: Str) -> Text { "regenerated/{account}.ini" }
 
 // This works from the bytes that will be saved, so it shows that they're all that's needed.
 fn regenerate(files: Files, account: Str) -> List<u8>? {
@@ -40,32 +43,84 @@ fn regenerate_checked(files: Files, customer: Customer) -> List<u8>? {
   if settings == customer.settings { contents } else { none }
 }
 
-fn json_file(encoded: Str) -> List<u8> { concat([json.pretty(encoded), "\n"]) }
+fn json_file<T: Json>(value: T) -> List<u8> {
+  claim json.means(result, value)
+
+  "{json.pretty(json.encode(value))}\n".into_bytes()
+}
+
+spec fn has_json<T: Json>(files: Files, path: Text, value: T) -> Bool {
+  files.get(path) is some(contents) and json.means(contents, value)
+}
+
+// No file may take the place of another, which might already have been checked.
+fn add_new(edit files: Files, path: Text, take contents: List<u8>) {
+  require not files.has(path)
+
+  files[path] = contents
+}
+
+// It has the report, every profile and every customer's record, as they were worked out.
+pub spec fn Output.holds(self, customers: [Customer], factored: Factoring) -> Bool {
+  @files.get(report_path) == factored.report.bytes
+    and (every profile in factored.profiles {
+      has_json(@files, profile_path(profile.name), profile.templates)
+    })
+    and every i, customer in customers {
+      factored.records.get(i) is some(record)
+        and has_json(@files, record_path(customer.account), record)
+    }
+}
+
+// configparser has read the very bytes of the customer's file, and found the original's settings.
+spec fn was_reread(files: Files, customer: Customer) -> Bool {
+  any Ini.parse(reread, _) returned found {
+    files.get(regenerated_path(customer.account)) == reread and found == customer.settings
+  }
+}
 
 pub fn Output.checked(customers: [Customer], factored: Factoring) -> Output {
   require factored.records.size == customers.size
+  claim if succeeds { result.holds(customers, factored) }
+  claim if succeeds {
+    every customer in customers { was_reread(result.files, customer) }
+  }
 
   var files: Files = Map()
-  files["report.txt"] = factored.report.bytes
+  add_new(edit files, report_path, factored.report.bytes)
   for profile in factored.profiles {
-    files[profile_path(profile.name)] = json_file(json.encode(profile.templates))
+    add_new(edit files, profile_path(profile.name), json_file(profile.templates))
   }
 
   for i, customer in customers {
-    files[record_path(customer.account)] = json_file(json.encode(factored.records[i]))
+    add_new(edit files, record_path(customer.account), json_file(factored.records[i]))
   }
 
   for customer in customers {
     contents = regenerate_checked(files, customer) else fail Mismatch { account: customer.account }
-    files["regenerated/{customer.account}.ini"] = contents
+    add_new(edit files, regenerated_path(customer.account), contents)
   }
 
   Output { files }
 }
 
+// A claim can't see what a closure writes, so this function gives the bytes a name.
+fn write_file(edit tree: file_trees.TreeWriter, path: Text, contents: List<u8>) {
+  claim if succeeds { file_trees.TreeWriter.add_file(name: path) returned _ }
+
+  tree.add_file(path, add => add(contents))
+}
+
 // The folder has to be new, and appears whole or not at all. It holds secrets, so only its owner
 // can read it.
 pub fn Output.save(self, folder: Path) {
+  claim if succeeds { file_trees.save_tree_with(to: folder) returned _ }
+  claim if succeeds {
+    every path, contents in @files { write_file(_, path, contents) returned _ }
+  }
+
+  claim before write_file(_, path, contents) { @files.get(path) == contents }
+
   options = system.TreeOptions {
     max_total_bytes: Size.largest(),
     max_entries: Size.largest(),
@@ -75,6 +130,6 @@ pub fn Output.save(self, folder: Path) {
 
   file_trees.save_tree_with(folder, options, tree => {
     for name in ["profiles", "customers", "regenerated"] { tree.add_folder(name) }
-    for path, contents in @files { tree.add_file(path, add => add(contents)) }
+    for path, contents in @files { write_file(edit tree, path, contents) }
   })
 }

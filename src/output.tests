@@ -2,6 +2,14 @@ import ./samples { Line, config_of, fleet, parsed }
 
 fn three_customers() -> List<Customer> { fleet([(2, "[s] a=1 b=1 c="), (1, "[s] a=1 b=1")]) }
 
+test "there are no files but the report, the profiles, and two for each customer" {
+  customers = fleet([(2, "[s] a=1"), (1, "")])
+  expect Output.checked(customers, factoring.factor(customers, [])).files.keys().sorted() == [
+    "customers/c0.json", "customers/c1.json", "customers/c2.json", "profiles/profile-1.json",
+    "regenerated/c0.ini", "regenerated/c1.ini", "regenerated/c2.ini", "report.txt",
+  ]
+}
+
 test "an absent setting that came back empty is caught" {
   customers = three_customers()
   var factored = factoring.factor(customers, [])
