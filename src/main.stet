@@ -8,12 +8,13 @@ import ./customer { Customer }
 import ./deviations { Percent, default_percent }
 import ./exceptions
 import ./factoring { Factoring }
-import ./ini
+import ./ini { Ini }
 import ./output { Output }
 import ./secrets
 
 // The only way in which this program changes any file is by saving a checked Output.
 claim never uses files except [files.read, Output.save]
+claim never uses Output.save except [run]
 
 // Reduces customers' INI files to shared profiles and lists of exceptions.
 data Options {
@@ -36,18 +37,61 @@ table Cause     | exit_code: u8 {
 
 type Failure { cause: Cause, message: Text }
 
+fn path_in(folder: Path, name: Str) -> Path { "{folder}/{name}" }
+
+spec fn is_customer_file(name: Str) -> Bool { name.size > 4 and name.ends_with(".ini") }
+
+fn account_of(name: Str) -> Str? {
+  claim (result is not none) == is_customer_file(name)
+  claim if result is some(account) { name == "{account}.ini" }
+
+  account = try name.strip_suffix(".ini")
+  if account.is_empty() { none } else { account }
+}
+
+// The customer has the file's name, and the settings that configparser found in its bytes.
+spec fn was_read(customer: Customer, folder: Path, name: Text) -> Bool {
+  name == "{customer.account}.ini" and any io.read(path, _) returned contents {
+    path == path_in(folder, name)
+      and any Ini.parse(parsed, _) returned settings {
+        parsed == contents and identical(settings, customer.settings)
+      }
+  }
+}
+
+fn read_customer(folder: Path, name: Text, account: Str) -> Customer {
+  proved require name == "{account}.ini"
+  claim if succeeds { was_read(result, folder, name) }
+
+  Customer.parse(account, io.read(path_in(folder, name)))
+}
+
 // Names every file that can't be read before it fails, so that they can all be mended at once.
 fn read_customers(folder: Path) -> List<Customer> {
+  // No ACCOUNT.ini is left out.
+  claim if succeeds {
+    any io.list_names(listed) returned names {
+      listed == folder and every name in names {
+        not is_customer_file(name) or any customer in result { was_read(customer, folder, name) }
+      }
+    }
+  }
+
   names = io.list_names(folder) catch e { fail Failure { cause: :bad_input, message: "{e}" } }
   var customers = List<Customer>(), unreadable = 0
-  for name in names {
-    account = name.trim_suffix(".ini")
-    if account == name or account.is_empty() {
+  for done, name in names {
+    invariant unreadable >= 0
+    invariant unreadable > 0 or every i in 0..done {
+      not is_customer_file(names[i])
+        or any customer in customers { was_read(customer, folder, names[i]) }
+    }
+
+    account = account_of(name) else {
       warn("skipped {name}, which isn't named ACCOUNT.ini")
       continue
     }
 
-    parsed = Customer.parse(account, io.read("{folder}/{name}")) catch e {
+    parsed = read_customer(folder, name, account) catch e {
       match e {
         io.Error(reason) => warn("{reason}")
         ini.Malformed(malformed) => warn("{name}:{malformed.line}: {malformed.mistake.message}")
@@ -76,6 +120,15 @@ fn read_customers(folder: Path) -> List<Customer> {
 
 fn run(options: Options) {
   claim if succeeds { Output.save returned _ }
+
+  // What's saved is the checked factoring of all of INPUT, with the secrets that were asked for.
+  claim before Output.save(saved, to) {
+    to == options.output.path() and any read_customers(from) returned customers {
+      from == options.input.path()
+        and saved.holds(customers, factoring.factor(customers, options.secret, options.rare))
+        and every customer in customers { saved.was_reread(customer) }
+    }
+  }
 
   customers = read_customers(options.input.path())
   for pattern in options.secret {
@@ -114,8 +167,11 @@ fn warn(message: Str) { io.print_error("inifactor: {message}") }
 
 fn main() -> u8 {
   // Once the arguments are accepted, it exits with 0 exactly if the output was saved.
-  claim not run called or (result == 0) == (Output.save returned _)
+  claim not cli.read<Options> returned _ or (result == 0) == (Output.save returned _)
   claim if Output.checked failed _ { result == 4 }
+  claim before run(options) {
+    any cli.read<Options> returned given { identical(options, given) }
+  }
 
   options = cli.read<Options>("inifactor") catch e { return cli.report(e) }
   run(options) catch failure {

@@ -41,6 +41,18 @@ test "it writes profiles, exceptions and regenerated files" with scenarios {
   })
 }
 
+test "every ACCOUNT.ini is saved, however it's named" with scenarios {
+  with_tool(() => {
+    accounts = ["Anna", "anna.ini", "anna.json", ".", "..", "a b", "ü", "profile-1"]
+    for account in accounts { write_file("in/{account}.ini", "[s]\nowner = {account}\n") }
+    expect run_command("in out").exit_code == 0
+    for account in accounts {
+      expect read_file("out/regenerated/{account}.ini") == "[s]\nowner = {account}\n\n"
+      expect read_file("out/customers/{account}.json") is not none
+    }
+  })
+}
+
 test "--rare sets what's reported" with scenarios {
   with_tool(() => {
     for i in 0..8 { write_file("many/c{i}.ini", "[s]\na=1\nb=1\ndebug={i < 2}") }

@@ -73,9 +73,9 @@ pub spec fn Output.holds(self, customers: [Customer], factored: Factoring) -> Bo
 }
 
 // configparser has read the very bytes of the customer's file, and found the original's settings.
-spec fn was_reread(files: Files, customer: Customer) -> Bool {
+pub spec fn Output.was_reread(self, customer: Customer) -> Bool {
   any Ini.parse(reread, _) returned found {
-    files.get(regenerated_path(customer.account)) == reread and found == customer.settings
+    @files.get(regenerated_path(customer.account)) == reread and found == customer.settings
   }
 }
 
@@ -83,7 +83,7 @@ pub fn Output.checked(customers: [Customer], factored: Factoring) -> Output {
   require factored.records.size == customers.size
   claim if succeeds { result.holds(customers, factored) }
   claim if succeeds {
-    every customer in customers { was_reread(result.files, customer) }
+    every customer in customers { result.was_reread(customer) }
   }
 
   var files: Files = Map()

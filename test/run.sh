@@ -7,7 +7,9 @@ printf '[web]\nroot = /srv/anna\nort = M\374nchen\n\n' > in/anna.ini
 printf '[web]\nroot = /srv/jörg\nort = München\n\n' > in/jörg.ini
 printf '\357\273\277[web]\nroot = \nort = München\n\n' > "in/$(printf 'm\374ller').ini"
 : > in/empty.ini
+cp -R in originals
 "$PROGRAM" in out
+diff -r originals in
 diff -r in out/regenerated
 grep -qF 'München' out/profiles/profile-1.json
 
@@ -15,3 +17,12 @@ grep -qF 'München' out/profiles/profile-1.json
 for file in out/customers/anna.json out/regenerated/anna.ini; do
   test "$(ls -l "$file" | cut -c 1-10)" = -rw-------
 done
+
+# A customer that can't be read stops the run, and isn't left out.
+ln -s ../originals/anna.ini in/linked.ini
+mkdir in/folder.ini
+status=0
+"$PROGRAM" in refused 2> errors || status=$?
+test "$status" = 1
+test ! -e refused
+grep -qF "couldn't read 2 files" errors
