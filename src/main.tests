@@ -53,6 +53,52 @@ test "every ACCOUNT.ini is saved, however it's named" with scenarios {
   })
 }
 
+// Where a secret is written, and how. SECRET stands for its text.
+table Place             | text: Str {
+  own_line              | "password = SECRET"
+  indented              | "user = u\n  password = SECRET"
+  by_pattern            | "user = u\n  pin: SECRET"
+  in_value              | "dsn = host=db;pwd=SECRET"
+  in_section            | "[Zugangsdaten]\nftp = SECRET"
+  under_indented_header | "user = u\n  [Zugangsdaten]\nftp = SECRET"
+}
+
+table Spelling | text: Str {
+  plain        | "SECRET"
+  quoted       | `"SECRET"`
+  commented    | "SECRET ; neu"
+  both         | "'SECRET' # neu"
+  continued    | "SECRET\n  port = 1"
+}
+
+data SecretUse { place: Place, spelling: Spelling, has_copy: Bool }
+
+// Returns all that others may see of a run on four like files that share one secret.
+fn public_part(files: [SecretUse], secret: Str, folder: Str) -> (CommandResult, List<Text?>) {
+  write_file("{folder}/other.ini", "[db]\npin = 1")
+  for i, file in files {
+    url = if file.has_copy { "db://u:{secret.percent_encode()}@db" } else { "db://db" }
+    setting = file.place.text.replace("SECRET", file.spelling.text).replace("SECRET", secret)
+    write_file("{folder}/c{i}.ini", "[db]\na = 1\nb = 1\nc = 1\nurl = {url}\n{setting}")
+  }
+
+  ran = run_command("--secret db:pin {folder} {folder}-out")
+  expect ran.exit_code == 0
+  paths = ["report.txt", "profiles/profile-1.json", "profiles/profile-2.json"]
+  (
+    CommandResult { ..ran, stdout: ran.stdout.replace(folder, "") },
+    paths.map(path => read_file("{folder}-out/{path}")),
+  )
+}
+
+test "another secret changes nothing in the profiles, the report or what's printed" (
+  files: [SecretUse; 4],
+) with scenarios {
+  with_tool(() => {
+    expect public_part(files, "Sommer2020", "first") == public_part(files, "Xy/9921@äbc", "second")
+  })
+}
+
 test "--rare sets what's reported" with scenarios {
   with_tool(() => {
     for i in 0..8 { write_file("many/c{i}.ini", "[s]\na=1\nb=1\ndebug={i < 2}") }

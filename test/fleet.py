@@ -23,6 +23,15 @@ FIXES = [
     (41, "web", "Maintenance", "bis Montag", '[web] Maintenance is "bis Montag"'),
 ]
 
+# Each is a key, and a way to write a password under it.
+PASSWORDS = [
+    ("Passwort", "{}"),
+    ("Passwort", '"{}"'),
+    ("Passwort", "{} ; neu"),
+    ("user", "u\nPasswort={}"),
+    ("dsn", "host=db;pwd={}"),
+]
+
 
 def account_of(number):
     return f"kunde{number:05}"
@@ -31,12 +40,13 @@ def account_of(number):
 def invent(number, rng):
     account, plan = account_of(number), number % PLANS
     password = f"VERTRAULICH{rng.getrandbits(64):x}"
+    password_key, spelling = PASSWORDS[number % len(PASSWORDS)]
     settings = {
         "DEFAULT": {"ort": "Nürnberg", "kundennummer": str(70000 + number)},
         "web": {"root": f"/srv/{account}/www", "log": "%h %{Referer}i", "alias": f"\n{account}.de\nwww.{account}.de"},
         "php": {"display_errors": "Off", "disable_functions": "exec", "prepend": ""},
         "limits": {f"limit_{i}": str(i * (plan + 1 if i < 20 else 1)) for i in range(80)},
-        "db": {"Passwort": password, "url": f"mysql://{account}:{password}@db"},
+        "db": {password_key: spelling.format(password), "url": f"mysql://{account}:{password}@db"},
         "support": {"pin": "VERTRAULICH für alle"},
         f"plan {plan}": {},
     }
