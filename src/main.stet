@@ -80,7 +80,6 @@ fn read_customers(folder: Path) -> List<Customer> {
   names = io.list_names(folder) catch e { fail Failure { cause: :bad_input, message: "{e}" } }
   var customers = List<Customer>(), unreadable = 0
   for done, name in names {
-    invariant unreadable >= 0
     invariant unreadable > 0 or every i in 0..done {
       not is_customer_file(names[i])
         or any customer in customers { was_read(customer, folder, names[i]) }

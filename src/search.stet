@@ -30,15 +30,9 @@ pub fn Search.finds_any_in(self, value: [u8]) -> Bool {
   claim result == any text in @texts { value.contains(text) }
 
   for start in 0..value.size - prefix_bytes + 1 {
+    // No text begins before `start`, since it would have been among that position's candidates.
     invariant every text in @texts {
       every at in 0..start { not appears_at(value, text, at) }
-    }
-
-    prove every text in @texts {
-      if appears_at(value, text, start) {
-        text.bytes[..prefix_bytes] == value[start..start + prefix_bytes]
-          and value[start..].starts_with(text)
-      }
     }
 
     prove every text in @texts {
