@@ -15,7 +15,19 @@ test "a copy of anyone's secret is withheld" {
 }
 
 test "a short value, a switch or the account name doesn't hide other settings" {
-  value = each("", "3600", "Enabled", "mueller")
+  value = each(
+    "",
+    "3600",
+    "86400",
+    "mueller",
+    "Enabled",
+    "disabled",
+    "required",
+    "optional",
+    "default",
+    "aktiviert",
+    "deaktiviert",
+  )
   customers = [Customer.parse("mueller", "[db]\ntoken={value}\nother={value}")]
   expect redact(customers, [])[0].settings == parsed("[db]\nother={value}")
 }

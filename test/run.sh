@@ -7,6 +7,7 @@ printf '[web]\nroot = /srv/anna\nort = M\374nchen\n\n' > in/anna.ini
 printf '[web]\nroot = /srv/jörg\nort = München\n\n' > in/jörg.ini
 printf '\357\273\277[web]\nroot = \nort = München\n\n' > "in/$(printf 'm\374ller').ini"
 : > in/empty.ini
+printf '[web]\nroot = %02000000d\n\n' 1 > in/large.ini
 cp -R in originals
 "$PROGRAM" in out
 diff -r originals in
