@@ -4,6 +4,9 @@
 - **How is a setting marked as secret?** The spec doesn't say, and configparser drops comments, so
   a mark can't be in the file. Here it's marked by its name: by `--secret`, or by a built-in list
   of English and German words. In doubt, a setting is treated as secret.
+- **What counts as a copy of a secret?** The spec doesn't say. Here it's the spellings listed under
+  Secrets. So a common word under a marked name, as in `cache_key = domain`, also hides every key and
+  value that contains that word.
 - **Where does the account name come from?** Here it's the file's name without `.ini`.
 - **Do comments, spacing and order have to survive?** The spec lists sections, keys and values, so
   here they don't.
@@ -29,7 +32,12 @@ Secrets
 - The built-in words are at the top of src/secrets.stet. They can't be turned off.
 - A `--secret` pattern that matches no setting is an error, since it's probably misspelled.
 - `SECTION:KEY` also marks that key in `[DEFAULT]`, from which the section would inherit it.
-- A value that contains any customer's secret is treated as secret too. That leaves out secrets of under 6 bytes, the owner's account name, and switch words such as `enabled`.
+- A value is treated as secret if a marked setting is written inside it: on an indented line, or as in `host=db;password=…`, `--password=…` or `"password": "…"`.
+- An indented `[header]` marks the settings below it as a real one would, though configparser keeps them in the section above.
+- A key or a value that contains any customer's secret is treated as secret too. The report counts such values, but not such keys.
+- A secret is searched for whole, line by line, by the items between its commas, and without its quotes or a comment. A comment starts at `;`, `#`, a tab, or a space and `//` or `(`.
+- The search sees through `%21`, `%%` and backslashes, in the secret and in the copy.
+- A secret of 4 or 5 bytes, the owner's account name, or a switch word such as `enabled` is searched for only as a URL's password, `:SECRET@`. A shorter one isn't searched for.
 - Section names and account names are never secret.
 
 Profiles

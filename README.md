@@ -49,22 +49,36 @@ values, but not its comments, spacing or order.
 ## What's proved, checked and tested
 
 **Proved,** for every input on which the code finishes:
-- Applying a customer's exceptions to the profile that they were worked out for gives exactly the
-  sections, keys and values that were read, whatever the profile holds. Absent stays absent, and
-  empty stays empty.
-- No profile has a key that's marked as secret. Deciding which names are marked is only tested.
+- **Every customer's settings survive.** Its exceptions, applied to the one profile that its record
+  names, or to none, give exactly the sections, keys and values that were read. Absent stays absent,
+  and empty stays empty. That the blanks are filled in as `str.format` would is only tested.
+- **Nobody is left out.** A run with accepted arguments exits with 0 exactly if it saved its output.
+  Every ACCOUNT.ini in the input was then read, and was saved as a record and as the very bytes that
+  passed the check below. The saved JSON means the profiles and records that were worked out. The
+  proof ends at `write_file`, whose one line hands the bytes to the library.
+- **A failed check** exits with 4, and nothing unchecked is saved.
+- **No profile has a marked setting, or an exact copy of one.** Each of its values is a template of
+  some customer's value, and neither that value nor its key contains the value of anyone's marked
+  setting. That leaves out a secret that's under 6 bytes, its owner's account name, or a switch word
+  such as `enabled`. Section names and account names aren't searched.
+- **The report is made without the secrets.** It depends only on `--rare` and on what's left once
+  those settings and copies are taken out. It can tell how many copies were taken out.
 - The program changes no file except by saving its output folder.
 
 **Checked on every run,** before anything is saved: each file is regenerated from the very JSON that
-will be saved, reread by configparser, and compared with the original. That covers the JSON, the
-profile that each customer names, and Python's writing, none of which is proved.
+will be saved, reread by configparser, and compared with the original. That covers Python's writing,
+which isn't proved. It's also checked that no two files of the output have the same path.
 
 **Only tested:**
 - Reading the originals, which is configparser's work.
-- That the report has no secrets. It's made only from settings that are proved to have no marked
-  key, but there's no claim about its text.
-- That a copy of a secret in another value, such as a database URL, stays out of profiles and report.
+- Which names are marked. Each built-in word has a case of its own.
+- Finding a secret that's indented under another key, or written inside a value.
+- Finding a copy that isn't exact, as when the secret has quotes or a comment, or a URL escapes it.
+- That harmless settings aren't hidden too.
 - That the groups, blanks and deviations are the useful ones, and the exception lists short.
 - That the output never replaces a folder, and is whole or missing after a crash or a disk error.
+
+**Not found at all:** a copy in another case or in base64, a part of a secret, and a password that's
+under no marked name anywhere, such as one that's only in a URL. Mark such a setting with `--secret`.
 
 NOTES.md has the open questions and the finer rules.
