@@ -145,6 +145,14 @@ test "a misspelled secret stops the run" with scenarios {
   })
 }
 
+test "a misspelled section stops the run, even if a file has [DEFAULT]" with scenarios {
+  with_tool(() => {
+    write_file("in/carl.ini", "[DEFAULT]\nort = Ulm\n[billing]\niban = DE0212030000\n")
+    expect run_command("in out --secret biling:*")
+      == refusal(2, ["--secret biling:* matches no setting"])
+  })
+}
+
 test "a file that comes back changed exits with 4, and nothing is written" with scenarios {
   with_tool(() => {
     Ini.render.answer_next(anna.bytes)
