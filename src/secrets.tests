@@ -1,3 +1,5 @@
+import ./samples { Line, SectionName, config_of, customers_with }
+
 test "the usual names are secret without being asked for" {
   expect is_marked([], "db", each("password", "DB_Passwort", "API-SCHLÜSSEL", "ftp_pw_2", "apikey"))
   expect is_marked([], each("Secrets", "Passwörter"), "ftp")
@@ -49,4 +51,24 @@ test "a pattern marks a key anywhere, or in one section and in DEFAULT" {
 test "a misspelled pattern marks nothing" {
   customers = [Customer.parse("anna", "[billing]\niban=1")]
   expect marks_anything("iban", customers) and not marks_anything("ibna", customers)
+}
+
+test "a pattern is accepted exactly if a file has its section, and there's a key to mark" (
+  files: List<List<Line>>,
+  section: SectionName,
+  key: samples.KeyName?,
+) {
+  customers = customers_with(files.map(lines => config_of(lines)))
+  lines = files.flat_map(file => copy file)
+  has_section = lines.any(line => line.section == section)
+  has_key = lines.any(line => {
+    (line.section == section or line.section is :defaults)
+      and line.setting is some((name, _))
+      and (key?.text else name.text).equals_no_case_ascii(name.text)
+  })
+
+  key_pattern = key?.text else "*"
+  expect marks_anything("{section.text}:{key_pattern}", customers) == (has_section and has_key)
+  expect not marks_anything("{section.text}x:{key_pattern}", customers)
+  expect not marks_anything("{section.text}:{key_pattern}x", customers)
 }
