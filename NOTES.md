@@ -30,7 +30,7 @@ Reading
 
 Secrets
 - The built-in words are at the top of src/secrets.stet. They can't be turned off.
-- A `--secret` pattern that matches no setting is an error, since it's probably misspelled.
+- A `--secret` pattern that matches no setting, or names a section that no file has, is an error, since it's probably misspelled.
 - `SECTION:KEY` also marks that key in `[DEFAULT]`, from which the section would inherit it.
 - A value is treated as secret if a marked setting is written inside it: on an indented line, or as in `host=db;password=…`, `--password=…` or `"password": "…"`.
 - An indented `[header]` marks the settings below it as a real one would, though configparser keeps them in the section above.

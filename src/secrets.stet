@@ -49,8 +49,19 @@ pub fn is_marked(patterns: [Text], section: Str, key: Str) -> Bool {
     or sounds_secret(unicode.lower(section), unicode.lower(key))
 }
 
+fn has_section(customer: Customer, pattern: Str) -> Bool {
+  customer.settings.any((name, _) => matches_name(pattern, name))
+    or apparent.settings_of(customer.settings)
+      .any(setting => matches_name(pattern, setting.section))
+}
+
 // A pattern that marks nothing is probably misspelled, and would leave a secret exposed.
 pub fn marks_anything(pattern: Str, customers: [Customer]) -> Bool {
+  // The keys of [DEFAULT] match whatever section is named, so that has to be looked for by itself.
+  if pattern.cut_last(':') is (section, some(_)) {
+    if not customers.any(customer => has_section(customer, section)) { return false }
+  }
+
   customers.any(customer => apparent.settings_of(customer.settings).any(setting => {
     matches(pattern, setting.section, setting.key)
       or matches(pattern, setting.source.0, setting.key)
