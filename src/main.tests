@@ -127,6 +127,16 @@ test "every unreadable file is named, without its text, and nothing is written" 
   })
 }
 
+test "a UTF-8 file that was edited in Latin-1 is refused, and not garbled" with scenarios {
+  with_tool(() => {
+    write_file("in/carl.ini", concat(["; ge", [0xe4], "ndert\n[web]\nSchlüssel = Sommer2020\n"]))
+    expect run_command("in out") == refusal(1, [
+      "carl.ini:3: this line has UTF-8, but the file also has Windows-1252",
+      "couldn't read 1 file, so nothing was written",
+    ])
+  })
+}
+
 test "a folder with no customers is refused" with scenarios {
   with_tool(() => {
     write_file("other/.ini", "")
