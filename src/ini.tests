@@ -65,3 +65,38 @@ test "whatever configparser accepts survives being rewritten" (choices: List<u8>
   settings = parsed("[s]\nx={text}") catch _ { return }
   expect Ini.parse(Ini.render(settings, :utf8), :utf8) == settings
 }
+
+// Each has its UTF-8, and then its Windows-1252.
+const words: List<(Text, List<u8>)> = [
+  ("plain", concat(["plain"])),
+  ("Schlüssel", concat(["Schl", [0xfc], "ssel"])),
+  ("voilà", concat(["voil", [0xe0]])),
+  ("5 €", concat(["5 ", [0x80]])),
+  ("§ 5", concat([[0xa7], " 5"])),
+  ("cœur", concat(["c", [0x9c], "ur"])),
+
+  // By chance, the last two bytes of these are valid UTF-8.
+  ("„Gruß“", concat([[0x84], "Gru", [0xdf, 0x93]])),
+  ("„MENÜ“", concat([[0x84], "MEN", [0xdc, 0x93]])),
+]
+
+data Written { word: u8, is_utf8: Bool, is_comment: Bool }
+
+test "a file is read as it was typed, or refused for mixing encodings" (lines: List<Written>) {
+  var contents = concat(["[s]\n"]), typed = Map<Text, Text>()
+  var has_utf8_setting = false, has_1252 = false
+  for i, line in lines {
+    (text, in_1252) = words[line.word % words.size]
+    start = if line.is_comment { " ; " } else { "k{i} = " }
+    contents.extend(concat([start, if line.is_utf8 { text.bytes } else { in_1252[..] }, "\n"]))
+    if not line.is_comment { typed["k{i}"] = text }
+    if text.is_ascii() { continue }
+    if not line.is_utf8 { has_1252 = true } else if not line.is_comment { has_utf8_setting = true }
+  }
+
+  if has_utf8_setting and has_1252 {
+    expect as_json(contents) fails Malformed { .. }
+  } else {
+    expect Ini.parse(contents, encoding_of(contents))["s"] == typed
+  }
+}
