@@ -26,6 +26,7 @@ Reading
 - Values are taken literally: `%` isn't expanded, keys keep their case, and `[DEFAULT]` is kept as a section of its own.
 - A repeated section or key, or a line with no `=` or `:`, is an error. Errors give the line's number, and never its text.
 - A file that isn't UTF-8 is read as Windows-1252. Each is regenerated in its own encoding, with LF line ends.
+- A file that mixes the two is an error, unless its UTF-8 is only in comments. It's noticed by characters that both have, such as ü and €.
 - Anything in the input folder that isn't named ACCOUNT.ini is skipped with a warning. A link that leaves the folder is an error.
 
 Secrets

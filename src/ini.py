@@ -19,7 +19,19 @@ def literal_parser():
     return parser
 
 
+def refuse_utf8(contents):
+    """Refuses a setting that would be garbled if it were read as Windows-1252."""
+    for number, line in enumerate(contents.splitlines(), 1):
+        # Only Western characters count, since "ß“" in Windows-1252 is by chance UTF-8 for another script.
+        western = line.decode("utf-8", "ignore").encode("cp1252", "ignore")
+        if not western.isascii() and not line.lstrip().startswith((b"#", b";")):
+            raise Malformed(number, Mistake.mixed_encodings)
+
+
 def parse(contents, encoding):
+    if encoding == Encoding.windows_1252:
+        refuse_utf8(contents)
+
     parser = literal_parser()
 
     # Python's own messages quote the line, which may hold a secret, so only its number is passed on.

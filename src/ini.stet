@@ -11,6 +11,7 @@ pub fn encoding_of(contents: [u8]) -> Encoding {
 
 pub table Mistake   | message: Str {
   bad_encoding      | "the text is neither UTF-8 nor Windows-1252"
+  mixed_encodings   | "this line has UTF-8, but the file also has Windows-1252"
   no_section        | "expected a [section] first"
   bad_line          | "expected a [section] or key = value"
   duplicate_section | "this section is already in the file"
