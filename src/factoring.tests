@@ -58,6 +58,13 @@ test "however a secret is written, no copy is shared or reported" {
   expect factored.report.contains("There are no rare deviations.")
 }
 
+test "a password isn't shared or reported for a slight change in its name" {
+  key = each("pass_old", "pass[]", "db[pass]", "PW-FTP", "dbPassNeu", "api_keys", "Paßwort")
+  factored = factor(fleet([(each(3, 1), "[s] a=1 b=1 {key}=Sommer2020"), (2, "[s] a=1 b=1")]), [])
+  expect factored.profiles.map(profile => copy profile.templates) == [parsed("[s]\na=1\nb=1")]
+  expect factored.report.contains("There are no rare deviations.")
+}
+
 test "a customer like no other has no profile" {
   factored = factor(fleet([(2, "[s] a=1"), (1, "[t] b=1")]), [])
   expect json.encode(factored.records[2]) == `{"encoding":"utf8","exceptions":{"t":{"b":"1"}}}`
