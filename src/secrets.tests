@@ -72,3 +72,27 @@ test "a pattern is accepted exactly if a file has its section, and there's a key
   expect not marks_anything("{section.text}x:{key_pattern}", customers)
   expect not marks_anything("{section.text}:{key_pattern}x", customers)
 }
+
+// What people do to a name, which NAME stands for.
+table Variation | text: Str {
+  prefixed      | "db_NAME"
+  suffixed      | "NAME_old"
+  dashed        | "NAME-ftp"
+  dotted        | "NAME.2"
+  camel_case    | "NAMENeu"
+  listed        | "NAME[]"
+  indexed       | "NAME[live]"
+  as_index      | "db[NAME]"
+  remark        | "NAME (alt)"
+}
+
+test "a marked name stays marked, however it's varied and typed" (variations: List<Variation>) {
+  var name = copy each("pass", "dbpw", "Pwd", "apiKey", "keys", "salt", "Paßwort", "Schlüssel")
+  for variation in variations { name = variation.text.replace("NAME", name) }
+  expect is_marked([], "db", name) and is_marked([], "db", unicode.nfd(name))
+}
+
+test "a pattern marks a name however its umlauts are typed" {
+  (first, second) = ("Tür", unicode.nfd("Tür"))
+  expect is_marked(["{first}:{first}"], second, second) and is_marked([second], "s", first)
+}
