@@ -31,6 +31,7 @@ Reading
 
 Secrets
 - The built-in words are at the top of src/secrets.stet. They can't be turned off.
+- A short word such as `pass` or `key` marks a key if it ends any word in it, as in `dbpass_old`. That leaves out a key that only describes a secret, such as `key_size` or `key_file`, and the `bypass_` that begins a switch.
 - A `--secret` pattern that matches no setting, or names a section that no file has, is an error, since it's probably misspelled.
 - `SECTION:KEY` also marks that key in `[DEFAULT]`, from which the section would inherit it.
 - A value is treated as secret if a marked setting is written inside it: on an indented line, or as in `host=db;password=…`, `--password=…` or `"password": "…"`.

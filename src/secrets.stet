@@ -12,9 +12,12 @@ const secret_words: List<Text> = [
   "kennwoert", "secret", "geheim", "token", "credential", "zugangsdaten", "schlüssel", "schluessel",
 ]
 
-// These also begin harmless words, such as "passive" and "keyboard", so they have to end a key.
-const secret_endings: List<Text> = ["pass", "pw", "pwd", "key", "salt"]
-const numbering = ascii_set("0123456789_-.")
+// These also begin harmless words, such as "passive" and "keyboard", so they have to end one of a
+// key's words.
+const secret_endings: List<Text> = ["pass", "pw", "pwd", "key", "keys", "salt"]
+
+// A key such as `key_size` only describes a secret.
+const describing_endings: List<Text> = ["_size", "_length", "_type", "_file", "_path", "_dir"]
 
 // A shorter secret would turn up in other values by chance.
 const min_searched_bytes = 6
@@ -24,9 +27,33 @@ const switch_words: List<Text> = [
   "enabled", "disabled", "required", "optional", "default", "aktiviert", "deaktiviert",
 ]
 
-fn sounds_secret(section: Str, key: Str) -> Bool {
-  secret_words.any(word => section.contains(word) or key.contains(word))
-    or secret_endings.any(ending => key.trim_chars(numbering).ends_with(ending))
+// A word ends before anything but a letter, and before the capital in `passOld` or `PWOld`.
+fn ends_word(name: [u8], at: Size) -> Bool {
+  match name[at..] {
+    ['A'..='Z', 'a'..='z', ..] => true
+    ['A'..='Z', ..] => name[..at].last() is some('a'..='z')
+    ['a'..='z' | 0x80..=0xff, ..] => false
+    else => true
+  }
+}
+
+fn has_secret_ending(key: Str) -> Bool {
+  // A switch such as `bypass_cache` is just what a forgotten fix looks like.
+  name = key.trim_prefix("bypass_").bytes
+  lower = name.lower_ascii()
+  if describing_endings.any(ending => lower.ends_with(ending)) { return false }
+  for at in 0..=name.size {
+    if ends_word(name, at) and secret_endings.any(ending => lower[..at].ends_with(ending)) {
+      return true
+    }
+  }
+
+  false
+}
+
+fn has_secret_word(name: Str) -> Bool {
+  folded = unicode.name_key(name)
+  secret_words.any(word => folded.contains(word))
 }
 
 // A pattern is KEY or SECTION:KEY, with * and ?, in any case. No key can contain a colon.
@@ -39,14 +66,16 @@ pub fn matches(pattern: Str, section: Str, key: Str) -> Bool {
 }
 
 fn matches_name(pattern: Str, name: Str) -> Bool {
-  glob.matches_wildcard(unicode.lower(pattern), unicode.lower(name))
+  glob.matches_wildcard(unicode.nfc(unicode.lower(pattern)), unicode.nfc(unicode.lower(name)))
 }
 
 pub fn is_marked(patterns: [Text], section: Str, key: Str) -> Bool {
   claim every pattern in patterns { result or not matches(pattern, section, key) }
 
   patterns.any(pattern => matches(pattern, section, key))
-    or sounds_secret(unicode.lower(section), unicode.lower(key))
+    or has_secret_word(section)
+    or has_secret_word(key)
+    or has_secret_ending(key)
 }
 
 fn has_section(customer: Customer, pattern: Str) -> Bool {

@@ -31,13 +31,19 @@ test "each built-in word marks a key or a section, anywhere in its name and in a
   }
 }
 
-test "each built-in ending marks a key, even a numbered one, but only at its end" {
-  ending = each("pass", "pw", "pwd", "key", "salt")
+test "each built-in ending marks a key, even a numbered one, but only at the end of a word" {
+  ending = each("pass", "pw", "pwd", "key", "keys", "salt")
   for key in [copy ending, "db{ending}", "DB_{ending.upper_ascii()}", "{ending}_0123456789-."] {
     expect is_marked([], "db", key)
   }
 
   expect not is_marked([], "db", "{ending}_size") and not is_marked([], ending, "size")
+}
+
+test "a key that only describes a secret, or only begins like one, isn't marked" {
+  expect not is_marked([], "db", "key_{each("size", "length", "type", "file", "path", "dir")}")
+  expect not is_marked([], "db", each("PASSIVE", "Keyboard", "passé", "bypass_cache"))
+  expect is_marked([], "db", each("bypass_key", "passOLD", "PWOld", "pass_profile"))
 }
 
 test "a pattern marks a key anywhere, or in one section and in DEFAULT" {
