@@ -65,6 +65,22 @@ test "a password isn't shared or reported for a slight change in its name" {
   expect factored.report.contains("There are no rare deviations.")
 }
 
+// Each is a secret inside a value, under no marked key of its own.
+const nested: List<Text> = [
+  "mysql://u:[REDACTED]@db",
+  "mysqldump --password [REDACTED] shop",
+  `{'pwd':'[REDACTED]'}`,
+  "['password' => '[REDACTED]']",
+  "<password>[REDACTED]</password>",
+  "Server=db;Password=[REDACTED];Port=1",
+]
+
+test "a password inside a value isn't reported, and nor is its copy" {
+  with_secret = parsed("[db]\na=1\nb=1\nx={nested[each(0..nested.size)]}\nnote=[REDACTED]")
+  customers = customers_with([with_secret] + List.filled(3, parsed("[db]\na=1\nb=1")))
+  expect factor(customers, []).report.contains("There are no rare deviations.")
+}
+
 test "a customer like no other has no profile" {
   factored = factor(fleet([(2, "[s] a=1"), (1, "[t] b=1")]), [])
   expect json.encode(factored.records[2]) == `{"encoding":"utf8","exceptions":{"t":{"b":"1"}}}`
