@@ -63,3 +63,46 @@ test "a value with only harmless settings inside it stays" {
   customers = [Customer.parse("anna", "[php]\nflags=a=1;b=2\n  memory_limit=128M")]
   expect redact(customers, [])[0].settings == customers[0].settings
 }
+
+// How a password, which SECRET stands for, may be written inside a value.
+table Nesting | text: Str {
+  url         | "mysql://u:SECRET@db/shop"
+  no_user     | "redis://:[REDACTED]@b"
+  second_url  | "https://a.example,ftp://u:SECRET@db"
+  option      | "dump --password SECRET shop"
+  quoted      | "dump -pwd 'SECRET'"
+  assigned    | "dump --password=SECRET"
+  in_list     | "Server=db;Pwd=SECRET;Port=1"
+  in_query    | "https://db/?token=SECRET&port=1"
+  json        | `{"pwd":"SECRET"}`
+  python      | `{'pwd':'SECRET'}`
+  php         | "['password' => 'SECRET']"
+  xml         | "<db><password type='plain'>SECRET</password></db>"
+}
+
+const punctuation = `!#$%&()*+,-./:;?@[]^_{|}~`
+
+test "a password inside a value is left out with its copies, whatever it contains" (
+  marks: [u8?; 2],
+  is_indented: Bool,
+) {
+  inner = marks.filter_map(mark => mark.map(n => "{Char(punctuation[n % punctuation.size])}"))
+  secret = "So{inner.join("m")}mer20"
+  value =
+    (if is_indented { "u\n  " } else { "" }) + each(Nesting.all).text.replace("SECRET", secret)
+  customers = [Customer.parse("anna", "[db]\nx={value}\nnote={secret}\nhost=db")]
+  expect redact(customers, [])[0].settings == parsed("[db]\nhost=db")
+}
+
+test "a URL, a command or a tag with no password stays" {
+  value = each(
+    "https://db:8443/?mail=info@a.example",
+    "https://db/a:b@c",
+    "ssh://git@db:22",
+    "ftp://u:@db",
+    "dump --user u --ask-pass --quick",
+    "Jockey <jockey@a.example>",
+  )
+  customers = [Customer.parse("anna", "[db]\nx={value}")]
+  expect redact(customers, [])[0].settings == customers[0].settings
+}
