@@ -34,7 +34,7 @@ Secrets
 - A short word such as `pass` or `key` marks a key if it ends any word in it, as in `dbpass_old`. That leaves out a key that only describes a secret, such as `key_size` or `key_file`, and the `bypass_` that begins a switch.
 - A `--secret` pattern that matches no setting, or names a section that no file has, is an error, since it's probably misspelled.
 - `SECTION:KEY` also marks that key in `[DEFAULT]`, from which the section would inherit it.
-- A value is treated as secret if a marked setting is written inside it: on an indented line, or as in `host=db;password=…`, `--password=…` or `"password": "…"`.
+- A value is treated as secret if a marked setting is written inside it: on an indented line, or as in `host=db;password=…`, `--password …`, `"password": "…"`, `password => …` or `<password>…</password>`. So is a URL that has a password.
 - An indented `[header]` marks the settings below it as a real one would, though configparser keeps them in the section above.
 - A key or a value that contains any customer's secret is treated as secret too. The report counts such values, but not such keys.
 - A secret is searched for whole, line by line, by the items between its commas, and without its quotes or a comment. A comment starts at `;`, `#`, a tab, or a space and `//` or `(`.

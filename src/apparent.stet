@@ -6,7 +6,11 @@ import ./config { Config }
 pub data Setting { section: Text, key: Text, value: Text, source: (Text, Text) }
 
 const delimiters = ascii_set("=:")
+const spaces = ascii_set(" \t")
 const separators = ascii_set(" \t;,&?#\"'(\{})")
+
+// A password with more parts between @ signs is found by its beginning.
+const max_url_parts = 8
 
 fn header_in(line: Str) -> Str? {
   (name, some(_)) = (try line.strip_prefix("[")).cut_last(']') else return none
@@ -24,16 +28,80 @@ pub fn quoted_start(text: Str) -> Str? {
   (try text.strip_prefix("'")).cut('\'').0
 }
 
-// Finds `a=1;b=2`, `--a=1`, `a: 1` and `"a":1`. Other colons are those of URLs, ports and times.
-fn settings_within(line: Str) -> List<(Text, Text)> {
-  uniform = line.replace(": ", "=").replace("\":", "=")
+// Finds `a=1;b=2`, `--a=1`, `a => 1`, `a: 1` and `"a":1`. Other colons are those of URLs, ports and
+// times.
+fn assignments_in(line: Str) -> List<(Text, Text)> {
+  uniform = line.replace("=>", "=").replace(": ", "=").replace("\":", "=").replace("':", "=")
   pieces = uniform.split('=').list()
-  List.filled_by(pieces.size - 1, i => {
-    words = pieces[i].trim_chars(separators).split_in(separators)
-    rest = pieces[i + 1].trim()
-    value = quoted_start(rest) else rest.split_in(separators)[0]
-    (copy words[words.size - 1].trim_chars("-"), copy value)
-  })
+  var found = List<(Text, Text)>()
+  for i in 1..pieces.size {
+    words = pieces[i - 1].trim_chars(separators).split_in(separators)
+    key = words[words.size - 1].trim_chars("-")
+    for value in values_at(pieces[i].trim(), ends_with_key: i + 1 < pieces.size) {
+      found.push((key, value))
+    }
+  }
+
+  found
+}
+
+// Punctuation may end a value or be part of it, so this returns both the shortest and the longest.
+fn values_at(text: Str, ends_with_key: Bool) -> List<Text> {
+  if quoted_start(text) is some(quoted) { return [quoted] }
+  words = text.split_in(separators)
+  next_key = if ends_with_key { words[words.size - 1] } else { "" }
+  longest = text.trim_suffix(next_key).split_in(spaces)[0].trim_chars(separators)
+  if longest.size > words[0].size { [words[0], longest] } else { [words[0]] }
+}
+
+// Finds `--a 1`.
+fn options_in(line: Str) -> List<(Text, Text)> {
+  var found = List<(Text, Text)>()
+  for option in " {line}".split_text(" -")[1..] {
+    (name, some(rest)) = option.cut(' ') else continue
+    if name.has('=') or rest.is_blank() { continue }
+    value = quoted_start(rest.trim()) else rest.trim().split_in(spaces)[0]
+    found.push((name.trim_chars("-"), value))
+  }
+
+  found
+}
+
+// Finds `<a>1</a>`.
+fn elements_in(line: Str) -> List<(Text, Text)> {
+  pieces = line.split_text("</")
+  var found = List<(Text, Text)>()
+  for i in 1..pieces.size {
+    (name, some(_)) = pieces[i].cut('>') else continue
+    (_, some(value)) = pieces[i - 1].cut_last('>') else continue
+    found.push((name, value))
+  }
+
+  found
+}
+
+// Finds `scheme://user:1@host`. If a URL is a line of its own, configparser takes its scheme for
+// the key, so a value may begin with the slashes.
+fn url_passwords_in(line: Str) -> List<(Text, Text)> {
+  var found = List<(Text, Text)>()
+  for url in ":{line}".split_text("://")[1..] {
+    (user, some(rest)) = url.split_in(spaces)[0].cut(':') else continue
+    is_port = rest.cut('/') is (number, some(_)) and number.parse_digits(10) is not none
+    if user.has('/') or is_port { continue }
+
+    // An @ may also be in the password, or after the host, so any of them may end the password.
+    parts = rest.split('@').list()
+    for count in 1..min(parts.size, max_url_parts) {
+      password = parts[..count].join("@")
+      if not password.is_empty() { found.push(("password", password)) }
+    }
+  }
+
+  found
+}
+
+fn settings_within(line: Str) -> List<(Text, Text)> {
+  assignments_in(line) + options_in(line) + elements_in(line) + url_passwords_in(line)
 }
 
 // `header` is the last one that a person has seen, which may have been indented into a value.

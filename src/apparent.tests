@@ -18,11 +18,16 @@ test "a line may hold several settings" {
     "a=1;b=2",
     "a = 1, b = '2'",
     "run --a=1 --b=2 now",
-    "https://host:443/?a=1&b=2#top",
+    "https://host:443/?a=1&b=2",
     `{"a":1, "b": "2"}`,
     "a: 1 ; b: 2",
   )
   expect seen_in("[s]\nx={value}")[1..] == ["[s] a=1", "[s] b=2"]
+}
+
+test "punctuation may end a value, or be part of it" {
+  expect seen_in("[s]\nx=https://host:443/?a=1&b=2#top")[1..]
+    == ["[s] a=1", "[s] b=2", "[s] b=2#top"]
 }
 
 test "an ordinary value holds no setting and no header" {

@@ -90,8 +90,13 @@ test "a password inside a value is left out with its copies, whatever it contain
   secret = "So{inner.join("m")}mer20"
   value =
     (if is_indented { "u\n  " } else { "" }) + each(Nesting.all).text.replace("SECRET", secret)
-  customers = [Customer.parse("anna", "[db]\nx={value}\nnote={secret}\nhost=db")]
+  customers = [Customer.parse("anna", "[db]\nhost=db\nx={value}\nnote={secret}")]
   expect redact(customers, [])[0].settings == parsed("[db]\nhost=db")
+}
+
+test "a URL's password is found although there's an @ in it and another after the host" {
+  customers = [Customer.parse("anna", "[db]\nx=redis://:[REDACTED]@b\nnote=So@mer20")]
+  expect redact(customers, [])[0].settings == parsed("[db]")
 }
 
 test "a URL, a command or a tag with no password stays" {
