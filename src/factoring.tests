@@ -43,6 +43,9 @@ const copies: List<(Text, Text)> = [
   ("password=Som%%mer", "note=Som%mer"),
   ("password=4711", "url=mysql://u:4711@db"),
   ("token=Sommer2020", "Sommer2020=admin"),
+  ("password=Sommer2020", "note=sommer2020"),
+  ("password=Sommer2020", "header=Basic dTpTb21tZXIyMDIw"),
+  ("password=Sommer 2020", "url=https://db/?p=Sommer+2020"),
 ]
 
 test "however a secret is written, no copy is shared or reported" {
@@ -79,6 +82,18 @@ test "a password inside a value isn't reported, and nor is its copy" {
   with_secret = parsed("[db]\na=1\nb=1\nx={nested[each(0..nested.size)]}\nnote=[REDACTED]")
   customers = customers_with([with_secret] + List.filled(3, parsed("[db]\na=1\nb=1")))
   expect factor(customers, []).report.contains("There are no rare deviations.")
+}
+
+test "a profile doesn't spell out a password once its blank is filled in" {
+  factored = factor(
+    fleet([
+      (1, "[s] a=1 b=1 password=c0-2020! start=c0-2020!"),
+      (1, "[s] a=1 b=1 start=c1-2020!"),
+      (1, "[s] a=1 b=1 start=c2-2020!"),
+    ]),
+    [],
+  )
+  expect factored.profiles[0].templates == parsed("[s]\na=1\nb=1")
 }
 
 test "a customer like no other has no profile" {
