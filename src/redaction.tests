@@ -1,3 +1,5 @@
+import codec
+import unicode
 import ./samples { parsed }
 import ./secrets { marks_anything }
 
@@ -110,4 +112,28 @@ test "a URL, a command or a tag with no password stays" {
   )
   customers = [Customer.parse("anna", "[db]\nx={value}")]
   expect redact(customers, [])[0].settings == customers[0].settings
+}
+
+type Disguise = upper_case | lower_case | in_form | base64 | base64_url | other_account
+
+// It's in bert's file, and the secret is anna's.
+fn disguised(text: Str, disguise: Disguise) -> Text {
+  match disguise {
+    :upper_case => unicode.upper(text)
+    :lower_case => unicode.lower(text)
+    :in_form => text.percent_encode().replace("%20", "+")
+    :base64 => "Basic {codec.base64(text)}"
+    :base64_url => "https://db/?p={codec.base64_url(text)}&a=1"
+    :other_account => text.replace("anna", "bert")
+  }
+}
+
+const syllables: List<Text> = ["anna", "Som", "mer", "Grüß", " 20", "+", "?", "~", ">"]
+
+test "a copy that anyone could read is withheld" (drawn: List<u8>, before: u8, after: u8) {
+  secret = "Xyz{drawn.map(n => copy syllables[n % syllables.size]).join("")}789"
+  copied = disguised("u".repeat(before % 4) + secret + "!".repeat(after % 4), each(Disguise.all))
+  anna = Customer.parse("anna", "[db]\npassword={secret}")
+  bert = Customer.parse("bert", "[db]\nnote={copied}\nhost=database.example")
+  expect redact([anna, bert], [])[1].settings == parsed("[db]\nhost=database.example")
 }
