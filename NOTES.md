@@ -39,6 +39,7 @@ Secrets
 - A key or a value that contains any customer's secret is treated as secret too. The report counts such values, but not such keys.
 - A secret is searched for whole, line by line, by the items between its commas, and without its quotes or a comment. A comment starts at `;`, `#`, a tab, or a space and `//` or `(`.
 - The search sees through `%21`, `%%` and backslashes, in the secret and in the copy.
+- A copy may also be in another case, in base64, have `+` for a space, or have its own customer's account name in place of the owner's.
 - A secret of 4 or 5 bytes, the owner's account name, or a switch word such as `enabled` is searched for only as a URL's password, `:SECRET@`. A shorter one isn't searched for.
 - Section names and account names are never secret.
 

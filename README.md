@@ -79,7 +79,7 @@ which isn't proved. It's also checked that no two files of the output have the s
 - That the groups, blanks and deviations are the useful ones, and the exception lists short.
 - That the output never replaces a folder, and is whole or missing after a crash or a disk error.
 
-**Not found at all:** a copy in another case or in base64, a part of a secret, and a password that's
+**Not found at all:** a copy in hex or with HTML's escapes, a part of a secret, and a password that's
 neither under a marked name nor in a URL, as in `mysql -pSECRET`. Mark such a setting with `--secret`.
 
 NOTES.md has the open questions and the finer rules.

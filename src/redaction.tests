@@ -34,6 +34,11 @@ test "a short value, a switch or the account name doesn't hide other settings" {
   expect redact(customers, [])[0].settings == parsed("[db]\nother={value}")
 }
 
+test "a password that's the account name in another case doesn't hide the account's values" {
+  customers = [Customer.parse("mueller", "[db]\npassword=Mueller\nroot=/srv/mueller")]
+  expect redact(customers, [])[0].settings == parsed("[db]\nroot=/srv/mueller")
+}
+
 test "a value with a marked setting inside it is withheld, however short that is" {
   value = each(
     "u\n  password=x",

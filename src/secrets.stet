@@ -126,9 +126,15 @@ fn giveaways_of(value: Str, account: Str) -> List<Text> {
   claim every text in result { text.size >= min_searched_bytes }
   claim if is_distinctive(value, account) { result.has(value) }
 
-  spellings.of(value)
-    .map(secret => if is_distinctive(secret, account) { copy secret } else { ":{secret}@" })
-    .filter(text => text.size >= min_searched_bytes)
+  written = spellings.of(value)
+  exact =
+    written.map(secret => if is_distinctive(secret, account) { copy secret } else { ":{secret}@" })
+  similar = written
+    .filter(
+      secret => is_distinctive(secret, account) and not unicode.equals_no_case(secret, account)
+    )
+    .flat_map(secret => spellings.likenesses_of(secret, account))
+  (exact + similar).filter(text => text.size >= min_searched_bytes)
 }
 
 fn giveaways_among(marked: [Setting], account: Str) -> List<Text> {
@@ -209,8 +215,10 @@ pub spec fn Secrets.are_absent_from(self, section: Text, key: Text, value: Text)
   not is_marked(@patterns, section, key) and not @occur_in(key) and not @occur_in(value)
 }
 
-fn Secrets.are_revealed_by(self, text: Str) -> Bool {
-  @giveaways.finds_any_in(text) or @giveaways.finds_any_in(spellings.unescaped(text))
+fn Secrets.are_revealed_by(self, text: Str, account: Str) -> Bool {
+  @giveaways.finds_any_in(text)
+    or spellings.readings_of(text).any(reading => @giveaways.finds_any_in(reading))
+    or spellings.likenesses_of(text, account).any(likeness => @giveaways.finds_any_in(likeness))
 }
 
 // Nothing is shown of a secret setting. A withheld one has a harmless key, and is only counted.
@@ -220,8 +228,8 @@ pub fn Secrets.verdict(self, account: Text, section: Text, key: Text, value: Tex
   claim result is :secret or not (is_marked(@patterns, section, key) or @occur_in(key))
   claim if result is :public { @are_absent_from(section, key, value) }
 
-  if is_marked(@patterns, section, key) or @are_revealed_by(key) { return :secret }
-  if @sources.has((account, (section, key))) or @are_revealed_by(value) {
+  if is_marked(@patterns, section, key) or @are_revealed_by(key, account) { return :secret }
+  if @sources.has((account, (section, key))) or @are_revealed_by(value, account) {
     :withheld
   } else {
     :public

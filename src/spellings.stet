@@ -1,6 +1,7 @@
 // A secret's value isn't always the text that gets copied. configparser keeps quotes, comments and
 // indented lines as part of it, and a copy may be escaped.
 import codec
+import unicode
 import ./apparent { quoted_start }
 
 const quotes = ascii_set("\"' \t")
@@ -24,6 +25,34 @@ pub fn unescaped(text: Str) -> Text {
 
   // An older URL has its umlauts in Latin-1.
   if plain.utf8() is some(valid) { valid } else { plain.map(byte => "{Char(byte)}").join("") }
+}
+
+const outside_base64 =
+  ascii_set_where(c => c is not 'a'..='z' | 'A'..='Z' | '0'..='9' | '+' | '/' | '-' | '_')
+
+// Base64 may follow other letters, so each word is decoded from each of its first four.
+fn from_base64_within(text: Str) -> List<Text> {
+  var found = List<Text>()
+  for word in text.split_in(outside_base64) {
+    for start in 0..min(word.size, 4) {
+      digits = word.bytes[start..]
+      whole = if digits.size % 4 == 1 { digits[..digits.size - 1] } else { digits }
+      if codec.from_base64(whole) is some(decoded) { found.push(decoded.utf8_lossy()) }
+    }
+  }
+
+  found
+}
+
+// Returns what someone could make of a text that may be a copy.
+pub fn readings_of(text: Str) -> List<Text> {
+  [unescaped(text), unescaped(text.replace("+", " "))] + from_base64_within(text)
+}
+
+// Two texts that differ only in case, or in whose account name they have, share one of these.
+pub fn likenesses_of(text: Str, account: Str) -> List<Text> {
+  folded = unicode.fold_full(text)
+  [folded, folded.replace(unicode.fold_full(account), `{account}`)]
 }
 
 // Returns the value, and each part of it that may be the secret itself.
