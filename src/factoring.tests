@@ -96,6 +96,21 @@ test "a profile doesn't spell out a password once its blank is filled in" {
   expect factored.profiles[0].templates == parsed("[s]\na=1\nb=1")
 }
 
+test "a section whose name holds a secret isn't shared or reported" {
+  secret = each(
+    "password=Sommer2020\n[ftp Sommer2020]\nx=1",
+    "[ftp://u:Sommer2020@db]\nx=1",
+    "note=Sommer2020\n[ftp pw=Sommer2020]",
+    "[token Sommer2020]",
+  )
+  plain = parsed("[db]\na=1\nb=1")
+  holders = each(4, 1)
+  files = List.filled(holders, parsed("[db]\na=1\nb=1\n{secret}")) + List.filled(4 - holders, plain)
+  factored = factor(customers_with(files), [])
+  expect factored.profiles.map(profile => copy profile.templates) == [plain]
+  expect factored.report.contains("There are no rare deviations.")
+}
+
 test "a customer like no other has no profile" {
   factored = factor(fleet([(2, "[s] a=1"), (1, "[t] b=1")]), [])
   expect json.encode(factored.records[2]) == `{"encoding":"utf8","exceptions":{"t":{"b":"1"}}}`
