@@ -74,10 +74,10 @@ fn publish(customers: [Redacted], rare: Percent) -> (List<Profile>, Text) uses n
   (shared, text)
 }
 
-// Each template stands for a customer's value, and neither that nor its key has a secret in it.
+// Each template stands for a customer's value. No secret is in that, its key or a section's name.
 spec fn shares_no_secret(templates: Config, customers: [Customer], patterns: [Text]) -> Bool {
   every name, section in templates {
-    every key, template in section {
+    quotes_no_secret(name, customers, patterns) and every key, template in section {
       quotes_no_secret(key, customers, patterns) and any customer in customers {
         customer.settings.has(name)
           and customer.settings[name].get(key) is some(value)

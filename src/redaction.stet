@@ -20,8 +20,8 @@ pub spec fn has_none_marked(settings: Config, patterns: [Text]) -> Bool {
 }
 
 pub spec fn has_no_copies(settings: Config, customers: [Customer], patterns: [Text]) -> Bool {
-  every _, section in settings {
-    every key, value in section {
+  every name, section in settings {
+    quotes_no_secret(name, customers, patterns) and every key, value in section {
       quotes_no_secret(key, customers, patterns) and quotes_no_secret(value, customers, patterns)
     }
   }
