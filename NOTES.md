@@ -41,7 +41,7 @@ Secrets
 - The search sees through `%21`, `%%` and backslashes, in the secret and in the copy.
 - A copy may also be in another case, in base64, have `+` for a space, or have its own customer's account name in place of the owner's.
 - A secret of 4 or 5 bytes, the owner's account name, or a switch word such as `enabled` is searched for only as a URL's password, `:SECRET@`. A shorter one isn't searched for.
-- Section names and account names are never secret.
+- A section is left out whole if its name has a built-in word, a marked setting or a copy of a secret in it. Account names are never secret.
 
 Profiles
 - Two groups are merged if that saves lines, and they have at least half of their usual settings in common.

@@ -58,9 +58,9 @@ values, but not its comments, spacing or order.
   proof ends at `write_file`, whose one line hands the bytes to the library.
 - **A failed check** exits with 4, and nothing unchecked is saved.
 - **No profile has a marked setting, or an exact copy of one.** Each of its values is a template of
-  some customer's value, and neither that value nor its key contains the value of anyone's marked
-  setting. That leaves out a secret that's under 6 bytes, its owner's account name, or a switch word
-  such as `enabled`. Section names and account names aren't searched.
+  some customer's value. No such value, no key and no section's name contains the value of anyone's
+  marked setting. That leaves out a secret that's under 6 bytes, its owner's account name, or a switch
+  word such as `enabled`. Account names aren't searched.
 - **The report is made without the secrets.** It depends only on `--rare` and on what's left once
   those settings and copies are taken out. That includes which keys held a copy, so that it can
   count them.

@@ -2,8 +2,10 @@
 // an indented line for more of the value above, and doesn't look inside `host=db;password=…`.
 import ./config { Config }
 
-// `source` is the section and key under which configparser has this text.
-pub data Setting { section: Text, key: Text, value: Text, source: (Text, Text) }
+// The section and key under which configparser has a text. The key is none for the section's name.
+pub type Source = (Text, Text?)
+
+pub data Setting { section: Text, key: Text, value: Text, source: Source }
 
 const delimiters = ascii_set("=:")
 const spaces = ascii_set(" \t")
@@ -104,8 +106,13 @@ fn settings_within(line: Str) -> List<(Text, Text)> {
   assignments_in(line) + options_in(line) + elements_in(line) + url_passwords_in(line)
 }
 
+fn inside_header(name: Text) -> List<Setting> {
+  settings_within(name)
+    .map(((key, value)) => Setting { section: name, key, value, source: (name, none) })
+}
+
 // `header` is the last one that a person has seen, which may have been indented into a value.
-fn inside_value(value: Str, source: (Text, Text), edit header: Text) -> List<Setting> {
+fn inside_value(value: Str, source: Source, edit header: Text) -> List<Setting> {
   var found = List<Setting>()
   for number, line in value.lines() {
     var pairs = settings_within(line)
@@ -136,6 +143,7 @@ pub fn settings_of(settings: Config) -> List<Setting> {
 
   var found = List<Setting>()
   for name, section in settings {
+    found.append(inside_header(name))
     var header = copy name
     for key, value in section {
       found.push(Setting { section: header, key, value, source: (name, key) })

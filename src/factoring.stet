@@ -62,9 +62,10 @@ fn publish(customers: [Redacted], rare: Percent) -> (List<Profile>, Text) uses n
   claim profiles.have_distinct_names(result.0)
   claim every profile in result.0 {
     every name, section in profile.templates {
-      every key, template in section {
-        any customer in customers { blanks.is_template_of(customer, name, key, template) }
-      }
+      (any customer in customers { customer.settings.has(name) })
+        and every key, template in section {
+          any customer in customers { blanks.is_template_of(customer, name, key, template) }
+        }
     }
   }
 
@@ -111,7 +112,15 @@ pub fn factor(
     publish(redaction.redact(customers, secret_patterns), rare),
   )
 
-  (shared, text) = publish(redaction.redact(customers, secret_patterns), rare)
+  redacted = redaction.redact(customers, secret_patterns)
+  prove every i, customer in redacted {
+    customer.account == customers[i].account and every name, section in customer.settings {
+      customers[i].settings.has(name)
+        and every key, value in section { customers[i].settings[name].get(key) == value }
+    }
+  }
+
+  (shared, text) = publish(redacted, rare)
   records = List.filled_by(customers.size, i => record_for(customers[i], i, shared))
   Factoring { profiles: shared, records, report: text }
 }

@@ -8,7 +8,7 @@ pub data Profile { name: Text, members: List<Size>, templates: Config }
 
 pub spec fn comes_from(templates: Config, outlines: [Outline]) -> Bool {
   every name, section in templates {
-    every key, template in section {
+    (any outline in outlines { outline.templates.has(name) }) and every key, template in section {
       any outline in outlines {
         outline.templates.has(name) and outline.templates[name].get(key) == template
       }

@@ -27,15 +27,18 @@ pub spec fn has_no_copies(settings: Config, customers: [Customer], patterns: [Te
   }
 }
 
-// It has the customer's sections, exactly the public settings, and only the keys of withheld ones.
+// It has exactly the customer's public sections and settings, and only the keys of withheld ones.
 pub spec fn Redacted.is_public_part(self, customer: Customer, known: Secrets) -> Bool {
   @account == customer.account
     and (every name, _ in @settings { customer.settings.has(name) })
     and (every name, section in customer.settings {
-      @settings.has(name) and is_public_section(@settings[name], @account, name, section, known)
+      @settings.has(name) != known.hides_section(@account, name)
+        and (not @settings.has(name)
+          or is_public_section(@settings[name], @account, name, section, known))
     })
     and every place in @withheld {
-      customer.settings.get(place.0) is some(section)
+      @settings.has(place.0)
+        and customer.settings.get(place.0) is some(section)
         and is_withheld(place, @account, section, known)
     }
 }
@@ -90,11 +93,13 @@ fn redact_section(
 fn redact_one(customer: Customer, known: Secrets) -> Redacted {
   claim result.is_public_part(customer, known)
   claim every name, section in result.settings {
-    every key, value in section { known.are_absent_from(name, key, value) }
+    not known.occur_in(name)
+      and every key, value in section { known.are_absent_from(name, key, value) }
   }
 
   var settings: Config = Map(), withheld = Set<(Text, Text)>()
   for name, section in customer.settings {
+    if known.hides_section(customer.account, name) { continue }
     settings[name] = redact_section(customer.account, name, section, known, edit withheld)
   }
 

@@ -1,7 +1,7 @@
 // Decides which settings are secret, and which others would give a secret away.
 import glob
 import unicode
-import ./apparent { Setting }
+import ./apparent { Setting, Source }
 import ./customer { Customer }
 import ./search { Search }
 import ./spellings
@@ -166,8 +166,8 @@ pub type Secrets {
   pub readonly patterns: List<Text>,
   pub readonly giveaways: Search,
 
-  // The account, section and key of each value in which a person would see a marked setting.
-  sources: Set<(Text, (Text, Text))>,
+  // The account and the source of each text in which a person would see a marked setting.
+  sources: Set<(Text, Source)>,
 }
 
 // The text doesn't contain the value of anyone's marked setting. That leaves out other spellings,
@@ -195,7 +195,7 @@ pub fn Secrets.new(customers: [Customer], patterns: [Text]) -> Secrets {
   claim result.patterns == patterns
   claim result.cover(customers)
 
-  var giveaways = List<Text>(), sources = Set<(Text, (Text, Text))>()
+  var giveaways = List<Text>(), sources = Set<(Text, Source)>()
   for done, customer in customers {
     invariant every i in 0..done { lists_secrets_of(giveaways, customers[i], patterns) }
 
@@ -207,7 +207,7 @@ pub fn Secrets.new(customers: [Customer], patterns: [Text]) -> Secrets {
   Secrets { patterns, giveaways: Search(giveaways), sources }
 }
 
-spec fn Secrets.occur_in(self, text: Text) -> Bool {
+pub spec fn Secrets.occur_in(self, text: Text) -> Bool {
   any giveaway in @giveaways.texts { text.contains(giveaway) }
 }
 
@@ -219,6 +219,13 @@ fn Secrets.are_revealed_by(self, text: Str, account: Str) -> Bool {
   @giveaways.finds_any_in(text)
     or spellings.readings_of(text).any(reading => @giveaways.finds_any_in(reading))
     or spellings.likenesses_of(text, account).any(likeness => @giveaways.finds_any_in(likeness))
+}
+
+// Nothing is shown of such a section, not even its name.
+pub fn Secrets.hides_section(self, account: Text, name: Text) -> Bool {
+  claim result or not @occur_in(name)
+
+  has_secret_word(name) or @sources.has((account, (name, none))) or @are_revealed_by(name, account)
 }
 
 // Nothing is shown of a secret setting. A withheld one has a harmless key, and is only counted.
