@@ -64,6 +64,12 @@ test "a password that's indented under another key isn't reported" {
   ]
 }
 
+test "the report says so if a setting was left out for its name" {
+  hidden = each("domain_debug=on", "[domain] debug=on")
+  customers = fleet([(1, "[s] a=1 b=1 cache_key=domain {hidden}"), (3, "[s] a=1 b=1")])
+  expect report_on(customers).ends_with("Other values left out for containing a secret: 1\n")
+}
+
 test "whether a secret is there, and what it is, changes neither profiles nor report" (
   common: List<Line>,
   files: List<(List<Line>, u8?)>,
