@@ -85,3 +85,27 @@ test "whether a secret is there, and what it is, changes neither profiles nor re
   second = factoring.factor(with_pins, ["pin"])
   expect first.profiles == second.profiles and first.report == second.report
 }
+
+test "every unmarked setting is either compared or counted" (files: List<List<Line>>) {
+  var customers = customers_with(files.map(lines => config_of(lines)))
+
+  // These are in a section's name, a key and a value of the samples.
+  tokens = each("a] [ü", "max größe", "/srv/anna", "a] [ü,max größe,/srv/anna")
+  customers.push(Customer.parse("owner", "[s]\ntokens={tokens}"))
+
+  var missing = 0
+  for i, outline in samples.outlines_of(customers) {
+    for name, section in customers[i].settings {
+      missing += section.count((key, _) => {
+        key != "password" and key != "tokens" and outline.templates.get(name)?.get(key) is none
+      })
+    }
+  }
+
+  expect report_on(customers).lines().last()
+    == if missing > 0 {
+      "Other values left out for containing a secret: {missing}"
+    } else {
+      "Secret settings weren't compared."
+    }
+}
