@@ -36,7 +36,7 @@ Secrets
 - `SECTION:KEY` also marks that key in `[DEFAULT]`, from which the section would inherit it.
 - A value is treated as secret if a marked setting is written inside it: on an indented line, or as in `host=db;password=…`, `--password …`, `"password": "…"`, `password => …` or `<password>…</password>`. So is a URL that has a password.
 - An indented `[header]` marks the settings below it as a real one would, though configparser keeps them in the section above.
-- A key or a value that contains any customer's secret is treated as secret too. The report counts such values, but not such keys.
+- A key or a value that contains any customer's secret is treated as secret too. The report counts every unmarked setting that's left out.
 - A secret is searched for whole, line by line, by the items between its commas, and without its quotes or a comment. A comment starts at `;`, `#`, a tab, or a space and `//` or `(`.
 - The search sees through `%21`, `%%` and backslashes, in the secret and in the copy.
 - A copy may also be in another case, in base64, have `+` for a space, or have its own customer's account name in place of the owner's.

@@ -62,8 +62,8 @@ values, but not its comments, spacing or order.
   marked setting. That leaves out a secret that's under 6 bytes, its owner's account name, or a switch
   word such as `enabled`. Account names aren't searched.
 - **The report is made without the secrets.** It depends only on `--rare` and on what's left once
-  those settings and copies are taken out. That includes which keys held a copy, so that it can
-  count them.
+  those settings and copies are taken out. That includes which harmless keys held a copy, and how
+  many unmarked settings were taken out.
 - The program changes no file except by saving its output folder.
 
 **Checked on every run,** before anything is saved: each file is regenerated from the very JSON that

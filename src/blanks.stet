@@ -83,6 +83,7 @@ pub type Outline {
   pub readonly account: Text,
   pub readonly templates: Config,
   pub readonly withheld: Set<(Text, Text)>,
+  pub readonly left_out: Int,
 }
 
 pub spec fn is_template_of(customer: Redacted, section: Text, key: Text, template: Text) -> Bool {
@@ -111,7 +112,12 @@ fn outline_of(customer: Redacted, votes: Votes) -> Outline {
     templates[name] = blanked
   }
 
-  Outline { account: customer.account, templates, withheld: customer.withheld }
+  Outline {
+    account: customer.account,
+    templates,
+    withheld: customer.withheld,
+    left_out: customer.left_out,
+  }
 }
 
 pub fn recognize(customers: [Redacted]) -> List<Outline> {

@@ -11,6 +11,20 @@ pub type Redacted {
   // The sections and keys of settings that aren't marked, but were left out for containing a
   // secret.
   pub readonly withheld: Set<(Text, Text)>,
+
+  // This also counts those whose key or section can't be shown.
+  pub readonly left_out: Int,
+}
+
+fn count_left_out(whole: Config, kept: Config, patterns: [Text]) -> Int {
+  var count = 0
+  for name, section in whole {
+    for key, _ in section {
+      if kept.get(name)?.get(key) is none and not is_marked(patterns, name, key) { count += 1 }
+    }
+  }
+
+  count
 }
 
 pub spec fn has_none_marked(settings: Config, patterns: [Text]) -> Bool {
@@ -92,6 +106,7 @@ fn redact_section(
 
 fn redact_one(customer: Customer, known: Secrets) -> Redacted {
   claim result.is_public_part(customer, known)
+  claim result.left_out == count_left_out(customer.settings, result.settings, known.patterns)
   claim every name, section in result.settings {
     not known.occur_in(name)
       and every key, value in section { known.are_absent_from(name, key, value) }
@@ -103,13 +118,19 @@ fn redact_one(customer: Customer, known: Secrets) -> Redacted {
     settings[name] = redact_section(customer.account, name, section, known, edit withheld)
   }
 
-  Redacted { account: customer.account, settings, withheld }
+  left_out = count_left_out(customer.settings, settings, known.patterns)
+  Redacted { account: customer.account, settings, withheld, left_out }
 }
 
 pub fn redact(customers: [Customer], patterns: [Text]) -> List<Redacted> {
   claim result.size == customers.size
   claim every i, customer in customers {
     result[i].is_public_part(customer, Secrets(customers, patterns))
+  }
+
+  // The count can tell the report nothing else about a secret.
+  claim every i, customer in customers {
+    result[i].left_out == count_left_out(customer.settings, result[i].settings, patterns)
   }
 
   // What's left has no marked setting, and no copy of anyone's.

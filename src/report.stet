@@ -74,9 +74,9 @@ fn deviation_lines(outlines: [Outline], shared: [Profile], percent: Percent) -> 
 pub fn write(outlines: [Outline], shared: [Profile], percent: Percent) -> Text uses nothing {
   var lines = profile_lines(outlines, shared) + [""] + deviation_lines(outlines, shared, percent)
   lines.append(["", "Secret settings weren't compared."])
-  withheld = outlines.sum(outline => outline.withheld.size)
-  if withheld > 0 {
-    lines.push("Other values left out for containing a secret: {withheld}")
+  left_out = outlines.sum(outline => outline.left_out)
+  if left_out > 0 {
+    lines.push("Other values left out for containing a secret: {left_out}")
   }
 
   lines.map(line => "{printf.replace_control_chars(line)}\n").join("")

@@ -228,7 +228,7 @@ pub fn Secrets.hides_section(self, account: Text, name: Text) -> Bool {
   has_secret_word(name) or @sources.has((account, (name, none))) or @are_revealed_by(name, account)
 }
 
-// Nothing is shown of a secret setting. A withheld one has a harmless key, and is only counted.
+// Nothing is shown of a secret setting. A withheld one has a harmless key.
 pub type Verdict = public | withheld | secret
 
 pub fn Secrets.verdict(self, account: Text, section: Text, key: Text, value: Text) -> Verdict {
