@@ -44,6 +44,18 @@ test "a copied fix is listed once, after the rarer ones" {
     ]
 }
 
+test "a rare fix is reported even if its copies have a profile of their own" {
+  expect report_on(fleet([(6, "[s] a=2 b=1 c=1"), (114, "[s] a=1 b=1 c=1")])).lines()[..7] == [
+    "Profiles",
+    "  profile-1: 114 customers",
+    "  profile-2: 6 customers",
+    "",
+    "Rare deviations, which may be forgotten temporary fixes",
+    "  c0, c1, c2, c3, c4, c5 (profile-2, compared with profile-1)",
+    `    [s] a is "2" (6 of 120), but usually "1" (114)`,
+  ]
+}
+
 test "an earlier customer's name that was left in a copy is reported" {
   expect report_on(fleet([(1, "[s] a=1 b=/c0"), (2, "[s] a=1 b=/c1")]))
     .contains(`[s] b is "/c1" (1 of 3), but usually "/{account}" (2)`)
