@@ -121,3 +121,38 @@ test "every unmarked setting is either compared or counted" (files: List<List<Li
       "Secret settings weren't compared."
     }
 }
+
+type Fix = changed | emptied | removed | added
+type Copies = Int where 1 <= it <= 6
+
+test "a rare fix is reported with all of its copies, however they're grouped" (
+  fixes: [Fix?; 3],
+  copies: Copies,
+) {
+  usual = "[s] a=1 b=1 c=1 d=1 e=1 k0=1 k1=1 k2=1"
+  var fixed = copy usual, expected = List<Text>()
+  for i, fix in fixes {
+    (line, finding) = match fix else continue {
+      :changed => ("k{i}=2", "k{i} is \"2\"")
+      :emptied => ("k{i}=", "k{i} is empty")
+      :removed => ("", "k{i} is absent")
+      :added => ("k{i}=1 new{i}=1", "new{i} is \"1\"")
+    }
+
+    fixed = fixed.replace("k{i}=1", line)
+    expected.push("{List.filled_by(copies, n => "c{n}").join(", ")} [s] {finding}")
+  }
+
+  // The others have two plans, and neither is a deviation from the other.
+  other_plan = "[s] a=2 b=2 c=2 d=1 e=1 k0=1 k1=1 k2=1"
+  customers = fleet([(copies, fixed), (18, usual), (20, other_plan)])
+  lines = factoring.factor(customers, [], 25).report.lines()
+  var found = List<Text>()
+  for i, line in lines {
+    if line.starts_with("    [") {
+      found.push("{lines[i - 1].cut('(').0.trim()} {line.cut('(').0.trim()}")
+    }
+  }
+
+  expect found.sorted() == expected.sorted()
+}
