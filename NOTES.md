@@ -51,6 +51,7 @@ Profiles
 - An account name isn't made a blank where other customers show that it's there by chance.
 
 The report
-- Customers are compared only within their group. The members of a profile of five or fewer are named, since it may itself be a copied fix.
+- Customers are compared within their group. A group is also compared with the most similar larger one, if they share half of their lines and it's rare (by `--rare`) among the two together.
+- The members of a profile of five or fewer are named, since it may itself be a copied fix.
 - A setting isn't reported if over a quarter of the group (rounded up) has rare values for it, as with a customer number.
 - An added or missing section is one deviation. Keys are compared only among those who have the section.

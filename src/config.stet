@@ -13,3 +13,13 @@ pub spec fn names_within(part: Config, whole: Config) -> Bool {
 
 // Counts the section headers and the settings.
 pub fn line_count(settings: Config) -> Int { settings.values().sum(section => 1 + section.size) }
+
+pub fn lines_in_common(first: Config, second: Config) -> Int {
+  var count = 0
+  for name, section in first {
+    other = second.get(name) else continue
+    count += 1 + section.count((key, value) => other.get(key) == value)
+  }
+
+  count
+}

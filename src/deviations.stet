@@ -1,5 +1,7 @@
 // Finds the settings in which a few members of a group differ from the rest.
 import ./blanks { Outline }
+import ./config { line_count, lines_in_common }
+import ./profiles { Profile }
 
 // A section is absent or present, and a key is absent or has a template.
 pub type State = absent | present | value(Text)
@@ -19,6 +21,10 @@ pub data Deviation {
 pub type Percent = Int where 0 <= it <= 25
 pub const default_percent: Percent = 5
 
+fn is_rare(holders: Int, compared: Int, percent: Percent) -> Bool {
+  holders <= max(1, compared * percent / 100)
+}
+
 // Takes the accounts that hold each state of one section or key.
 fn rare_among(
   holders: Map<State, List<Text>>,
@@ -29,7 +35,7 @@ fn rare_among(
   states = holders.entry_list()
   usual = states.max_by(state => state.value.size) else return []
   compared = states.sum(state => state.value.size)
-  rare = states.filter(state => state.value.size <= max(1, compared * percent / 100))
+  rare = states.filter(state => is_rare(state.value.size, compared, percent))
 
   // If many have a value of their own, as with a customer number, then none of them stands out.
   if rare.size == states.size or rare.sum(state => state.value.size) > compared.ceil_div(4) {
@@ -68,7 +74,7 @@ fn state_of(outline: Outline, section: Str, key: Text?) -> State? {
   if outline.withheld.has((section, name)) { none } else { :absent }
 }
 
-pub fn in_group(outlines: [Outline], members: [Size], percent: Percent) -> List<Deviation> {
+fn in_group(outlines: [Outline], members: [Size], percent: Percent) -> List<Deviation> {
   var found = List<Deviation>()
   for section, keys in names_in(outlines, members) {
     for key in [none] + keys.map(key => some(copy key)) {
@@ -79,6 +85,50 @@ pub fn in_group(outlines: [Outline], members: [Size], percent: Percent) -> List<
       }
 
       found.append(rare_among(holders, section, key, percent))
+    }
+  }
+
+  found
+}
+
+// Returns the candidate that differs from the profile in the fewest lines, if they're largely the
+// same.
+fn nearest(profile: Profile, candidates: [Profile]) -> Profile? {
+  size = line_count(profile.templates)
+  other = try candidates.min_by(candidate => {
+    line_count(candidate.templates) - 2 * lines_in_common(profile.templates, candidate.templates)
+  })
+
+  in_common = lines_in_common(profile.templates, other.templates)
+  if 2 * in_common >= max(size, line_count(other.templates)) { other } else { none }
+}
+
+// `base` is the larger profile whose members were compared too, if there was one.
+pub data Finding { profile: Text, base: Text?, deviation: Deviation }
+
+fn Deviation.subject(self) -> (Text, Text?, State) { (@section, @key, @state) }
+
+// A fix that was copied often enough gets a profile of its own, in which it's the usual setting. So
+// a profile that's rare beside a like one is compared with that too. The largest have to come
+// first.
+pub fn find(outlines: [Outline], shared: [Profile], percent: Percent) -> List<Finding> {
+  var found = List<Finding>(), bases = List<Profile>()
+  for profile in shared {
+    var own = in_group(outlines, profile.members, percent)
+    size = profile.members.size
+    if nearest(profile, bases) is some(base) and is_rare(size, size + base.members.size, percent) {
+      accounts = Set.of(profile.members.map(member => copy outlines[member].account))
+      for deviation in in_group(outlines, profile.members + base.members, percent) {
+        if not deviation.accounts.any(account => accounts.has(account)) { continue }
+        own.retain(other => other.subject() != deviation.subject())
+        found.push(Finding { profile: profile.name, base: base.name, deviation })
+      }
+    } else {
+      bases.push(profile)
+    }
+
+    for deviation in own {
+      found.push(Finding { profile: profile.name, base: none, deviation })
     }
   }
 

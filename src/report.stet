@@ -52,20 +52,15 @@ fn deviation_line(deviation: Deviation) -> Text {
 
 // The rarest come first, since a change that was copied many times is likelier to be meant.
 fn deviation_lines(outlines: [Outline], shared: [Profile], percent: Percent) -> List<Text> {
-  var found = List<(Text, Deviation)>()
-  for profile in shared {
-    for deviation in deviations.in_group(outlines, profile.members, percent) {
-      found.push((profile.name, deviation))
-    }
-  }
-
+  var found = deviations.find(outlines, shared, percent)
   if found.is_empty() { return ["There are no rare deviations."] }
-  found.sort_by(((_, deviation)) => deviation.accounts.size)
+  found.sort_by(finding => finding.deviation.accounts.size)
 
   var lines: List<Text> = ["Rare deviations, which may be forgotten temporary fixes"]
-  for (profile_name, deviation) in found {
-    lines.push("  {deviation.accounts.join(", ")} ({profile_name})")
-    lines.push(deviation_line(deviation))
+  for finding in found {
+    base = if finding.base is some(name) { ", compared with {name}" } else { "" }
+    lines.push("  {finding.deviation.accounts.join(", ")} ({finding.profile}{base})")
+    lines.push(deviation_line(finding.deviation))
   }
 
   lines

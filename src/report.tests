@@ -56,6 +56,21 @@ test "a rare fix is reported even if its copies have a profile of their own" {
   ]
 }
 
+test "a small profile's own deviation is listed once, and an unlike profile isn't compared" {
+  customers = fleet([
+    (1, "[s] a=2 b=2 c=1 d=1 e=3"),
+    (5, "[s] a=2 b=2 c=1 d=1 e=1"),
+    (2, "[s] v=1 w=1 x=1 y=1 z=1"),
+    (114, "[s] a=1 b=1 c=1 d=1 e=1"),
+  ])
+
+  expect report_on(customers).lines().filter(line => line.starts_with("    [")) == [
+    `    [s] e is "3" (1 of 120), but usually "1" (119)`,
+    `    [s] a is "2" (6 of 120), but usually "1" (114)`,
+    `    [s] b is "2" (6 of 120), but usually "1" (114)`,
+  ]
+}
+
 test "an earlier customer's name that was left in a copy is reported" {
   expect report_on(fleet([(1, "[s] a=1 b=/c0"), (2, "[s] a=1 b=/c1")]))
     .contains(`[s] b is "/c1" (1 of 3), but usually "/{account}" (2)`)
