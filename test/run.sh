@@ -27,3 +27,13 @@ status=0
 test "$status" = 1
 test ! -e refused
 grep -qF "couldn't read 2 files" errors
+
+# Once the output is saved, the run has succeeded, even if nobody gets its summary.
+python3 - <<'END'
+import os, subprocess
+reader, closed = os.pipe()
+os.close(reader)
+for folder, errors in [("unread", subprocess.DEVNULL), ("unheard", closed)]:
+    run = subprocess.run([os.environ["PROGRAM"], "originals", folder], stdout=closed, stderr=errors)
+    assert run.returncode == 0 and os.path.exists(f"{folder}/report.txt"), run
+END
