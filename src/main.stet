@@ -120,6 +120,9 @@ fn read_customers(folder: Path) -> List<Customer> {
 fn run(options: Options) {
   claim if succeeds { Output.save returned _ }
 
+  // If one of its prints is lost, the runtime ends the program or changes main's exit code.
+  claim never uses Console
+
   // What's saved is the checked factoring of all of INPUT, with the secrets that were asked for.
   claim before Output.save(saved, to) {
     to == options.output.path() and any read_customers(from) returned customers {
