@@ -29,6 +29,9 @@ Reading
 - A file that mixes the two is an error, unless its UTF-8 is only in comments. It's noticed by characters that both have, such as ü and €.
 - Anything in the input folder that isn't named ACCOUNT.ini is skipped with a warning. A link that leaves the folder is an error.
 
+Running
+- Once the output is saved, the run exits with 0. If its summary can't be printed, it warns.
+
 Secrets
 - The built-in words are at the top of src/secrets.stet. They can't be turned off.
 - A short word such as `pass` or `key` marks a key if it ends any word in it, as in `dbpass_old`. That leaves out a key that only describes a secret, such as `key_size` or `key_file`, and the `bypass_` that begins a switch.

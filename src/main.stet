@@ -120,8 +120,8 @@ fn read_customers(folder: Path) -> List<Customer> {
 fn run(options: Options) {
   claim if succeeds { Output.save returned _ }
 
-  // If one of its prints is lost, the runtime ends the program or changes main's exit code.
-  claim never uses Console
+  // If any other print is lost, the runtime ends the program or changes main's exit code.
+  claim never uses Console except [io.write_stdout]
 
   // What's saved is the checked factoring of all of INPUT, with the secrets that were asked for.
   claim before Output.save(saved, to) {
@@ -151,18 +151,20 @@ fn run(options: Options) {
     fail Failure { cause: :write_failed, message: "couldn't create {options.output}: {e}" }
   }
 
-  print_summary(customers, factored)
-  Console.print("The report is in {options.output}/report.txt.")
+  text = "{summary_of(customers, factored)}\nThe report is in {options.output}/report.txt.\n"
+  io.write_stdout(text) catch e { warn("the output was saved, but its summary was lost: {e}") }
 }
 
-fn print_summary(customers: [Customer], factored: Factoring) {
+fn summary_of(customers: [Customer], factored: Factoring) -> Text {
   before = customers.sum(customer => line_count(customer.settings))
   shared = factored.profiles.sum(profile => line_count(profile.templates))
   own = factored.records.sum(record => exceptions.count(record.exceptions))
-  Console.print("Customers:  {customers.size}, with {before.with_noun("line", "lines")}")
-  Console.print("Profiles:   {factored.profiles.size}, with {shared.with_noun("line", "lines")}")
-  Console.print("Exceptions: {own}, including secrets")
-  Console.print("Every file was regenerated and reread, and has its original settings.")
+  """
+    Customers:  {customers.size}, with {before.with_noun("line", "lines")}
+    Profiles:   {factored.profiles.size}, with {shared.with_noun("line", "lines")}
+    Exceptions: {own}, including secrets
+    Every file was regenerated and reread, and has its original settings.
+    """
 }
 
 fn warn(message: Str) { io.print_error("inifactor: {message}") }
