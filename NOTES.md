@@ -5,8 +5,22 @@
   a mark can't be in the file. Here it's marked by its name: by `--secret`, or by a built-in list
   of English and German words. In doubt, a setting is treated as secret.
 - **What counts as a copy of a secret?** The spec doesn't say. Here it's the spellings listed under
-  Secrets. So a common word under a marked name, as in `cache_key = domain`, also hides every key and
-  value that contains that word.
+  Secrets. So a common word under a marked name, as in `cache_key = domain`, also hides every
+  section, key and value that contains that word, in any case. They're counted, but not compared.
+  There's no way to say that a name is harmless. Should there be an option for that?
+- **Should more be taken for a secret?** These are shown today. Hiding them would also hide harmless
+  settings that look the same, such as `owner = jockey:www-data`.
+  - A password inside a value after a bare colon or a space: `Passwort:…`, `Passwort …` or `mysql -p…`.
+  - `base`, where `password = %(base)s`. Values aren't expanded.
+  - A section's own `pin`, with `--secret DEFAULT:pin`. `--secret pin` marks both.
+  - A copy of a secret of under 6 bytes, such as a PIN, outside a URL.
+- **Should the names of sections and keys have blanks?** The spec only speaks of values, so here they
+  don't. If every file has its own `[vhost ACCOUNT.de]`, each is an exception and is reported as a
+  deviation, and the settings in those sections aren't compared.
+- **When is a group a plan, and not a copied fix?** Here, as soon as it isn't rare by `--rare`, and
+  then its differences aren't reported. The report could instead list how all like profiles differ.
+- **May `[DEFAULT]` be repeated in a file?** configparser ordinarily merges the two. Here it's an
+  error, like any other repeated section.
 - **Where does the account name come from?** Here it's the file's name without `.ini`.
 - **Do comments, spacing and order have to survive?** The spec lists sections, keys and values, so
   here they don't.
@@ -56,5 +70,6 @@ Profiles
 The report
 - Customers are compared within their group. A group is also compared with the most similar larger one, if they share half of their lines and it's rare (by `--rare`) among the two together.
 - The members of a profile of five or fewer are named, since it may itself be a copied fix.
-- A setting isn't reported if over a quarter of the group (rounded up) has rare values for it, as with a customer number.
+- A setting isn't reported if over a quarter of the group (rounded up) has rare values for it, as with a customer number. Nor is it then reported where it's absent or empty.
+- Values are quoted as in a profile, with `{account}` for the account name and other braces doubled.
 - An added or missing section is one deviation. Keys are compared only among those who have the section.

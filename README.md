@@ -46,6 +46,9 @@ values, but not its comments, spacing or order.
       weber (profile-1)
         [php] disable_functions is absent (1 of 4), but usually "exec,system" (3)
 
+A fix that was copied many times may get a profile of its own. If that's rare beside a like profile,
+its members are listed with `(profile-2, compared with profile-1)`.
+
 ## What's proved, checked and tested
 
 **Proved,** for every input on which the code finishes:
@@ -71,15 +74,22 @@ will be saved, reread by configparser, and compared with the original. That cove
 which isn't proved. It's also checked that no two files of the output have the same path.
 
 **Only tested:**
-- Reading the originals, which is configparser's work.
+- Reading the originals, which is configparser's work, and refusing one that mixes encodings.
 - Which names are marked. Each built-in word has a case of its own.
-- Finding a secret that's indented under another key, or written inside a value.
-- Finding a copy that isn't exact, as when the secret has quotes or a comment, or a URL escapes it.
+- That a misspelled `--secret` pattern is refused.
+- Finding a secret that's indented under another key, or written inside a value, a URL or a header.
+- Finding a copy that isn't exact, as when the secret has quotes or a comment, or the copy is escaped,
+  in another case or in base64.
 - That harmless settings aren't hidden too.
 - That the groups, blanks and deviations are the useful ones, and the exception lists short.
 - That the output never replaces a folder, and is whole or missing after a crash or a disk error.
 
-**Not found at all:** a copy in hex or with HTML's escapes, a part of a secret, and a password that's
-neither under a marked name nor in a URL, as in `mysql -pSECRET`. Mark such a setting with `--secret`.
+**Not found at all:**
+- A password that's neither under a marked name nor in a URL, or that follows its name inside a value
+  with only a colon or a space, as in `mysql -pSECRET` or `note = Passwort:SECRET`.
+- A copy in hex or with HTML's escapes, or a part of a secret.
+- A copy of a password that's itself inside a value, if it has an `=` in it or goes on to another line.
+
+Mark such a setting with `--secret`.
 
 NOTES.md has the open questions and the finer rules.
