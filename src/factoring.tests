@@ -123,3 +123,10 @@ test "factoring never makes the whole longer" (common: List<Line>, files: List<L
   shared = factored.profiles.sum(profile => line_count(profile.templates))
   expect shared + factored.records.sum(record => exceptions.count(record.exceptions)) <= before
 }
+
+test "a password that's referred to isn't shared" {
+  file = "[DEFAULT] base=Sommer2020 [db] master=%(Base)s password=%(master)s host=db1"
+  factored = factor(fleet([(4, file)]), [])
+  expect factored.profiles[0].templates == parsed("[DEFAULT]\n[db]\nhost=db1")
+  expect factored.report.ends_with("Secret settings weren't compared.\n")
+}
