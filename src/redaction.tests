@@ -142,3 +142,43 @@ test "a copy that anyone could read is withheld" (drawn: List<u8>, before: u8, a
   bert = Customer.parse("bert", "[db]\nnote={copied}\nhost=database.example")
   expect redact([anna, bert], [])[1].settings == parsed("[db]\nhost=database.example")
 }
+
+type Scope = defaults | database | web
+type Link = password | base | master | other
+
+// A setting whose value refers to other keys.
+data Referrer { scope: Scope, key: Link, targets: [Link?; 2] }
+
+table header_of(scope: Scope) -> Str {
+  :defaults => "DEFAULT"
+  :database => "db"
+  :web      => "web"
+}
+
+// Returns the settings that could be read while a key is expanded in a section.
+fn read_for(key: Link, scope: Scope, file: [Referrer], depth: Int) -> List<Referrer> {
+  if depth == 0 { return [] }
+  found = file.filter(line => line.key == key and (line.scope == scope or line.scope is :defaults))
+  targets = found.flat_map(line => line.targets.filter_map(target => target))
+  found + targets.flat_map(target => read_for(target, scope, file, depth - 1))
+}
+
+test "exactly the settings that a password could be made of are left out, with their copies" (
+  drawn: List<Referrer>,
+) {
+  file = Map.of(drawn, line => ((line.scope, line.key), line)).values()
+  var settings: Config = Map(), notes: Section = Map()
+  for i, line in file {
+    names = line.targets.filter_map(target => target.map(link => link.name.upper_ascii()))
+    references = names.map(name => "%({name})s").join("")
+    settings.get_or_insert(header_of(line.scope), Map())[line.key.name] = "Sommer{i}!\n{references}"
+    notes["note{i}"] = "Sommer{i}!"
+  }
+
+  redacted = redact(samples.customers_with([settings, Map.of_pairs([(copy "s", notes)])]), [])
+  parts = Scope.all.flat_map(scope => read_for(:password, scope, file, Link.all.size))
+  for i, line in file {
+    expect redacted[0].settings[header_of(line.scope)].has(line.key.name) != parts.has(line)
+    expect redacted[1].settings["s"].has("note{i}") != parts.has(line)
+  }
+}
