@@ -1,6 +1,9 @@
 # Notes
 
 ## Open questions
+- **Does a reference in `[DEFAULT]` reach the sections that inherit it?** The ticket names only the
+  same section and `[DEFAULT]`. Here it does: with `password = %(base)s` in `[DEFAULT]`, an application
+  takes `[db]`'s own `base` as that section's password, and no secret may be shared.
 - **How is a setting marked as secret?** The spec doesn't say, and configparser drops comments, so
   a mark can't be in the file. Here it's marked by its name: by `--secret`, or by a built-in list
   of English and German words. In doubt, a setting is treated as secret.
@@ -11,7 +14,6 @@
 - **Should more be taken for a secret?** These are shown today. Hiding them would also hide harmless
   settings that look the same, such as `owner = jockey:www-data`.
   - A password inside a value after a bare colon or a space: `Passwort:…`, `Passwort …` or `mysql -p…`.
-  - `base`, where `password = %(base)s`. Values aren't expanded.
   - A section's own `pin`, with `--secret DEFAULT:pin`. `--secret pin` marks both.
   - A copy of a secret of under 6 bytes, such as a PIN, outside a URL.
 - **Should the names of sections and keys have blanks?** The spec only speaks of values, so here they
@@ -51,6 +53,7 @@ Secrets
 - A short word such as `pass` or `key` marks a key if it ends any word in it, as in `dbpass_old`. That leaves out a key that only describes a secret, such as `key_size` or `key_file`, and the `bypass_` that begins a switch.
 - A `--secret` pattern that matches no setting, or names a section that no file has, is an error, since it's probably misspelled.
 - `SECTION:KEY` also marks that key in `[DEFAULT]`, from which the section would inherit it.
+- A `%(name)s` in a marked value marks that key, in any case, in that file's same section and its `[DEFAULT]`, and so on along a chain. A chain that passes through `[DEFAULT]` can return to the section where it began. A loop or a missing key is no error.
 - A value is treated as secret if a marked setting is written inside it: on an indented line, or as in `host=db;password=…`, `--password …`, `"password": "…"`, `password => …` or `<password>…</password>`. So is a URL that has a password.
 - An indented `[header]` marks the settings below it as a real one would, though configparser keeps them in the section above.
 - A key or a value that contains any customer's secret is treated as secret too. The report counts every unmarked setting that's left out.

@@ -42,3 +42,8 @@ test "a setting that varies by customer isn't reported" {
 test "a secret isn't reported, and a withheld copy isn't called absent" {
   expect found_in([(1, "[s] token=sesam1 url=x:sesam1"), (5, "[s] token=other1 url=x")]).is_empty()
 }
+
+test "a key that only one customer's password refers to isn't called absent" {
+  expect found_in([(1, "[s] base=1 password=%(base)s"), (1, "[s] base=2"), (5, "[s] base=3")])
+    == ["c1 base =2"]
+}

@@ -8,7 +8,7 @@ import ./exceptions { Exceptions }
 import ./ini { Encoding }
 import ./profiles { Profile }
 import ./report
-import ./secrets { quotes_no_secret }
+import ./secrets { is_secret, quotes_no_secret }
 import ./redaction { Redacted, has_none_marked }
 
 // All that's kept of one customer. No profile has secrets, so they're among the exceptions.
@@ -83,6 +83,7 @@ spec fn shares_no_secret(templates: Config, customers: [Customer], patterns: [Te
         customer.settings.has(name)
           and customer.settings[name].get(key) is some(value)
           and blanks.stands_for(template, value, customer.account)
+          and not is_secret(customer, patterns, name, key, value)
           and quotes_no_secret(value, customers, patterns)
       }
     }

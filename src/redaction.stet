@@ -1,26 +1,28 @@
 // Takes the secrets out. Profiles and the report are made from what's left.
 import ./config { Config, Section }
 import ./customer { Customer }
-import ./secrets { Secrets, is_marked, quotes_no_secret }
+import ./secrets { Secrets, is_marked, is_secret, quotes_no_secret }
 
 // What may be shared or shown of a customer. Only this module can make one.
 pub type Redacted {
   pub readonly account: Text,
   pub readonly settings: Config,
 
-  // The sections and keys of settings that aren't marked, but were left out for containing a
-  // secret.
+  // The sections and keys of settings whose names are harmless, but that were left out for
+  // containing a secret, or because a secret refers to them.
   pub readonly withheld: Set<(Text, Text)>,
 
   // This also counts those whose key or section can't be shown.
   pub readonly left_out: Int,
 }
 
-fn count_left_out(whole: Config, kept: Config, patterns: [Text]) -> Int {
+fn count_left_out(customer: Customer, kept: Config, known: Secrets) -> Int {
   var count = 0
-  for name, section in whole {
+  for name, section in customer.settings {
     for key, _ in section {
-      if kept.get(name)?.get(key) is none and not is_marked(patterns, name, key) { count += 1 }
+      if kept.get(name)?.get(key) is none and not known.include(customer.account, name, key) {
+        count += 1
+      }
     }
   }
 
@@ -83,7 +85,7 @@ fn redact_section(
   edit withheld: Set<(Text, Text)>,
 ) -> Section {
   claim is_public_section(result, account, name, section, known)
-  claim every key, value in result { known.are_absent_from(name, key, value) }
+  claim every key, value in result { known.are_absent_from(account, name, key, value) }
   claim every place in withheld {
     (old withheld).has(place) or (place.0 == name and is_withheld(place, account, section, known))
   }
@@ -106,10 +108,10 @@ fn redact_section(
 
 fn redact_one(customer: Customer, known: Secrets) -> Redacted {
   claim result.is_public_part(customer, known)
-  claim result.left_out == count_left_out(customer.settings, result.settings, known.patterns)
+  claim result.left_out == count_left_out(customer, result.settings, known)
   claim every name, section in result.settings {
     not known.occur_in(name)
-      and every key, value in section { known.are_absent_from(name, key, value) }
+      and every key, value in section { known.are_absent_from(customer.account, name, key, value) }
   }
 
   var settings: Config = Map(), withheld = Set<(Text, Text)>()
@@ -118,7 +120,7 @@ fn redact_one(customer: Customer, known: Secrets) -> Redacted {
     settings[name] = redact_section(customer.account, name, section, known, edit withheld)
   }
 
-  left_out = count_left_out(customer.settings, settings, known.patterns)
+  left_out = count_left_out(customer, settings, known)
   Redacted { account: customer.account, settings, withheld, left_out }
 }
 
@@ -130,11 +132,16 @@ pub fn redact(customers: [Customer], patterns: [Text]) -> List<Redacted> {
 
   // The count can tell the report nothing else about a secret.
   claim every i, customer in customers {
-    result[i].left_out == count_left_out(customer.settings, result[i].settings, patterns)
+    result[i].left_out == count_left_out(customer, result[i].settings, Secrets(customers, patterns))
   }
 
   // What's left has no marked setting, and no copy of anyone's.
-  claim every customer in result { has_none_marked(customer.settings, patterns) }
+  claim every i, customer in customers {
+    every name, section in result[i].settings {
+      every key, value in section { not is_secret(customer, patterns, name, key, value) }
+    }
+  }
+
   claim every customer in result { has_no_copies(customer.settings, customers, patterns) }
 
   known = Secrets(customers, patterns)

@@ -171,7 +171,8 @@ test "exactly the settings that a password could be made of are left out, with t
   for i, line in file {
     names = line.targets.filter_map(target => target.map(link => link.name.upper_ascii()))
     references = names.map(name => "%({name})s").join("")
-    settings.get_or_insert(header_of(line.scope), Map())[line.key.name] = "Sommer{i}!\n{references}"
+    settings.get_or_insert(header_of(line.scope), Map())[line.key.name] =
+      "Sommer{i}!\n<{i}>{references}"
     notes["note{i}"] = "Sommer{i}!"
   }
 
@@ -181,4 +182,10 @@ test "exactly the settings that a password could be made of are left out, with t
     expect redacted[0].settings[header_of(line.scope)].has(line.key.name) != parts.has(line)
     expect redacted[1].settings["s"].has("note{i}") != parts.has(line)
   }
+}
+
+test "a password inside a value marks just the key that it refers to" {
+  value = each("db://u:%(base)s@%(host)s", "pwd=%(base)s;h=%(host)s", "%(host)s\n  pin=%(base)s")
+  customers = [Customer.parse("anna", "[db]\nx={value}\nbase=1\nhost=db")]
+  expect redact(customers, ["pin"])[0].settings == parsed("[db]\nhost=db")
 }

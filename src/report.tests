@@ -123,8 +123,14 @@ test "every unmarked setting is either compared or counted" (files: List<List<Li
   var missing = 0
   for i, outline in samples.outlines_of(customers) {
     for name, section in customers[i].settings {
+      is_root_marked = customers[i].settings.any((other, keys) => {
+        (other == name or other == "DEFAULT" or name == "DEFAULT")
+          and keys.get("password") == samples.Value.symbols.text
+      })
+
       missing += section.count((key, _) => {
-        key != "password" and key != "tokens" and outline.templates.get(name)?.get(key) is none
+        is_marked = key is "password" | "tokens" or (is_root_marked and key is "root" | "Root")
+        not is_marked and outline.templates.get(name)?.get(key) is none
       })
     }
   }

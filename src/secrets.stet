@@ -3,6 +3,7 @@ import glob
 import unicode
 import ./apparent { Setting, Source }
 import ./customer { Customer }
+import ./references
 import ./search { Search }
 import ./spellings
 
@@ -97,19 +98,37 @@ pub fn marks_anything(pattern: Str, customers: [Customer]) -> Bool {
   }))
 }
 
+// A file's marked settings.
+data Marks { by_name: List<Setting>, by_reference: List<Setting> }
+
 // Under an indented header, a setting is in one section for a person and another for configparser.
 // Either can mark it.
-fn marked_in(customer: Customer, patterns: [Text]) -> List<Setting> {
+fn marks_in(customer: Customer, patterns: [Text]) -> Marks {
   claim every name, section in customer.settings {
     every key, value in section {
-      if is_marked(patterns, name, key) { apparent.lists(result, name, key, value) }
+      if is_marked(patterns, name, key) { apparent.lists(result.by_name, name, key, value) }
     }
   }
 
-  apparent.settings_of(customer.settings).filter(setting => {
+  settings = apparent.settings_of(customer.settings)
+  by_name = settings.filter(setting => {
     is_marked(patterns, setting.source.0, setting.key)
       or (setting.section != setting.source.0 and is_marked(patterns, setting.section, setting.key))
   })
+
+  Marks { by_name, by_reference: references.follow(by_name, settings) }
+}
+
+// The setting is marked by its name, or by a reference in its owner's file.
+pub spec fn is_secret(
+  owner: Customer,
+  patterns: [Text],
+  section: Text,
+  key: Text,
+  value: Text,
+) -> Bool {
+  is_marked(patterns, section, key)
+    or apparent.lists(marks_in(owner, patterns).by_reference, section, key, value)
 }
 
 fn is_distinctive(secret: Str, account: Str) -> Bool {
@@ -153,8 +172,23 @@ fn giveaways_among(marked: [Setting], account: Str) -> List<Text> {
 spec fn lists_secrets_of(texts: [Text], customer: Customer, patterns: [Text]) -> Bool {
   every name, section in customer.settings {
     every key, value in section {
-      if is_marked(patterns, name, key) and is_distinctive(value, customer.account) {
+      if is_secret(customer, patterns, name, key, value)
+          and is_distinctive(value, customer.account) {
         texts.has(value)
+      }
+    }
+  }
+}
+
+spec fn lists_references_of(
+  referred: Set<(Text, Text, Text)>,
+  customer: Customer,
+  patterns: [Text],
+) -> Bool {
+  every name, section in customer.settings {
+    every key, value in section {
+      if is_secret(customer, patterns, name, key, value) {
+        is_marked(patterns, name, key) or referred.has((customer.account, name, key))
       }
     }
   }
@@ -168,6 +202,9 @@ pub type Secrets {
 
   // The account and the source of each text in which a person would see a marked setting.
   sources: Set<(Text, Source)>,
+
+  // The account, section and key of each setting that a marked value refers to.
+  referred: Set<(Text, Text, Text)>,
 }
 
 // The text doesn't contain the value of anyone's marked setting. That leaves out other spellings,
@@ -177,7 +214,7 @@ pub spec fn quotes_no_secret(text: Str, customers: [Customer], patterns: [Text])
   every owner in customers {
     every name, section in owner.settings {
       every key, value in section {
-        if is_marked(patterns, name, key) and is_distinctive(value, owner.account) {
+        if is_secret(owner, patterns, name, key, value) and is_distinctive(value, owner.account) {
           not text.contains(value)
         }
       }
@@ -186,9 +223,9 @@ pub spec fn quotes_no_secret(text: Str, customers: [Customer], patterns: [Text])
 }
 
 pub spec fn Secrets.cover(self, customers: [Customer]) -> Bool {
-  every text: Text {
+  (every text: Text {
     @occur_in(text) or quotes_no_secret(text, customers, @patterns)
-  }
+  }) and every customer in customers { lists_references_of(@referred, customer, @patterns) }
 }
 
 pub fn Secrets.new(customers: [Customer], patterns: [Text]) -> Secrets {
@@ -196,23 +233,39 @@ pub fn Secrets.new(customers: [Customer], patterns: [Text]) -> Secrets {
   claim result.cover(customers)
 
   var giveaways = List<Text>(), sources = Set<(Text, Source)>()
+  var referred = Set<(Text, Text, Text)>()
   for done, customer in customers {
     invariant every i in 0..done { lists_secrets_of(giveaways, customers[i], patterns) }
+    invariant every i in 0..done { lists_references_of(referred, customers[i], patterns) }
 
-    marked = marked_in(customer, patterns)
+    marks = marks_in(customer, patterns)
+    marked = marks.by_name + marks.by_reference
     giveaways.append(giveaways_among(marked, customer.account))
     for setting in marked { sources.add((customer.account, setting.source)) }
+    for setting in marks.by_reference {
+      referred.add((customer.account, setting.source.0, setting.key))
+    }
   }
 
-  Secrets { patterns, giveaways: Search(giveaways), sources }
+  Secrets { patterns, giveaways: Search(giveaways), sources, referred }
+}
+
+pub fn Secrets.include(self, account: Text, section: Text, key: Text) -> Bool {
+  is_marked(@patterns, section, key) or @referred.has((account, section, key))
 }
 
 pub spec fn Secrets.occur_in(self, text: Text) -> Bool {
   any giveaway in @giveaways.texts { text.contains(giveaway) }
 }
 
-pub spec fn Secrets.are_absent_from(self, section: Text, key: Text, value: Text) -> Bool {
-  not is_marked(@patterns, section, key) and not @occur_in(key) and not @occur_in(value)
+pub spec fn Secrets.are_absent_from(
+  self,
+  account: Text,
+  section: Text,
+  key: Text,
+  value: Text,
+) -> Bool {
+  not @include(account, section, key) and not @occur_in(key) and not @occur_in(value)
 }
 
 fn Secrets.are_revealed_by(self, text: Str, account: Str) -> Bool {
@@ -233,9 +286,10 @@ pub type Verdict = public | withheld | secret
 
 pub fn Secrets.verdict(self, account: Text, section: Text, key: Text, value: Text) -> Verdict {
   claim result is :secret or not (is_marked(@patterns, section, key) or @occur_in(key))
-  claim if result is :public { @are_absent_from(section, key, value) }
+  claim if result is :public { @are_absent_from(account, section, key, value) }
 
   if is_marked(@patterns, section, key) or @are_revealed_by(key, account) { return :secret }
+  if @referred.has((account, section, key)) { return :withheld }
   if @sources.has((account, (section, key))) or @are_revealed_by(value, account) {
     :withheld
   } else {
