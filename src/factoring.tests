@@ -130,3 +130,11 @@ test "a password that's referred to isn't shared" {
   expect factored.profiles[0].templates == parsed("[DEFAULT]\n[db]\nhost=db1")
   expect factored.report.ends_with("Secret settings weren't compared.\n")
 }
+
+test "a section's own pin isn't reported if DEFAULT's is marked" {
+  customers = fleet([
+    (1, "[DEFAULT] pin=Sommer2020 [db] host=db1 pin=Herbst2020"),
+    (3, "[DEFAULT] pin=Sommer2020 [db] host=db1"),
+  ])
+  expect factor(customers, ["DEFAULT:pin"]).report.contains("There are no rare deviations.")
+}
