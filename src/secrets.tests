@@ -102,3 +102,14 @@ test "a pattern marks a name however its umlauts are typed" {
   (first, second) = ("Tür", unicode.nfd("Tür"))
   expect is_marked(["{first}:{first}"], second, second) and is_marked([second], "s", first)
 }
+
+test "a pattern marks its key wherever inheritance ties it to the section that's named" (
+  named: SectionName,
+  actual: SectionName,
+  key: samples.KeyName,
+) {
+  section = each(copy named.text, unicode.lower(named.text), unicode.upper(named.text))
+  is_tied = named == actual or named is :defaults or actual is :defaults
+  expect matches("{section}:{key.text}", actual.text, key.text) == is_tied
+  expect not matches("{section}:{key.text}", actual.text, "other")
+}
