@@ -14,7 +14,6 @@
 - **Should more be taken for a secret?** These are shown today. Hiding them would also hide harmless
   settings that look the same, such as `owner = jockey:www-data`.
   - A password inside a value after a bare colon or a space: `Passwort:…`, `Passwort …` or `mysql -p…`.
-  - A section's own `pin`, with `--secret DEFAULT:pin`. `--secret pin` marks both.
   - A copy of a secret of under 6 bytes, such as a PIN, outside a URL.
 - **Should the names of sections and keys have blanks?** The spec only speaks of values, so here they
   don't. If every file has its own `[vhost ACCOUNT.de]`, each is an exception and is reported as a
@@ -53,6 +52,7 @@ Secrets
 - A short word such as `pass` or `key` marks a key if it ends any word in it, as in `dbpass_old`. That leaves out a key that only describes a secret, such as `key_size` or `key_file`, and the `bypass_` that begins a switch.
 - A `--secret` pattern that matches no setting, or names a section that no file has, is an error, since it's probably misspelled.
 - `SECTION:KEY` also marks that key in `[DEFAULT]`, from which the section would inherit it.
+- `DEFAULT:KEY` marks that key in every section, even if no file has `[DEFAULT]`. A wildcard that happens to match `DEFAULT`, as in `d*:pin`, doesn't.
 - A `%(name)s` in a marked value marks that key, in any case, in that file's same section and its `[DEFAULT]`, and so on along a chain. A chain that passes through `[DEFAULT]` can return to the section where it began. A loop or a missing key is no error.
 - A value is treated as secret if a marked setting is written inside it: on an indented line, or as in `host=db;password=…`, `--password …`, `"password": "…"`, `password => …` or `<password>…</password>`. So is a URL that has a password.
 - An indented `[header]` marks the settings below it as a real one would, though configparser keeps them in the section above.

@@ -62,9 +62,13 @@ pub fn matches(pattern: Str, section: Str, key: Str) -> Bool {
   (first, second) = pattern.cut_last(':')
   key_pattern = second else return matches_name(first, key)
 
-  // Every section inherits the keys of [DEFAULT], so its secret may be written there.
-  (section == "DEFAULT" or matches_name(first, section)) and matches_name(key_pattern, key)
+  // Every section inherits the keys of [DEFAULT], so its secret may be written there, and it may
+  // override one that is.
+  (section == "DEFAULT" or names_default(first) or matches_name(first, section))
+    and matches_name(key_pattern, key)
 }
+
+fn names_default(pattern: Str) -> Bool { pattern.equals_no_case_ascii("DEFAULT") }
 
 fn matches_name(pattern: Str, name: Str) -> Bool {
   glob.matches_wildcard(unicode.nfc(unicode.lower(pattern)), unicode.nfc(unicode.lower(name)))
@@ -88,7 +92,7 @@ fn has_section(customer: Customer, pattern: Str) -> Bool {
 // A pattern that marks nothing is probably misspelled, and would leave a secret exposed.
 pub fn marks_anything(pattern: Str, customers: [Customer]) -> Bool {
   // The keys of [DEFAULT] match whatever section is named, so that has to be looked for by itself.
-  if pattern.cut_last(':') is (section, some(_)) {
+  if pattern.cut_last(':') is (section, some(_)) and not names_default(section) {
     if not customers.any(customer => has_section(customer, section)) { return false }
   }
 

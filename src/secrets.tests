@@ -66,9 +66,9 @@ test "a pattern is accepted exactly if a file has its section, and there's a key
 ) {
   customers = customers_with(files.map(lines => config_of(lines)))
   lines = files.flat_map(file => copy file)
-  has_section = lines.any(line => line.section == section)
+  has_section = section is :defaults or lines.any(line => line.section == section)
   has_key = lines.any(line => {
-    (line.section == section or line.section is :defaults)
+    (line.section == section or line.section is :defaults or section is :defaults)
       and line.setting is some((name, _))
       and (key?.text else name.text).equals_no_case_ascii(name.text)
   })
