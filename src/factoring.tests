@@ -138,3 +138,9 @@ test "a section's own pin isn't reported if DEFAULT's is marked" {
   ])
   expect factor(customers, ["DEFAULT:pin"]).report.contains("There are no rare deviations.")
 }
+
+test "a password after mysql's -p, or after a bare colon, isn't reported" {
+  value = each("mysqldump -u root -pSommer2020 shop", "Passwort:Herbst2020")
+  files = [parsed("[cron]\na=1\nb=1\nx={value}")] + List.filled(3, parsed("[cron]\na=1\nb=1"))
+  expect factor(customers_with(files), []).report.contains("There are no rare deviations.")
+}
