@@ -85,6 +85,11 @@ table Nesting | text: Str {
   python      | `{'pwd':'SECRET'}`
   php         | "['password' => 'SECRET']"
   xml         | "<db><password type='plain'>SECRET</password></db>"
+  mysql       | "/usr/bin/mysqldump -u root -pSECRET shop"
+  mariadb     | "nice mariadb\t-P3306\t-p'SECRET'"
+  english     | "password:SECRET"
+  german      | "Größe 5, FTP-PASSWORT:SECRET bis Mai"
+  second_word | "Passwort:alt,Kennwort:SECRET"
 }
 
 const punctuation = `!#$%&()*+,-./:;?@[]^_{|}~`
@@ -114,6 +119,13 @@ test "a URL, a command or a tag with no password stays" {
     "ftp://u:@db",
     "dump --user u --ask-pass --quick",
     "Jockey <jockey@a.example>",
+    "mysql -P3306 --port 3306 -p shop",
+    "ssh -p2222 backup mysqldump",
+    "mysqldump shop\n  ssh -p2222 backup",
+    "mkdir -pmysql",
+    "jockey:www-data",
+    "token:abc pass:abc",
+    "Ihr Passwort:",
   )
   customers = [Customer.parse("anna", "[db]\nx={value}")]
   expect redact(customers, [])[0].settings == customers[0].settings
