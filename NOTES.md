@@ -13,7 +13,7 @@
   There's no way to say that a name is harmless. Should there be an option for that?
 - **Should more be taken for a secret?** These are shown today. Hiding them would also hide harmless
   settings that look the same, such as `owner = jockey:www-data`.
-  - A password inside a value after a bare colon or a space: `Passwort:…`, `Passwort …` or `mysql -p…`.
+  - A password inside a value after a space, as in `Passwort …`.
   - A copy of a secret of under 6 bytes, such as a PIN, outside a URL.
 - **Should the names of sections and keys have blanks?** The spec only speaks of values, so here they
   don't. If every file has its own `[vhost ACCOUNT.de]`, each is an exception and is reported as a
@@ -55,6 +55,8 @@ Secrets
 - `DEFAULT:KEY` marks that key in every section, even if no file has `[DEFAULT]`. A wildcard that happens to match `DEFAULT`, as in `d*:pin`, doesn't.
 - A `%(name)s` in a marked value marks that key, in any case, in that file's same section and its `[DEFAULT]`, and so on along a chain. A chain that passes through `[DEFAULT]` can return to the section where it began. A loop or a missing key is no error.
 - A value is treated as secret if a marked setting is written inside it: on an indented line, or as in `host=db;password=…`, `--password …`, `"password": "…"`, `password => …` or `<password>…</password>`. So is a URL that has a password.
+- So is one with `password:`, `passwort:` or `kennwort:`, in any case. The secret is what directly follows, up to the next space.
+- So is one with a word `-pSECRET` after `mysql` or `mariadb`, in lower case, on the same line of the file, which includes the key. A bare `-p`, `-P3306` and `--port` don't count.
 - An indented `[header]` marks the settings below it as a real one would, though configparser keeps them in the section above.
 - A key or a value that contains any customer's secret is treated as secret too. The report counts every unmarked setting that's left out.
 - A secret is searched for whole, line by line, by the items between its commas, and without its quotes or a comment. A comment starts at `;`, `#`, a tab, or a space and `//` or `(`.

@@ -86,7 +86,9 @@ which isn't proved. It's also checked that no two files of the output have the s
 
 **Not found at all:**
 - A password that's neither under a marked name nor in a URL, or that follows its name inside a value
-  with only a colon or a space, as in `mysql -pSECRET` or `note = Passwort:SECRET`.
+  with only a space or a colon, as in `note = Passwort SECRET` or `note = token:SECRET`. A bare colon
+  counts only in `password:`, `passwort:` and `kennwort:`, and the password then ends at the next space.
+- `-pSECRET`, unless `mysql` or `mariadb`, in lower case, comes before it on the same line.
 - A copy in hex or with HTML's escapes, or a part of a secret.
 - A copy of a password that's itself inside a value, if it has an `=` in it or goes on to another line.
 

@@ -11,6 +11,9 @@ const delimiters = ascii_set("=:")
 const spaces = ascii_set(" \t")
 const separators = ascii_set(" \t;,&?#\"'(\{})")
 
+// Only these are taken for a key before a colon with no space after it.
+const labels: List<Text> = ["password", "passwort", "kennwort"]
+
 // A password with more parts between @ signs is found by its beginning.
 const max_url_parts = 8
 
@@ -30,15 +33,21 @@ pub fn quoted_start(text: Str) -> Str? {
   (try text.strip_prefix("'")).cut('\'').0
 }
 
-// Finds `a=1;b=2`, `--a=1`, `a => 1`, `a: 1` and `"a":1`. Other colons are those of URLs, ports and
-// times.
+fn first_word(text: Str) -> Str { text[..text.find_in(spaces) else text.size] }
+
+fn key_at_end(text: Str) -> Str {
+  words = text.trim_chars(separators).split_in(separators)
+  words[words.size - 1].trim_chars("-")
+}
+
+// Finds `a=1;b=2`, `--a=1`, `a => 1`, `a: 1` and `"a":1`. Most other colons are those of URLs,
+// ports and times.
 fn assignments_in(line: Str) -> List<(Text, Text)> {
   uniform = line.replace("=>", "=").replace(": ", "=").replace("\":", "=").replace("':", "=")
   pieces = uniform.split('=').list()
   var found = List<(Text, Text)>()
   for i in 1..pieces.size {
-    words = pieces[i - 1].trim_chars(separators).split_in(separators)
-    key = words[words.size - 1].trim_chars("-")
+    key = key_at_end(pieces[i - 1])
     for value in values_at(pieces[i].trim(), ends_with_key: i + 1 < pieces.size) {
       found.push((key, value))
     }
@@ -54,6 +63,21 @@ fn values_at(text: Str, ends_with_key: Bool) -> List<Text> {
   next_key = if ends_with_key { words[words.size - 1] } else { "" }
   longest = text.trim_suffix(next_key).split_in(spaces)[0].trim_chars(separators)
   if longest.size > words[0].size { [words[0], longest] } else { [words[0]] }
+}
+
+// Finds `Passwort:1`.
+fn labeled_in(line: Str) -> List<(Text, Text)> {
+  var found = List<(Text, Text)>(), rest = line
+  while rest.cut(':') is (before, some(after)) {
+    if labels.any(label => before.last_bytes(label.size).equals_no_case_ascii(label)) {
+      value = first_word(after)
+      if not value.is_empty() { found.push((key_at_end(before), value)) }
+    }
+
+    rest = after
+  }
+
+  found
 }
 
 // Finds `--a 1`.
@@ -102,8 +126,32 @@ fn url_passwords_in(line: Str) -> List<(Text, Text)> {
   found
 }
 
-fn settings_within(line: Str) -> List<(Text, Text)> {
-  assignments_in(line) + options_in(line) + elements_in(line) + url_passwords_in(line)
+fn names_mysql(text: Str) -> Bool { text.contains("mysql") or text.contains("mariadb") }
+
+// Finds `mysql -p1`. For other programs, -p is seldom a password.
+fn mysql_passwords_in(line: Str, key: Str) -> List<(Text, Text)> {
+  var found = List<(Text, Text)>(), rest = line, is_mysql = names_mysql(key)
+  loop {
+    word = first_word(rest)
+    if is_mysql and word.starts_with("-p") and word != "-p" {
+      found.push(("password", word[2..]))
+      if quoted_start(rest[2..]) is some(quoted) { found.push(("password", quoted)) }
+    }
+
+    if word.size == rest.size { return found }
+    is_mysql = is_mysql or names_mysql(word)
+    rest = rest[word.size + 1..]
+  }
+}
+
+// `key` is what the file has before the text, on the same line.
+fn settings_within(line: Str, key: Str = "") -> List<(Text, Text)> {
+  assignments_in(line)
+    + labeled_in(line)
+    + options_in(line)
+    + elements_in(line)
+    + url_passwords_in(line)
+    + mysql_passwords_in(line, key)
 }
 
 fn inside_header(name: Text) -> List<Setting> {
@@ -112,17 +160,17 @@ fn inside_header(name: Text) -> List<Setting> {
 }
 
 // `header` is the last one that a person has seen, which may have been indented into a value.
-fn inside_value(value: Str, source: Source, edit header: Text) -> List<Setting> {
+fn inside_value(section: Text, key: Text, value: Str, edit header: Text) -> List<Setting> {
   var found = List<Setting>()
   for number, line in value.lines() {
-    var pairs = settings_within(line)
+    var pairs = settings_within(line, if number == 0 { key } else { "" })
     if number > 0 {
       if header_in(line) is some(name) { header = name }
       if setting_in(line) is some(pair) { pairs.push_unique(pair) }
     }
 
-    for (key, inner) in pairs {
-      found.push(Setting { section: header, key, value: inner, source })
+    for pair in pairs {
+      found.push(Setting { section: header, key: pair.0, value: pair.1, source: (section, key) })
     }
   }
 
@@ -147,7 +195,7 @@ pub fn settings_of(settings: Config) -> List<Setting> {
     var header = copy name
     for key, value in section {
       found.push(Setting { section: header, key, value, source: (name, key) })
-      found.append(inside_value(value, (name, key), edit header))
+      found.append(inside_value(name, key, value, edit header))
     }
   }
 

@@ -201,3 +201,13 @@ test "a password inside a value marks just the key that it refers to" {
   customers = [Customer.parse("anna", "[db]\nx={value}\nbase=1\nhost=db")]
   expect redact(customers, ["pin"])[0].settings == parsed("[db]\nhost=db")
 }
+
+test "mysql's password is found after a key that names it, in a header, and with a space in it" {
+  secret = each(
+    "mysqldump=-u root -pSommer20\nnote=Sommer20",
+    "note=Sommer20\n[mysql -pSommer20]",
+    "x=mysql -p'So mer20'\nnote=So mer20",
+    "x=mysql -p%(base)s\nbase=1",
+  )
+  expect redact([Customer.parse("anna", "[db]\n{secret}")], [])[0].settings == parsed("[db]")
+}
