@@ -4,51 +4,31 @@
 - **Does a reference in `[DEFAULT]` reach the sections that inherit it?** The ticket names only the
   same section and `[DEFAULT]`. Here it does: with `password = %(base)s` in `[DEFAULT]`, an application
   takes `[db]`'s own `base` as that section's password, and no secret may be shared.
-- **How is a setting marked as secret?** The spec doesn't say, and configparser drops comments, so
-  a mark can't be in the file. Here it's marked by its name: by `--secret`, or by a built-in list
-  of English and German words. In doubt, a setting is treated as secret.
-- **What counts as a copy of a secret?** The spec doesn't say. Here it's the spellings listed under
-  Secrets. So a common word under a marked name, as in `cache_key = domain`, also hides every
-  section, key and value that contains that word, in any case. They're counted, but not compared.
-  There's no way to say that a name is harmless. Should there be an option for that?
-- **Should more be taken for a secret?** These are shown today. Hiding them would also hide harmless
-  settings that look the same, such as `owner = jockey:www-data`.
-  - A password inside a value after a space, as in `Passwort …`.
-  - A copy of a secret of under 6 bytes, such as a PIN, outside a URL.
-- **Should the names of sections and keys have blanks?** The spec only speaks of values, so here they
-  don't. If every file has its own `[vhost ACCOUNT.de]`, each is an exception and is reported as a
-  deviation, and the settings in those sections aren't compared.
-- **When is a group a plan, and not a copied fix?** Here, as soon as it isn't rare by `--rare`, and
-  then its differences aren't reported. The report could instead list how all like profiles differ.
-- **May `[DEFAULT]` be repeated in a file?** configparser ordinarily merges the two. Here it's an
-  error, like any other repeated section.
-- **Where does the account name come from?** Here it's the file's name without `.ini`.
-- **Do comments, spacing and order have to survive?** The spec lists sections, keys and values, so
-  here they don't.
-- **Should files be regenerated later, from edited profiles?** The spec only asks for regeneration as
-  part of the run, so there's no separate command for it.
 
 ## Rules that must always hold
-1. Every customer's regenerated file has exactly the original's sections, keys and values.
+1. Every customer's regenerated file has exactly the original's sections, keys and values, whatever names have blanks.
 2. An absent setting never becomes an empty one, nor an empty one absent. The same goes for sections.
 3. No secret setting is in a shared profile.
 4. No secret setting is in the report.
 5. The original files are never changed.
 6. The output is complete and checked, or there is none. No customer is silently left out.
+7. `--harmless` never overrules `--secret`.
 
 ## Other rules
 Reading
+- The account name is the file's name without `.ini`.
 - Values are taken literally: `%` isn't expanded, keys keep their case, and `[DEFAULT]` is kept as a section of its own.
-- A repeated section or key, or a line with no `=` or `:`, is an error. Errors give the line's number, and never its text.
+- A repeated section (even `[DEFAULT]`) or key, or a line with no `=` or `:`, is an error. Errors give the line's number, and never its text.
 - A file that isn't UTF-8 is read as Windows-1252. Each is regenerated in its own encoding, with LF line ends.
 - A file that mixes the two is an error, unless its UTF-8 is only in comments. It's noticed by characters that both have, such as ü and €.
 - Anything in the input folder that isn't named ACCOUNT.ini is skipped with a warning. A link that leaves the folder is an error.
 
 Running
+- Files are regenerated only as part of a run. There's no command to do it later, from edited profiles.
 - Once the output is saved, the run exits with 0. If its summary can't be printed, it warns.
 
 Secrets
-- The built-in words are at the top of src/secrets.stet. They can't be turned off.
+- A setting is marked by its real name, with no blanks: by `--secret`, or by the built-in words at the top of src/secrets.stet. In doubt, it's treated as secret.
 - A short word such as `pass` or `key` marks a key if it ends any word in it, as in `dbpass_old`. That leaves out a key that only describes a secret, such as `key_size` or `key_file`, and the `bypass_` that begins a switch.
 - A `--secret` pattern that matches no setting, or names a section that no file has, is an error, since it's probably misspelled.
 - `SECTION:KEY` also marks that key in `[DEFAULT]`, from which the section would inherit it.
@@ -59,22 +39,32 @@ Secrets
 - So is one with a word `-pSECRET` after `mysql` or `mariadb`, in lower case, on the same line of the file, which includes the key. A bare `-p`, `-P3306` and `--port` don't count.
 - An indented `[header]` marks the settings below it as a real one would, though configparser keeps them in the section above.
 - A key or a value that contains any customer's secret is treated as secret too. The report counts every unmarked setting that's left out.
+- That includes a common word, as in `cache_key = domain`, unless its key is called harmless.
 - A secret is searched for whole, line by line, by the items between its commas, and without its quotes or a comment. A comment starts at `;`, `#`, a tab, or a space and `//` or `(`.
 - The search sees through `%21`, `%%` and backslashes, in the secret and in the copy.
 - A copy may also be in another case, in base64, have `+` for a space, or have its own customer's account name in place of the owner's.
 - A secret of 4 or 5 bytes, the owner's account name, or a switch word such as `enabled` is searched for only as a URL's password, `:SECRET@`. A shorter one isn't searched for.
 - A section is left out whole if its name has a built-in word, a marked setting or a copy of a secret in it. Account names are never secret.
 
+Harmless keys
+- The built-in words don't mark a setting that `--harmless` matches, even inside a value. Its value isn't searched for, and it's shared and compared like any other.
+- It's still hidden if `--secret` or a reference marks it, if it holds another secret, a URL's password or mysql's `-p`, or if its section is left out whole.
+- `SECTION:KEY` reaches only the sections that it matches, with no special case for `[DEFAULT]`. Under an indented header, it has to match both that and the real one.
+- SECTION may have wildcards. A `*` or `?` in KEY is an error, and so is a pattern that matches no setting.
+- On an indented line, KEY may be the last of several words, as in `SET foreign_key_checks=0`, if the others mark nothing.
+
 Profiles
 - Two groups are merged if that saves lines, and they have at least half of their usual settings in common.
 - A profile has at least two members, and holds what more than half of them have.
 - A customer that's like no other has no profile, and all of its settings are exceptions.
-- Blanks are only in values, not in the names of sections or keys, and match the account name's exact case.
+- Blanks are in values and in the names of sections and keys, and match the account name's exact case.
 - An account name isn't made a blank where other customers show that it's there by chance.
 
 The report
 - Customers are compared within their group. A group is also compared with the most similar larger one, if they share half of their lines and it's rare (by `--rare`) among the two together.
+- A group that isn't rare is taken for a plan, and its differences aren't reported.
 - The members of a profile of five or fewer are named, since it may itself be a copied fix.
 - A setting isn't reported if over a quarter of the group (rounded up) has rare values for it, as with a customer number. Nor is it then reported where it's absent or empty.
-- Values are quoted as in a profile, with `{account}` for the account name and other braces doubled.
+- A customer isn't reported for lacking a name that fills in as one that it has, or that would be marked once its account name is filled in.
+- Names and values are compared and quoted as in a profile, with `{account}` for the account name and other braces doubled.
 - An added or missing section is one deviation. Keys are compared only among those who have the section.
