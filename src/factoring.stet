@@ -8,7 +8,7 @@ import ./exceptions { Exceptions }
 import ./ini { Encoding }
 import ./profiles { Profile }
 import ./report
-import ./secrets { is_secret, quotes_no_secret }
+import ./secrets { Patterns, is_secret, quotes_no_secret }
 import ./redaction { Redacted, has_none_marked }
 
 // All that's kept of one customer. No profile has secrets, so they're among the exceptions.
@@ -76,7 +76,7 @@ fn publish(customers: [Redacted], rare: Percent) -> (List<Profile>, Text) uses n
 }
 
 // Each template stands for a customer's value. No secret is in that, its key or a section's name.
-spec fn shares_no_secret(templates: Config, customers: [Customer], patterns: [Text]) -> Bool {
+spec fn shares_no_secret(templates: Config, customers: [Customer], patterns: Patterns) -> Bool {
   every name, section in templates {
     quotes_no_secret(name, customers, patterns) and every key, template in section {
       quotes_no_secret(key, customers, patterns) and any customer in customers {
@@ -92,7 +92,7 @@ spec fn shares_no_secret(templates: Config, customers: [Customer], patterns: [Te
 
 pub fn factor(
   customers: [Customer],
-  secret_patterns: [Text],
+  patterns: Patterns = Patterns {},
   rare: Percent = default_percent,
 ) -> Factoring {
   claim result.records.size == customers.size
@@ -102,18 +102,18 @@ pub fn factor(
   claim profiles.have_distinct_names(result.profiles)
 
   // No profile has a setting that's marked as secret, or a copy of one.
-  claim every profile in result.profiles { has_none_marked(profile.templates, secret_patterns) }
+  claim every profile in result.profiles { has_none_marked(profile.templates, patterns) }
   claim every profile in result.profiles {
-    shares_no_secret(profile.templates, customers, secret_patterns)
+    shares_no_secret(profile.templates, customers, patterns)
   }
 
   // The profiles and the report depend on nothing but what's left once the secrets are taken out.
   claim identical(
     (result.profiles, result.report),
-    publish(redaction.redact(customers, secret_patterns), rare),
+    publish(redaction.redact(customers, patterns), rare),
   )
 
-  redacted = redaction.redact(customers, secret_patterns)
+  redacted = redaction.redact(customers, patterns)
   prove every i, customer in redacted {
     customer.account == customers[i].account and every name, section in customer.settings {
       customers[i].settings.has(name)

@@ -1,9 +1,9 @@
 import ./config { line_count }
-import ./samples { Line, config_of, customers_with, fleet, parsed }
+import ./samples { Line, config_of, customers_with, fleet, marking, parsed }
 
 test "a profile has what most members have, and the rest are exceptions" {
   factored =
-    factor(fleet([(1, "[s] a=1 b=/c0 c="), (1, "[s] a=1 b=/c1 c= [t]"), (1, "[s] a=1 b=/c2")]), [])
+    factor(fleet([(1, "[s] a=1 b=/c0 c="), (1, "[s] a=1 b=/c1 c= [t]"), (1, "[s] a=1 b=/c2")]))
   expect factored.profiles.map(profile => json.encode(profile.templates))
     == [`{"s":{"a":"1","b":"/{account}","c":""}}`]
   expect factored.records.map(record => json.encode(record.exceptions))
@@ -11,12 +11,12 @@ test "a profile has what most members have, and the rest are exceptions" {
 }
 
 test "a tie stays out of the profile" {
-  factored = factor(fleet([(1, "[s] a=1 b=1"), (1, "[s] a=1 b=2")]), [])
+  factored = factor(fleet([(1, "[s] a=1 b=1"), (1, "[s] a=1 b=2")]))
   expect factored.profiles[0].templates == parsed("[s]\na=1")
 }
 
 test "a secret isn't shared even if everyone has the same one" {
-  factored = factor(fleet([(3, "[s] a=1 password=x pin=1")]), ["pin"])
+  factored = factor(fleet([(3, "[s] a=1 password=x pin=1")]), marking(["pin"]))
   expect factored.profiles[0].templates == parsed("[s]\na=1")
   expect json.encode(factored.records[2].exceptions) == `{"s":{"password":"x","pin":"1"}}`
 }
@@ -56,14 +56,14 @@ test "however a secret is written, no copy is shared or reported" {
   // What all have would be shared, and what one has would be reported.
   holders = each(4, 1)
   files = List.filled(holders, with_copy) + List.filled(4 - holders, plain)
-  factored = factor(customers_with(files), [])
+  factored = factor(customers_with(files))
   expect factored.profiles.map(profile => copy profile.templates) == [plain]
   expect factored.report.contains("There are no rare deviations.")
 }
 
 test "a password isn't shared or reported for a slight change in its name" {
   key = each("pass_old", "pass[]", "db[pass]", "PW-FTP", "dbPassNeu", "api_keys", "Paßwort")
-  factored = factor(fleet([(each(3, 1), "[s] a=1 b=1 {key}=Sommer2020"), (2, "[s] a=1 b=1")]), [])
+  factored = factor(fleet([(each(3, 1), "[s] a=1 b=1 {key}=Sommer2020"), (2, "[s] a=1 b=1")]))
   expect factored.profiles.map(profile => copy profile.templates) == [parsed("[s]\na=1\nb=1")]
   expect factored.report.contains("There are no rare deviations.")
 }
@@ -81,18 +81,15 @@ const nested: List<Text> = [
 test "a password inside a value isn't reported, and nor is its copy" {
   with_secret = parsed("[db]\na=1\nb=1\nx={nested[each(0..nested.size)]}\nnote=[REDACTED]")
   customers = customers_with([with_secret] + List.filled(3, parsed("[db]\na=1\nb=1")))
-  expect factor(customers, []).report.contains("There are no rare deviations.")
+  expect factor(customers).report.contains("There are no rare deviations.")
 }
 
 test "a profile doesn't spell out a password once its blank is filled in" {
-  factored = factor(
-    fleet([
-      (1, "[s] a=1 b=1 password=c0-2020! start=c0-2020!"),
-      (1, "[s] a=1 b=1 start=c1-2020!"),
-      (1, "[s] a=1 b=1 start=c2-2020!"),
-    ]),
-    [],
-  )
+  factored = factor(fleet([
+    (1, "[s] a=1 b=1 password=c0-2020! start=c0-2020!"),
+    (1, "[s] a=1 b=1 start=c1-2020!"),
+    (1, "[s] a=1 b=1 start=c2-2020!"),
+  ]))
   expect factored.profiles[0].templates == parsed("[s]\na=1\nb=1")
 }
 
@@ -106,19 +103,19 @@ test "a section whose name holds a secret isn't shared or reported" {
   plain = parsed("[db]\na=1\nb=1")
   holders = each(4, 1)
   files = List.filled(holders, parsed("[db]\na=1\nb=1\n{secret}")) + List.filled(4 - holders, plain)
-  factored = factor(customers_with(files), [])
+  factored = factor(customers_with(files))
   expect factored.profiles.map(profile => copy profile.templates) == [plain]
   expect factored.report.contains("There are no rare deviations.")
 }
 
 test "a customer like no other has no profile" {
-  factored = factor(fleet([(2, "[s] a=1"), (1, "[t] b=1")]), [])
+  factored = factor(fleet([(2, "[s] a=1"), (1, "[t] b=1")]))
   expect json.encode(factored.records[2]) == `{"encoding":"utf8","exceptions":{"t":{"b":"1"}}}`
 }
 
 test "factoring never makes the whole longer" (common: List<Line>, files: List<List<Line>>) {
   customers = customers_with(files.map(lines => config_of(common + lines)))
-  factored = factor(customers, [])
+  factored = factor(customers)
   before = customers.sum(customer => line_count(customer.settings))
   shared = factored.profiles.sum(profile => line_count(profile.templates))
   expect shared + factored.records.sum(record => exceptions.count(record.exceptions)) <= before
@@ -126,7 +123,7 @@ test "factoring never makes the whole longer" (common: List<Line>, files: List<L
 
 test "a password that's referred to isn't shared" {
   file = "[DEFAULT] base=Sommer2020 [db] master=%(Base)s password=%(master)s host=db1"
-  factored = factor(fleet([(4, file)]), [])
+  factored = factor(fleet([(4, file)]))
   expect factored.profiles[0].templates == parsed("[DEFAULT]\n[db]\nhost=db1")
   expect factored.report.ends_with("Secret settings weren't compared.\n")
 }
@@ -136,11 +133,12 @@ test "a section's own pin isn't reported if DEFAULT's is marked" {
     (1, "[DEFAULT] pin=Sommer2020 [db] host=db1 pin=Herbst2020"),
     (3, "[DEFAULT] pin=Sommer2020 [db] host=db1"),
   ])
-  expect factor(customers, ["DEFAULT:pin"]).report.contains("There are no rare deviations.")
+  expect factor(customers, marking(["DEFAULT:pin"])).report
+    .contains("There are no rare deviations.")
 }
 
 test "a password after mysql's -p, or after a bare colon, isn't reported" {
   value = each("mysqldump -u root -pSommer2020 shop", "Passwort:Herbst2020")
   files = [parsed("[cron]\na=1\nb=1\nx={value}")] + List.filled(3, parsed("[cron]\na=1\nb=1"))
-  expect factor(customers_with(files), []).report.contains("There are no rare deviations.")
+  expect factor(customers_with(files)).report.contains("There are no rare deviations.")
 }

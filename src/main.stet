@@ -10,7 +10,7 @@ import ./exceptions
 import ./factoring { Factoring }
 import ./ini { Ini }
 import ./output { Output }
-import ./secrets
+import ./secrets { Patterns }
 
 // The only way in which this program changes any file is by saving a checked Output.
 claim never uses files except [files.read, Output.save]
@@ -27,6 +27,8 @@ data Options {
 Options is cli.Cli {
   input as "INPUT", output as "OUTPUT", secret as "--secret PATTERN", rare as "--rare PERCENT"
 }
+
+fn Options.patterns(self) -> Patterns { Patterns { secret: @secret } }
 
 table Cause     | exit_code: u8 {
   bad_input     | 1
@@ -127,7 +129,7 @@ fn run(options: Options) {
   claim before Output.save(saved, to) {
     to == options.output.path() and any read_customers(from) returned customers {
       from == options.input.path()
-        and saved.holds(customers, factoring.factor(customers, options.secret, options.rare))
+        and saved.holds(customers, factoring.factor(customers, options.patterns(), options.rare))
         and every customer in customers { saved.was_reread(customer) }
     }
   }
@@ -139,7 +141,7 @@ fn run(options: Options) {
     }
   }
 
-  factored = factoring.factor(customers, options.secret, options.rare)
+  factored = factoring.factor(customers, options.patterns(), options.rare)
   checked = Output.checked(customers, factored) catch e {
     fail Failure {
       cause: :check_failed,

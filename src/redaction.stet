@@ -1,7 +1,7 @@
 // Takes the secrets out. Profiles and the report are made from what's left.
 import ./config { Config, Section }
 import ./customer { Customer }
-import ./secrets { Secrets, is_marked, is_secret, quotes_no_secret }
+import ./secrets { Patterns, Secrets, is_marked, is_secret, quotes_no_secret }
 
 // What may be shared or shown of a customer. Only this module can make one.
 pub type Redacted {
@@ -29,13 +29,13 @@ fn count_left_out(customer: Customer, kept: Config, known: Secrets) -> Int {
   count
 }
 
-pub spec fn has_none_marked(settings: Config, patterns: [Text]) -> Bool {
+pub spec fn has_none_marked(settings: Config, patterns: Patterns) -> Bool {
   every name, section in settings {
     every key, _ in section { not is_marked(patterns, name, key) }
   }
 }
 
-pub spec fn has_no_copies(settings: Config, customers: [Customer], patterns: [Text]) -> Bool {
+pub spec fn has_no_copies(settings: Config, customers: [Customer], patterns: Patterns) -> Bool {
   every name, section in settings {
     quotes_no_secret(name, customers, patterns) and every key, value in section {
       quotes_no_secret(key, customers, patterns) and quotes_no_secret(value, customers, patterns)
@@ -124,7 +124,7 @@ fn redact_one(customer: Customer, known: Secrets) -> Redacted {
   Redacted { account: customer.account, settings, withheld, left_out }
 }
 
-pub fn redact(customers: [Customer], patterns: [Text]) -> List<Redacted> {
+pub fn redact(customers: [Customer], patterns: Patterns = Patterns {}) -> List<Redacted> {
   claim result.size == customers.size
   claim every i, customer in customers {
     result[i].is_public_part(customer, Secrets(customers, patterns))

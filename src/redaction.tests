@@ -1,17 +1,17 @@
 import codec
 import unicode
-import ./samples { parsed }
+import ./samples { marking, parsed }
 import ./secrets { marks_anything }
 
 test "a marked setting is left out even if it's empty, and its section stays" {
   customers = [Customer.parse("anna", "[db]\npassword=\n[web]\npin=1\nroot=")]
-  expect redact(customers, ["pin"])[0].settings == parsed("[db]\n[web]\nroot=")
+  expect redact(customers, marking(["pin"]))[0].settings == parsed("[db]\n[web]\nroot=")
 }
 
 test "a copy of anyone's secret is withheld" {
   anna = Customer.parse("anna", "[db]\nurl=db://bert:sesam1@host\nnote=sesam1\nhint=sesam")
   bert = Customer.parse("bert", "[db]\npassword=sesam1")
-  redacted = redact([anna, bert], [])
+  redacted = redact([anna, bert])
   expect redacted[0].settings == parsed("[db]\nhint=sesam")
   expect redacted[0].withheld.keys() == [("db", "url"), ("db", "note")]
 }
@@ -31,12 +31,12 @@ test "a short value, a switch or the account name doesn't hide other settings" {
     "deaktiviert",
   )
   customers = [Customer.parse("mueller", "[db]\ntoken={value}\nother={value}")]
-  expect redact(customers, [])[0].settings == parsed("[db]\nother={value}")
+  expect redact(customers)[0].settings == parsed("[db]\nother={value}")
 }
 
 test "a password that's the account name in another case doesn't hide the account's values" {
   customers = [Customer.parse("mueller", "[db]\npassword=Mueller\nroot=/srv/mueller")]
-  expect redact(customers, [])[0].settings == parsed("[db]\nroot=/srv/mueller")
+  expect redact(customers)[0].settings == parsed("[db]\nroot=/srv/mueller")
 }
 
 test "a value with a marked setting inside it is withheld, however short that is" {
@@ -49,26 +49,26 @@ test "a value with a marked setting inside it is withheld, however short that is
     "u ; password=x",
     "host=db;pwd=x",
   )
-  redacted = redact([Customer.parse("anna", "[db]\nuser={value}")], ["db:pin"])
+  redacted = redact([Customer.parse("anna", "[db]\nuser={value}")], marking(["db:pin"]))
   expect redacted[0].settings == parsed("[db]") and redacted[0].withheld.keys() == [("db", "user")]
 }
 
 test "a secret inside a value is searched for elsewhere" {
   value = each("u\n  password=Xy9921abc", "host=db;password=Xy9921abc;port=1")
   customers = [Customer.parse("anna", "[db]\nuser={value}\nurl=db://u:Xy9921abc@db\nhost=db")]
-  expect redact(customers, [])[0].settings == parsed("[db]\nhost=db")
+  expect redact(customers)[0].settings == parsed("[db]\nhost=db")
 }
 
 test "a header marks the settings below it even if it's indented" {
   customers = [Customer.parse("anna", "[db]\nuser=u\n  [support]\npin=1\n[web]\npin=2")]
   expect marks_anything("support:pin", customers) and marks_anything("db:pin", customers)
-  expect redact(customers, ["support:pin"])[0].settings
+  expect redact(customers, marking(["support:pin"]))[0].settings
     == parsed("[db]\nuser=u\n  [support]\n[web]\npin=2")
 }
 
 test "a value with only harmless settings inside it stays" {
   customers = [Customer.parse("anna", "[php]\nflags=a=1;b=2\n  memory_limit=128M")]
-  expect redact(customers, [])[0].settings == customers[0].settings
+  expect redact(customers)[0].settings == customers[0].settings
 }
 
 // How a password, which SECRET stands for, may be written inside a value.
@@ -103,12 +103,12 @@ test "a password inside a value is left out with its copies, whatever it contain
   value =
     (if is_indented { "u\n  " } else { "" }) + each(Nesting.all).text.replace("SECRET", secret)
   customers = [Customer.parse("anna", "[db]\nhost=db\nx={value}\nnote={secret}")]
-  expect redact(customers, [])[0].settings == parsed("[db]\nhost=db")
+  expect redact(customers)[0].settings == parsed("[db]\nhost=db")
 }
 
 test "a URL's password is found although there's an @ in it and another after the host" {
   customers = [Customer.parse("anna", "[db]\nx=redis://:[REDACTED]@b\nnote=So@mer20")]
-  expect redact(customers, [])[0].settings == parsed("[db]")
+  expect redact(customers)[0].settings == parsed("[db]")
 }
 
 test "a URL, a command or a tag with no password stays" {
@@ -128,7 +128,7 @@ test "a URL, a command or a tag with no password stays" {
     "Ihr Passwort:",
   )
   customers = [Customer.parse("anna", "[db]\nx={value}")]
-  expect redact(customers, [])[0].settings == customers[0].settings
+  expect redact(customers)[0].settings == customers[0].settings
 }
 
 type Disguise = upper_case | lower_case | in_form | base64 | base64_url | other_account
@@ -152,7 +152,7 @@ test "a copy that anyone could read is withheld" (drawn: List<u8>, before: u8, a
   copied = disguised("u".repeat(before % 4) + secret + "!".repeat(after % 4), each(Disguise.all))
   anna = Customer.parse("anna", "[db]\npassword={secret}")
   bert = Customer.parse("bert", "[db]\nnote={copied}\nhost=database.example")
-  expect redact([anna, bert], [])[1].settings == parsed("[db]\nhost=database.example")
+  expect redact([anna, bert])[1].settings == parsed("[db]\nhost=database.example")
 }
 
 type Scope = defaults | database | web
@@ -188,7 +188,7 @@ test "exactly the settings that a password could be made of are left out, with t
     notes["note{i}"] = "Sommer{i}!"
   }
 
-  redacted = redact(samples.customers_with([settings, Map.of_pairs([(copy "s", notes)])]), [])
+  redacted = redact(samples.customers_with([settings, Map.of_pairs([(copy "s", notes)])]))
   parts = Scope.all.flat_map(scope => read_for(:password, scope, file, Link.all.size))
   for i, line in file {
     expect redacted[0].settings[header_of(line.scope)].has(line.key.name) != parts.has(line)
@@ -199,7 +199,7 @@ test "exactly the settings that a password could be made of are left out, with t
 test "a password inside a value marks just the key that it refers to" {
   value = each("db://u:%(base)s@%(host)s", "pwd=%(base)s;h=%(host)s", "%(host)s\n  pin=%(base)s")
   customers = [Customer.parse("anna", "[db]\nx={value}\nbase=1\nhost=db")]
-  expect redact(customers, ["pin"])[0].settings == parsed("[db]\nhost=db")
+  expect redact(customers, marking(["pin"]))[0].settings == parsed("[db]\nhost=db")
 }
 
 test "mysql's password is found after a key that names it, in a header, and with a space in it" {
@@ -209,5 +209,5 @@ test "mysql's password is found after a key that names it, in a header, and with
     "x=mysql -p'So mer20'\nnote=So mer20",
     "x=mysql -p%(base)s\nbase=1",
   )
-  expect redact([Customer.parse("anna", "[db]\n{secret}")], [])[0].settings == parsed("[db]")
+  expect redact([Customer.parse("anna", "[db]\n{secret}")])[0].settings == parsed("[db]")
 }

@@ -1,8 +1,8 @@
 import ./customer { Customer }
 import ./factoring
-import ./samples { Line, config_of, customers_with, fleet }
+import ./samples { Line, config_of, customers_with, fleet, marking }
 
-fn report_on(customers: [Customer]) -> Text { factoring.factor(customers, []).report }
+fn report_on(customers: [Customer]) -> Text { factoring.factor(customers).report }
 
 test "the report lists profiles, and each customer's deviations" {
   customers = fleet([
@@ -108,8 +108,8 @@ test "whether a secret is there, and what it is, changes neither profiles nor re
     for _, edit section in with_pins[i].settings { section["pin"] = "hidden {number % 3}" }
   }
 
-  first = factoring.factor(without, ["pin"])
-  second = factoring.factor(with_pins, ["pin"])
+  first = factoring.factor(without, marking(["pin"]))
+  second = factoring.factor(with_pins, marking(["pin"]))
   expect first.profiles == second.profiles and first.report == second.report
 }
 
@@ -167,7 +167,7 @@ test "a rare fix is reported with all of its copies, however they're grouped" (
   // The others have two plans, and neither is a deviation from the other.
   other_plan = "[s] a=2 b=2 c=2 d=1 e=1 k0=1 k1=1 k2=1"
   customers = fleet([(copies, fixed), (18, usual), (20, other_plan)])
-  lines = factoring.factor(customers, [], 25).report.lines()
+  lines = factoring.factor(customers, rare: 25).report.lines()
   var found = List<Text>()
   for i, line in lines {
     if line.starts_with("    [") {

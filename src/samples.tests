@@ -4,11 +4,14 @@ import ./config { Config }
 import ./customer { Customer }
 import ./ini { Ini }
 import ./redaction
+import ./secrets { Patterns }
 
 pub fn parsed(text: Str) -> Config { Ini.parse(text, :utf8) }
 
+pub fn marking(secret: [Text]) -> Patterns { Patterns { secret } }
+
 pub fn outlines_of(customers: [Customer]) -> List<Outline> {
-  blanks.recognize(redaction.redact(customers, []))
+  blanks.recognize(redaction.redact(customers))
 }
 
 // There are few names and values, so that generated files overlap.

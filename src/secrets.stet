@@ -57,6 +57,9 @@ fn has_secret_word(name: Str) -> Bool {
   secret_words.any(word => folded.contains(word))
 }
 
+// What the command line says about names.
+pub data Patterns { secret: List<Text> = [] }
+
 // A pattern is KEY or SECTION:KEY, with * and ?, in any case. No key can contain a colon.
 pub fn matches(pattern: Str, section: Str, key: Str) -> Bool {
   (first, second) = pattern.cut_last(':')
@@ -74,10 +77,10 @@ fn matches_name(pattern: Str, name: Str) -> Bool {
   glob.matches_wildcard(unicode.nfc(unicode.lower(pattern)), unicode.nfc(unicode.lower(name)))
 }
 
-pub fn is_marked(patterns: [Text], section: Str, key: Str) -> Bool {
-  claim every pattern in patterns { result or not matches(pattern, section, key) }
+pub fn is_marked(patterns: Patterns, section: Str, key: Str) -> Bool {
+  claim every pattern in patterns.secret { result or not matches(pattern, section, key) }
 
-  patterns.any(pattern => matches(pattern, section, key))
+  patterns.secret.any(pattern => matches(pattern, section, key))
     or has_secret_word(section)
     or has_secret_word(key)
     or has_secret_ending(key)
@@ -107,7 +110,7 @@ data Marks { by_name: List<Setting>, by_reference: List<Setting> }
 
 // Under an indented header, a setting is in one section for a person and another for configparser.
 // Either can mark it.
-fn marks_in(customer: Customer, patterns: [Text]) -> Marks {
+fn marks_in(customer: Customer, patterns: Patterns) -> Marks {
   claim every name, section in customer.settings {
     every key, value in section {
       if is_marked(patterns, name, key) { apparent.lists(result.by_name, name, key, value) }
@@ -126,7 +129,7 @@ fn marks_in(customer: Customer, patterns: [Text]) -> Marks {
 // The setting is marked by its name, or by a reference in its owner's file.
 pub spec fn is_secret(
   owner: Customer,
-  patterns: [Text],
+  patterns: Patterns,
   section: Text,
   key: Text,
   value: Text,
@@ -173,7 +176,7 @@ fn giveaways_among(marked: [Setting], account: Str) -> List<Text> {
 }
 
 // The value of each marked setting is among the texts, unless it could be anywhere by chance.
-spec fn lists_secrets_of(texts: [Text], customer: Customer, patterns: [Text]) -> Bool {
+spec fn lists_secrets_of(texts: [Text], customer: Customer, patterns: Patterns) -> Bool {
   every name, section in customer.settings {
     every key, value in section {
       if is_secret(customer, patterns, name, key, value)
@@ -187,7 +190,7 @@ spec fn lists_secrets_of(texts: [Text], customer: Customer, patterns: [Text]) ->
 spec fn lists_references_of(
   referred: Set<(Text, Text, Text)>,
   customer: Customer,
-  patterns: [Text],
+  patterns: Patterns,
 ) -> Bool {
   every name, section in customer.settings {
     every key, value in section {
@@ -201,7 +204,7 @@ spec fn lists_references_of(
 // These are all customers' secrets. Since the files were copied, one customer's password may be in
 // another's connection string.
 pub type Secrets {
-  pub readonly patterns: List<Text>,
+  pub readonly patterns: Patterns,
   pub readonly giveaways: Search,
 
   // The account and the source of each text in which a person would see a marked setting.
@@ -213,7 +216,7 @@ pub type Secrets {
 
 // The text doesn't contain the value of anyone's marked setting. That leaves out other spellings,
 // and values that could be anywhere by chance.
-pub spec fn quotes_no_secret(text: Str, customers: [Customer], patterns: [Text]) -> Bool {
+pub spec fn quotes_no_secret(text: Str, customers: [Customer], patterns: Patterns) -> Bool {
   opaque
   every owner in customers {
     every name, section in owner.settings {
@@ -232,7 +235,7 @@ pub spec fn Secrets.cover(self, customers: [Customer]) -> Bool {
   }) and every customer in customers { lists_references_of(@referred, customer, @patterns) }
 }
 
-pub fn Secrets.new(customers: [Customer], patterns: [Text]) -> Secrets {
+pub fn Secrets.new(customers: [Customer], patterns: Patterns) -> Secrets {
   claim result.patterns == patterns
   claim result.cover(customers)
 

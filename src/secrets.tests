@@ -1,9 +1,13 @@
-import ./samples { Line, SectionName, config_of, customers_with }
+import ./samples { Line, SectionName, config_of, customers_with, marking }
 
 test "the usual names are secret without being asked for" {
-  expect is_marked([], "db", each("password", "DB_Passwort", "API-SCHLÜSSEL", "ftp_pw_2", "apikey"))
-  expect is_marked([], each("Secrets", "Passwörter"), "ftp")
-  expect not is_marked([], "ftp", each("passive_mode", "keyboard", "user"))
+  expect is_marked(
+    marking([]),
+    "db",
+    each("password", "DB_Passwort", "API-SCHLÜSSEL", "ftp_pw_2", "apikey"),
+  )
+  expect is_marked(marking([]), each("Secrets", "Passwörter"), "ftp")
+  expect not is_marked(marking([]), "ftp", each("passive_mode", "keyboard", "user"))
 }
 
 // These two spell the words out, so that taking one from secrets.stet fails a test.
@@ -27,31 +31,36 @@ test "each built-in word marks a key or a section, anywhere in its name and in a
     "schluessel",
   )
   for name in [copy word, "db{word}_alt", unicode.upper("db_{word}_alt")] {
-    expect is_marked([], "db", name) and is_marked([], name, "ftp")
+    expect is_marked(marking([]), "db", name) and is_marked(marking([]), name, "ftp")
   }
 }
 
 test "each built-in ending marks a key, even a numbered one, but only at the end of a word" {
   ending = each("pass", "pw", "pwd", "key", "keys", "salt")
   for key in [copy ending, "db{ending}", "DB_{ending.upper_ascii()}", "{ending}_0123456789-."] {
-    expect is_marked([], "db", key)
+    expect is_marked(marking([]), "db", key)
   }
 
-  expect not is_marked([], "db", "{ending}_size") and not is_marked([], ending, "size")
+  expect not is_marked(marking([]), "db", "{ending}_size")
+    and not is_marked(marking([]), ending, "size")
 }
 
 test "a key that only describes a secret, or only begins like one, isn't marked" {
-  expect not is_marked([], "db", "key_{each("size", "length", "type", "file", "path", "dir")}")
-  expect not is_marked([], "db", each("PASSIVE", "Keyboard", "passé", "bypass_cache"))
-  expect is_marked([], "db", each("bypass_key", "passOLD", "PWOld", "pass_profile"))
+  expect not is_marked(
+    marking([]),
+    "db",
+    "key_{each("size", "length", "type", "file", "path", "dir")}",
+  )
+  expect not is_marked(marking([]), "db", each("PASSIVE", "Keyboard", "passé", "bypass_cache"))
+  expect is_marked(marking([]), "db", each("bypass_key", "passOLD", "PWOld", "pass_profile"))
 }
 
 test "a pattern marks a key anywhere, or in one section and in DEFAULT" {
-  expect is_marked(["iban"], "billing", "IBAN")
-  expect is_marked(["bill*:i?an"], each("Billing", "DEFAULT"), "iban")
-  expect is_marked(["site:shop:pin"], "site:shop", "pin")
-  expect not is_marked(["billing:iban"], "mail", "iban")
-  expect not is_marked(["iban"], "billing", "iban_checked")
+  expect is_marked(marking(["iban"]), "billing", "IBAN")
+  expect is_marked(marking(["bill*:i?an"]), each("Billing", "DEFAULT"), "iban")
+  expect is_marked(marking(["site:shop:pin"]), "site:shop", "pin")
+  expect not is_marked(marking(["billing:iban"]), "mail", "iban")
+  expect not is_marked(marking(["iban"]), "billing", "iban_checked")
 }
 
 test "a misspelled pattern marks nothing" {
@@ -95,12 +104,13 @@ table Variation | text: Str {
 test "a marked name stays marked, however it's varied and typed" (variations: List<Variation>) {
   var name = copy each("pass", "dbpw", "Pwd", "apiKey", "keys", "salt", "Paßwort", "Schlüssel")
   for variation in variations { name = variation.text.replace("NAME", name) }
-  expect is_marked([], "db", name) and is_marked([], "db", unicode.nfd(name))
+  expect is_marked(marking([]), "db", name) and is_marked(marking([]), "db", unicode.nfd(name))
 }
 
 test "a pattern marks a name however its umlauts are typed" {
   (first, second) = ("Tür", unicode.nfd("Tür"))
-  expect is_marked(["{first}:{first}"], second, second) and is_marked([second], "s", first)
+  expect is_marked(marking(["{first}:{first}"]), second, second)
+    and is_marked(marking([second]), "s", first)
 }
 
 test "a pattern marks its key wherever inheritance ties it to the section that's named" (
