@@ -15,7 +15,8 @@ The first folder has an ACCOUNT.ini for each customer, and is only read. The sec
 
 | Option | Meaning |
 |-|-|
-| `--secret PATTERN` | Marks `KEY` or `SECTION:KEY` as secret, in any case, with `*` and `?` as wildcards. It can be repeated. Names such as `password`, `Kennwort`, `token` and `api_key` are always marked. |
+| `--secret PATTERN` | Marks `KEY` or `SECTION:KEY` as secret, in any case, with `*` and `?` as wildcards. It can be repeated. Names such as `password`, `Kennwort`, `token` and `api_key` are marked without it, and so is a key that a marked value refers to with `%(name)s`. `DEFAULT:KEY` marks the key in every section. |
+| `--harmless PATTERN` | Keeps those built-in names from marking `KEY` or `SECTION:KEY`, such as `foreign_key_checks`, so that it's shared and compared. It's in any case and can be repeated, but only SECTION may have wildcards. It never overrules `--secret`. |
 | `--rare PERCENT` | A value is rare if one customer, or at most this much of a group, has it. From 0 to 25, and 5 by default. |
 
 It exits with 1 if an input can't be read, 2 for wrong arguments, 3 if the output can't be written,

@@ -5,7 +5,12 @@ import ./config { Config }
 // The section and key under which configparser has a text. The key is none for the section's name.
 pub type Source = (Text, Text?)
 
-pub data Setting { section: Text, key: Text, value: Text, source: Source }
+pub type Form =
+  | keyed
+  | indented  // Its key is all that's before the = or : on an indented line.
+  | keyless   // It's a password because of where it stands, as in a URL.
+
+pub data Setting { section: Text, key: Text, value: Text, source: Source, form: Form = :keyed }
 
 const delimiters = ascii_set("=:")
 const spaces = ascii_set(" \t")
@@ -35,7 +40,7 @@ pub fn quoted_start(text: Str) -> Str? {
 
 fn first_word(text: Str) -> Str { text[..text.find_in(spaces) else text.size] }
 
-fn key_at_end(text: Str) -> Str {
+pub fn key_at_end(text: Str) -> Str {
   words = text.trim_chars(separators).split_in(separators)
   words[words.size - 1].trim_chars("-")
 }
@@ -108,8 +113,8 @@ fn elements_in(line: Str) -> List<(Text, Text)> {
 
 // Finds `scheme://user:1@host`. If a URL is a line of its own, configparser takes its scheme for
 // the key, so a value may begin with the slashes.
-fn url_passwords_in(line: Str) -> List<(Text, Text)> {
-  var found = List<(Text, Text)>()
+fn url_passwords_in(line: Str) -> List<Text> {
+  var found = List<Text>()
   for url in ":{line}".split_text("://")[1..] {
     (user, some(rest)) = url.split_in(spaces)[0].cut(':') else continue
     is_port = rest.cut('/') is (number, some(_)) and number.parse_digits(10) is not none
@@ -119,7 +124,7 @@ fn url_passwords_in(line: Str) -> List<(Text, Text)> {
     parts = rest.split('@').list()
     for count in 1..min(parts.size, max_url_parts) {
       password = parts[..count].join("@")
-      if not password.is_empty() { found.push(("password", password)) }
+      if not password.is_empty() { found.push(password) }
     }
   }
 
@@ -129,13 +134,13 @@ fn url_passwords_in(line: Str) -> List<(Text, Text)> {
 fn names_mysql(text: Str) -> Bool { text.contains("mysql") or text.contains("mariadb") }
 
 // Finds `mysql -p1`. For other programs, -p is seldom a password.
-fn mysql_passwords_in(line: Str, key: Str) -> List<(Text, Text)> {
-  var found = List<(Text, Text)>(), rest = line, is_mysql = names_mysql(key)
+fn mysql_passwords_in(line: Str, key: Str) -> List<Text> {
+  var found = List<Text>(), rest = line, is_mysql = names_mysql(key)
   loop {
     word = first_word(rest)
     if is_mysql and word.starts_with("-p") and word != "-p" {
-      found.push(("password", word[2..]))
-      if quoted_start(rest[2..]) is some(quoted) { found.push(("password", quoted)) }
+      found.push(word[2..])
+      if quoted_start(rest[2..]) is some(quoted) { found.push(quoted) }
     }
 
     if word.size == rest.size { return found }
@@ -144,34 +149,34 @@ fn mysql_passwords_in(line: Str, key: Str) -> List<(Text, Text)> {
   }
 }
 
-// `key` is what the file has before the text, on the same line.
-fn settings_within(line: Str, key: Str = "") -> List<(Text, Text)> {
-  assignments_in(line)
-    + labeled_in(line)
-    + options_in(line)
-    + elements_in(line)
-    + url_passwords_in(line)
-    + mysql_passwords_in(line, key)
-}
-
-fn inside_header(name: Text) -> List<Setting> {
-  settings_within(name)
-    .map(((key, value)) => Setting { section: name, key, value, source: (name, none) })
+// `line_key` is what the file has before the text, on the same line.
+fn settings_within(line: Str, section: Str, source: Source, line_key: Str = "") -> List<Setting> {
+  pairs = assignments_in(line) + labeled_in(line) + options_in(line) + elements_in(line)
+  passwords = url_passwords_in(line) + mysql_passwords_in(line, line_key)
+  pairs.map(((key, value)) => Setting { section, key, value, source })
+    + passwords.map(value => Setting { section, key: "password", value, source, form: :keyless })
 }
 
 // `header` is the last one that a person has seen, which may have been indented into a value.
 fn inside_value(section: Text, key: Text, value: Str, edit header: Text) -> List<Setting> {
+  source: Source = (section, key)
   var found = List<Setting>()
   for number, line in value.lines() {
-    var pairs = settings_within(line, if number == 0 { key } else { "" })
-    if number > 0 {
-      if header_in(line) is some(name) { header = name }
-      if setting_in(line) is some(pair) { pairs.push_unique(pair) }
+    if number > 0 and header_in(line) is some(name) { header = name }
+    var settings = settings_within(line, header, source, if number == 0 { key } else { "" })
+    if number > 0
+        and setting_in(line) is some(pair)
+        and not settings.any(other => (other.key, other.value) == pair) {
+      settings.push(Setting {
+        section: header,
+        key: pair.0,
+        value: pair.1,
+        source,
+        form: :indented,
+      })
     }
 
-    for pair in pairs {
-      found.push(Setting { section: header, key: pair.0, value: pair.1, source: (section, key) })
-    }
+    found.append(settings)
   }
 
   found
@@ -179,7 +184,10 @@ fn inside_value(section: Text, key: Text, value: Str, edit header: Text) -> List
 
 pub spec fn lists(settings: [Setting], section: Str, key: Str, value: Str) -> Bool {
   any setting in settings {
-    setting.source.0 == section and setting.key == key and setting.value == value
+    setting.form is :keyed
+      and setting.source.0 == section
+      and setting.key == key
+      and setting.value == value
   }
 }
 
@@ -191,7 +199,7 @@ pub fn settings_of(settings: Config) -> List<Setting> {
 
   var found = List<Setting>()
   for name, section in settings {
-    found.append(inside_header(name))
+    found.append(settings_within(name, name, (name, none)))
     var header = copy name
     for key, value in section {
       found.push(Setting { section: header, key, value, source: (name, key) })

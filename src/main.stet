@@ -21,14 +21,19 @@ data Options {
   input: cli.File,  // a folder with an ACCOUNT.ini for each customer
   output: cli.File,  // a new folder for the result
   secret: List<Text>,  // also treat KEY or SECTION:KEY as secret, with * and ? as wildcards
+  harmless: List<Text>,  // keep the built-in words from marking KEY or SECTION:KEY as secret
   rare: Percent = default_percent,  // report values that at most this much of a group has
 }
 
 Options is cli.Cli {
-  input as "INPUT", output as "OUTPUT", secret as "--secret PATTERN", rare as "--rare PERCENT"
+  input as "INPUT",
+  output as "OUTPUT",
+  secret as "--secret PATTERN",
+  harmless as "--harmless PATTERN",
+  rare as "--rare PERCENT"
 }
 
-fn Options.patterns(self) -> Patterns { Patterns { secret: @secret } }
+fn Options.patterns(self) -> Patterns { Patterns { secret: @secret, harmless: @harmless } }
 
 table Cause     | exit_code: u8 {
   bad_input     | 1
@@ -119,6 +124,27 @@ fn read_customers(folder: Path) -> List<Customer> {
   customers
 }
 
+fn check_patterns(patterns: Patterns, customers: [Customer]) {
+  for pattern in patterns.secret {
+    if not secrets.marks_anything(pattern, customers) {
+      fail Failure { cause: :bad_arguments, message: "--secret {pattern} matches no setting" }
+    }
+  }
+
+  for pattern in patterns.harmless {
+    if secrets.has_wildcard_key(pattern) {
+      fail Failure {
+        cause: :bad_arguments,
+        message: "--harmless {pattern} has a wildcard in its key, which could expose passwords",
+      }
+    }
+
+    if not secrets.calls_anything_harmless(pattern, customers) {
+      fail Failure { cause: :bad_arguments, message: "--harmless {pattern} matches no setting" }
+    }
+  }
+}
+
 fn run(options: Options) {
   claim if succeeds { Output.save returned _ }
 
@@ -135,11 +161,7 @@ fn run(options: Options) {
   }
 
   customers = read_customers(options.input.path())
-  for pattern in options.secret {
-    if not secrets.marks_anything(pattern, customers) {
-      fail Failure { cause: :bad_arguments, message: "--secret {pattern} matches no setting" }
-    }
-  }
+  check_patterns(options.patterns(), customers)
 
   factored = factoring.factor(customers, options.patterns(), options.rare)
   checked = Output.checked(customers, factored) catch e {

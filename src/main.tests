@@ -112,6 +112,101 @@ test "--rare sets what's reported" with scenarios {
   })
 }
 
+// Runs the tool on files that all begin with the same [web]. Returns the summary's counts of lines
+// and exceptions, and then the report's deviations.
+fn outcome(options: Str, accounts: [Str], rest_of: fn(Str) -> Text) -> List<Text> {
+  web = "[web]\ngzip = on\nindex = index.php\ntimeout = 60\nlisting = off\n"
+  for account in accounts { write_file("fleet/{account}.ini", web + rest_of(account)) }
+  ran = run_command("fleet out {options}".trim())
+  expect ran.exit_code == 0
+
+  report = read_file("out/report.txt") else panic("there's no report")
+  profile = read_file("out/profiles/profile-1.json") else panic("there's no profile")
+  for secret in ["Sommer2020", "Herbst2020", "Winter2021"] {
+    expect not report.contains(secret) and not profile.contains(secret)
+  }
+
+  deviations = report.lines()[3..].filter(line => line.starts_with("  "))
+  (ran.stdout.lines()[1..3] + deviations).map(line => copy line.trim())
+}
+
+const four: List<Str> = ["anna", "bert", "carl", "dora"]
+
+// Each has the options, the rest of each file, the profile's lines and the exceptions.
+const hidden_passwords: List<(Text, Text, Int, Int)> = [
+  (
+    "",
+    "[DEFAULT]\nbase = Sommer2020\n[db]\nmaster = %(Base)s\npassword = %(master)s\nhost = db1",
+    8,
+    12,
+  ),
+  ("--secret DEFAULT:pin", "[DEFAULT]\npin = Sommer2020\n[db]\npin = Herbst2020\nhost = db1", 8, 8),
+  (
+    "",
+    """
+      [cron]
+      dump = mysqldump -u root -pSommer2020 shop
+      note = Passwort:Herbst2020
+      ask = mysql -P3306 -p shop
+      sync = ssh -p2222 backup
+      setup = mkdir -p /srv/tmp
+      owner = jockey:www-data
+      """,
+    10,
+    8,
+  ),
+]
+
+test "passwords that all have are exceptions, and the settings beside them are shared"
+    with scenarios {
+  (options, rest, lines, own) = hidden_passwords[each(0..hidden_passwords.size)]
+  with_tool(() => {
+    expect outcome(options, four, _ => rest)
+      == ["Profiles:   1, with {lines} lines", "Exceptions: {own}, including secrets"]
+  })
+}
+
+test "a harmless key is compared, unless it's marked as secret" with scenarios {
+  with_tool(() => {
+    harmless = "--harmless Cache_Key --harmless my*:foreign_key_checks --harmless api_key"
+    found = outcome("{harmless} --secret mysql:api_key", four, account => """
+      [cache]
+      cache_key = domain
+      [domain]
+      ssl = {if account == "anna" { "off" } else { "on" }}
+      [mysql]
+      foreign_key_checks = {if account == "bert" { 0 } else { 1 }}
+      api_key = Winter2021
+      """)
+    expect found == [
+      "Profiles:   1, with 11 lines",
+      "Exceptions: 6, including secrets",
+      "anna (profile-1)",
+      `[domain] ssl is "off" (1 of 4), but usually "on" (3)`,
+      "bert (profile-1)",
+      `[mysql] foreign_key_checks is "0" (1 of 4), but usually "1" (3)`,
+    ]
+  })
+}
+
+test "a harmless pattern with a wildcard in its key, or with no match, stops the run"
+    with scenarios {
+  with_tool(() => {
+    for pattern in ["*_key", "p?n", "web:*"] {
+      expect run_command("in out --harmless {pattern}") == refusal(2, [
+        "--harmless {pattern} has a wildcard in its key, which could expose passwords",
+      ])
+    }
+
+    for pattern in ["pni", "db:pin", "DEFAULT:pin"] {
+      expect run_command("in out --harmless {pattern}")
+        == refusal(2, ["--harmless {pattern} matches no setting"])
+    }
+
+    expect read_file("out/report.txt") is none
+  })
+}
+
 test "every unreadable file is named, without its text, and nothing is written" with scenarios {
   with_tool(() => {
     write_file("in/carl.ini", "[db]\npassword hunter2\n")

@@ -211,3 +211,39 @@ test "mysql's password is found after a key that names it, in a header, and with
   )
   expect redact([Customer.parse("anna", "[db]\n{secret}")])[0].settings == parsed("[db]")
 }
+
+fn public_part(text: Str, patterns: Patterns) -> Config {
+  redact([Customer.parse("anna", text)], patterns)[0].settings
+}
+
+test "a harmless setting and its copies stay, wherever it's written, unless --secret marks it" {
+  setting = each(
+    "cache_key=domain",
+    "x=a=1;cache_key=domain",
+    "x=run --cache_key domain",
+    "x=<cache_key>domain</cache_key>",
+    "x=u\n  cache_key:domain",
+    "x=u\n  SET cache_key=domain",
+    "x=u\n  'cache_key': 'domain'",
+    "x=Passwort:domain",
+  )
+  text = "[db]\n{setting}\n[domain]\nssl=on"
+  harmless: List<Text> = ["d?:Cache_Key", "passwort"]
+  expect public_part(text, Patterns { harmless }) == parsed(text)
+  expect public_part(text, Patterns { harmless, secret: harmless }) == parsed("[db]")
+}
+
+test "a harmless key doesn't expose another secret" {
+  setting = each(
+    "password=mysql://u:Sommer20@db",
+    "x=mysql://u:Sommer20@db",
+    "x=mysql -pSommer20",
+    "x=db_password:Sommer20",
+    "x=u\n  token password=Sommer20",
+    "password=token=Sommer20",
+    "password=Sommer20\ntoken=Sommer20",
+    "password=Sommer20\ntoken=%(password)s",
+  )
+  text = "[db]\n{setting}\nnote=Sommer20\n[secrets]\npassword=1"
+  expect public_part(text, Patterns { harmless: ["password"] }) == parsed("[db]")
+}

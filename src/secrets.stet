@@ -58,7 +58,7 @@ fn has_secret_word(name: Str) -> Bool {
 }
 
 // What the command line says about names.
-pub data Patterns { secret: List<Text> = [] }
+pub data Patterns { secret: List<Text> = [], harmless: List<Text> = [] }
 
 // A pattern is KEY or SECTION:KEY, with * and ?, in any case. No key can contain a colon.
 pub fn matches(pattern: Str, section: Str, key: Str) -> Bool {
@@ -77,13 +77,54 @@ fn matches_name(pattern: Str, name: Str) -> Bool {
   glob.matches_wildcard(unicode.nfc(unicode.lower(pattern)), unicode.nfc(unicode.lower(name)))
 }
 
+// Unlike `matches`, this has no special case for [DEFAULT], which would expose more than was asked.
+fn matches_harmless(pattern: Str, section: Str, key: Str) -> Bool {
+  (first, second) = pattern.cut_last(':')
+  key_pattern = second else return matches_name(first, key)
+  matches_name(first, section) and matches_name(key_pattern, key)
+}
+
+fn is_harmless(patterns: Patterns, section: Str, key: Str) -> Bool {
+  patterns.harmless.any(pattern => matches_harmless(pattern, section, key))
+}
+
+pub fn has_wildcard_key(pattern: Str) -> Bool {
+  key = pattern.cut_last(':').1 else pattern
+  key.has('*') or key.has('?')
+}
+
 pub fn is_marked(patterns: Patterns, section: Str, key: Str) -> Bool {
+  // Nothing overrules --secret.
   claim every pattern in patterns.secret { result or not matches(pattern, section, key) }
 
+  is_built_in = has_secret_word(section) or has_secret_word(key) or has_secret_ending(key)
   patterns.secret.any(pattern => matches(pattern, section, key))
-    or has_secret_word(section)
-    or has_secret_word(key)
-    or has_secret_ending(key)
+    or (is_built_in and not is_harmless(patterns, section, key))
+}
+
+// As in `SET foreign_key_checks`, where no other word is a built-in one.
+fn ends_harmlessly(patterns: Patterns, section: Str, words: Str) -> Bool {
+  key = apparent.key_at_end(words)
+  if key.is_empty() or not is_harmless(patterns, section, key) { return false }
+  pieces = words.split_text(key)
+  others = pieces[..pieces.size - 1].join(key)
+  not has_secret_word(others)
+    and not has_secret_ending(others)
+    and not patterns.secret.any(
+      pattern => matches(pattern, section, words) or matches(pattern, section, key)
+    )
+}
+
+fn is_marked_in(section: Str, setting: Setting, patterns: Patterns) -> Bool {
+  // Nor is --secret overruled inside a value.
+  claim every pattern in patterns.secret { result or not matches(pattern, section, setting.key) }
+
+  match setting.form {
+    :keyed => is_marked(patterns, section, setting.key)
+    :indented => is_marked(patterns, section, setting.key)
+      and not ends_harmlessly(patterns, section, setting.key)
+    :keyless => true
+  }
 }
 
 fn has_section(customer: Customer, pattern: Str) -> Bool {
@@ -105,6 +146,14 @@ pub fn marks_anything(pattern: Str, customers: [Customer]) -> Bool {
   }))
 }
 
+pub fn calls_anything_harmless(pattern: Str, customers: [Customer]) -> Bool {
+  customers.any(customer => apparent.settings_of(customer.settings).any(setting => {
+    setting.form is not :keyless
+      and (matches_harmless(pattern, setting.section, setting.key)
+        or matches_harmless(pattern, setting.source.0, setting.key))
+  }))
+}
+
 // A file's marked settings.
 data Marks { by_name: List<Setting>, by_reference: List<Setting> }
 
@@ -119,8 +168,8 @@ fn marks_in(customer: Customer, patterns: Patterns) -> Marks {
 
   settings = apparent.settings_of(customer.settings)
   by_name = settings.filter(setting => {
-    is_marked(patterns, setting.source.0, setting.key)
-      or (setting.section != setting.source.0 and is_marked(patterns, setting.section, setting.key))
+    is_marked_in(setting.source.0, setting, patterns)
+      or (setting.section != setting.source.0 and is_marked_in(setting.section, setting, patterns))
   })
 
   Marks { by_name, by_reference: references.follow(by_name, settings) }

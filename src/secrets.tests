@@ -123,3 +123,13 @@ test "a pattern marks its key wherever inheritance ties it to the section that's
   expect matches("{section}:{key.text}", actual.text, key.text) == is_tied
   expect not matches("{section}:{key.text}", actual.text, "other")
 }
+
+test "a harmless pattern reaches just its own key and section, and never overrules --secret" (
+  named: SectionName,
+  actual: SectionName,
+) {
+  harmless: List<Text> = ["{unicode.upper(named.text)}:Cache_Key"]
+  expect is_marked(Patterns { harmless }, actual.text, "cache_key") == (named != actual)
+  expect is_marked(Patterns { harmless }, actual.text, each("cache_key_2", "my_cache_key"))
+  expect is_marked(Patterns { harmless, secret: harmless }, named.text, "cache_key")
+}
