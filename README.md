@@ -26,12 +26,16 @@ and 4,000 about 40.
 ## What it writes
 
 **profiles/profile-1.json** has what most of a group has. `{account}` is the blank for the account
-name, and other braces are doubled, as for Python's `str.format`.
+name, in values and in the names of sections and keys. Other braces are doubled, as for Python's
+`str.format`. Two names may fill in alike, as `[vhost {account}]` and `[vhost demo]` do for `demo`.
+The exceptions then apply to the one that comes first in the profile, and the other is ignored, with
+all that it holds.
 
     {"web": {"root": "/srv/{account}/www", "admin": "info@{account}.example"}, "php": {…}, …}
 
 **customers/ACCOUNT.json** names the profile and lists the exceptions, as a JSON merge patch
-(RFC 7396): `null` is absent, and `""` is empty. Secrets are kept here, so only you can read the folder.
+(RFC 7396): `null` is absent, and `""` is empty. It has the real names, with no blanks. Secrets are
+kept here, so only you can read the folder.
 
     {"profile": "profile-1", "encoding": "utf8",
      "exceptions": {"php": {"disable_functions": null}, "db": {"passwort": "…"}, …}}

@@ -1,17 +1,17 @@
-// Recognizes values that differ only by the account name. A template is a value in which
+// Recognizes names and values that differ only by the account name. A template is a text in which
 // `{account}` is the blank and other braces are doubled, as for Python's str.format.
-import ./config { Config, Section, names_within }
+import ./config { Config, Section }
 import ./redaction { Redacted }
 
 const blank = `{account}`
 
 fn escape(text: Str) -> Text { text.replace(`{`, `{{`).replace(`}`, `}}`) }
 
-fn with_all_blanks(value: Str, account: Str) -> Text {
-  value.split_text(account).map(part => escape(part)).join(blank)
+fn with_all_blanks(text: Str, account: Str) -> Text {
+  text.split_text(account).map(part => escape(part)).join(blank)
 }
 
-fn fill_value(template: Str, account: Str) -> Text {
+fn fill_text(template: Str, account: Str) -> Text {
   pieces = template.split_text(`{{`).map(piece => {
     piece.split_text(blank).map(part => part.replace(`}}`, `}`)).join(account)
   })
@@ -19,59 +19,89 @@ fn fill_value(template: Str, account: Str) -> Text {
   pieces.join(`{`)
 }
 
-// The template was made from the value, or else gives that value when it's filled in.
-pub spec fn stands_for(template: Text, value: Text, account: Text) -> Bool {
+// The template was made from the text, or else gives that text when it's filled in.
+pub spec fn stands_for(template: Text, text: Text, account: Text) -> Bool {
   opaque
-  template == escape(value)
-    or template == with_all_blanks(value, account)
-    or fill_value(template, account) == value
+  template == with_all_blanks(text, account) or fill_text(template, account) == text
 }
 
+// If two names fill in alike, the first is used, and the second is ignored with all that it holds.
 pub fn fill(templates: Config, account: Str) -> Config {
   var settings: Config = Map()
   for name, section in templates {
     var filled: Section = Map()
-    for key, template in section { filled[key] = fill_value(template, account) }
-    settings[name] = filled
+    for key, template in section {
+      _ = filled.get_or_insert(fill_text(key, account), fill_text(template, account))
+    }
+
+    _ = settings.get_or_insert(fill_text(name, account), filled)
   }
 
   settings
 }
 
-// For each section and key, how many customers each template fits. It leaves out those that fit
-// just one.
-type Votes { by_setting: Map<(Text, Text), Map<Text, Int>> }
+// Where a text stands. The section and the key are themselves templates.
+type Place = section_name | key_in(Text) | value_of(Text, Text)
 
+// For each place, how many customers each template fits. It leaves out those that fit just one.
+type Votes { by_place: Map<Place, Map<Text, Int>> = Map() }
+
+fn Votes.add(edit self, place: Place, text: Str, account: Str) {
+  edit counts = @by_place.get_or_insert(place, Map())
+  counts.increment(escape(text))
+  if text.contains(account) { counts.increment(with_all_blanks(text, account)) }
+}
+
+fn Votes.drop_unshared(edit self) {
+  for _, edit counts in @by_place { counts.retain((_, count) => count > 1) }
+}
+
+// Sections are settled first, then keys and then values, since each decides the next one's place.
 fn Votes.new(customers: [Redacted]) -> Votes {
-  var by_setting = Map<(Text, Text), Map<Text, Int>>()
+  var votes = Votes {}
   for customer in customers {
+    for name, _ in customer.settings { votes.add(:section_name, name, customer.account) }
+  }
+
+  votes.drop_unshared()
+  for customer in customers {
+    names = votes.templates_for(:section_name, customer.settings.keys(), customer.account)
     for name, section in customer.settings {
+      for key, _ in section { votes.add(:key_in(names[name]), key, customer.account) }
+    }
+
+    for (name, key) in customer.withheld { votes.add(:key_in(names[name]), key, customer.account) }
+  }
+
+  votes.drop_unshared()
+  for customer in customers {
+    names = votes.templates_for(:section_name, customer.settings.keys(), customer.account)
+    for name, section in customer.settings {
+      keys = votes.templates_for(:key_in(names[name]), section.keys(), customer.account)
       for key, value in section {
-        edit counts = by_setting.get_or_insert((name, key), Map())
-        counts.increment(escape(value))
-        if value.contains(customer.account) {
-          counts.increment(with_all_blanks(value, customer.account))
-        }
+        votes.add(:value_of(names[name], keys[key]), value, customer.account)
       }
     }
   }
 
-  for _, edit counts in by_setting { counts.retain((_, count) => count > 1) }
-
-  Votes { by_setting }
+  votes.drop_unshared()
+  votes
 }
 
-// An account name may be in a value by chance, as "www" is in /var/www/www. So the template that
+// An account name may be in a text by chance, as "www" is in /var/www/www. So the template that
 // most customers agree on decides which occurrences are blanks.
-fn Votes.template_for(self, section: Str, key: Str, value: Text, account: Text) -> Text {
-  claim stands_for(result, value, account)
+fn Votes.templates_for(self, place: Place, texts: [Text], account: Text) -> Map<Text, Text> {
+  claim every text, template in result { stands_for(template, text, account) }
 
-  if not value.contains(account) { return escape(value) }
-  var best = with_all_blanks(value, account), most = 0
-  for template, count in @by_setting[(section, key)] {
-    if count > most and fill_value(template, account) == value {
-      best = template
-      most = count
+  var best = Map<Text, Text>(), most = Map<Text, Int>()
+  for text in texts { best[text] = with_all_blanks(text, account) }
+  if not texts.any(text => text.contains(account)) { return best }
+
+  for template, count in @by_place[place] {
+    text = fill_text(template, account)
+    if best.has(text) and count > (most.get(text) else 0) {
+      best[text] = template
+      most[text] = count
     }
   }
 
@@ -86,30 +116,53 @@ pub type Outline {
   pub readonly left_out: Int,
 }
 
+pub spec fn is_section_of(customer: Redacted, section: Text) -> Bool {
+  opaque
+  any name, _ in customer.settings { stands_for(section, name, customer.account) }
+}
+
 pub spec fn is_template_of(customer: Redacted, section: Text, key: Text, template: Text) -> Bool {
-  customer.settings.has(section)
-    and customer.settings[section].get(key) is some(value)
-    and stands_for(template, value, customer.account)
+  opaque
+  any name, settings in customer.settings {
+    stands_for(section, name, customer.account)
+      and is_setting_in(settings, key, template, customer.account)
+  }
+}
+
+spec fn is_setting_in(section: Section, key: Text, template: Text, account: Text) -> Bool {
+  opaque
+  any name, value in section {
+    stands_for(key, name, account) and stands_for(template, value, account)
+  }
 }
 
 pub spec fn Outline.is_of(self, customer: Redacted) -> Bool {
   every name, section in @templates {
-    every key, template in section { is_template_of(customer, name, key, template) }
+    is_section_of(customer, name)
+      and every key, template in section { is_template_of(customer, name, key, template) }
   }
 }
 
+// Takes the template of the section's name.
+fn Votes.blanked(self, name: Text, section: Section, account: Text) -> Section {
+  claim every key, template in result { is_setting_in(section, key, template, account) }
+
+  keys = @templates_for(:key_in(name), section.keys(), account)
+  var blanked: Section = Map()
+  for key, value in section {
+    blanked[keys[key]] = @templates_for(:value_of(name, keys[key]), [value], account)[value]
+  }
+
+  blanked
+}
+
 fn outline_of(customer: Redacted, votes: Votes) -> Outline {
-  claim names_within(result.templates, customer.settings)
   claim result.is_of(customer)
 
+  names = votes.templates_for(:section_name, customer.settings.keys(), customer.account)
   var templates: Config = Map()
   for name, section in customer.settings {
-    var blanked: Section = Map()
-    for key, value in section {
-      blanked[key] = votes.template_for(name, key, value, customer.account)
-    }
-
-    templates[name] = blanked
+    templates[names[name]] = votes.blanked(names[name], section, customer.account)
   }
 
   Outline {
@@ -122,7 +175,6 @@ fn outline_of(customer: Redacted, votes: Votes) -> Outline {
 
 pub fn recognize(customers: [Redacted]) -> List<Outline> {
   claim result.size == customers.size
-  claim every i, outline in result { names_within(outline.templates, customers[i].settings) }
   claim every i, outline in result { outline.is_of(customers[i]) }
 
   votes = Votes(customers)

@@ -1,5 +1,5 @@
 import ./customer { Customer }
-import ./samples { outlines_of }
+import ./samples { outlines_of, parsed }
 
 // Takes each customer's account name and its value for one key.
 fn templates_of(values: [(Str, Str)]) -> List<Text> {
@@ -43,6 +43,37 @@ test "filling a template gives the value back" (
     drawn.map(((first, second, value)) => (first.text + (second?.text else ""), joined(value)))
   for i, template in templates_of(values.map(pair => (pair.0[..], pair.1[..]))) {
     (account, value) = values[i]
-    expect fill_value(template, account) == value
+    expect fill_text(template, account) == value
   }
+}
+
+test "filling gives every section and key back, whatever their names hold" (
+  drawn: List<(Fragment, List<([Fragment; 2], [Fragment; 3], Fragment)>)>,
+) {
+  customers = drawn.map(((account, lines)) => {
+    var settings: Config = Map()
+    for (name, key, value) in lines {
+      settings.get_or_insert(joined(name), Map())[joined(key)] = value.text
+    }
+
+    Customer { account: account.text, settings }
+  })
+
+  for i, outline in outlines_of(customers) {
+    expect fill(outline.templates, outline.account) == customers[i].settings
+  }
+}
+
+test "a name gets a blank only in the exact case, and only where it isn't there by chance" {
+  file = "[web ACCOUNT]\nwebmaster@ACCOUNT=/web/ACCOUNT\nAnna=1"
+  customers = ["web", "anna", "bert"].map(
+    account => Customer.parse(account, file.replace("ACCOUNT", account) + "\n[\{x}]")
+  )
+  expected = parsed(file.replace("ACCOUNT", blank) + "\n[\{\{x}}]")
+  expect outlines_of(customers).all(outline => outline.templates == expected)
+}
+
+test "of two names that fill in alike, the first is used" {
+  templates = parsed("[\{account}]\ndemo=1\n\{account}=2\n[demo]\nx=3")
+  expect fill(templates, "demo") == parsed("[demo]\ndemo=1")
 }

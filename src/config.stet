@@ -4,13 +4,6 @@
 pub type Section = Map<Text, Text>
 pub type Config = Map<Text, Section>
 
-// Every section and key of `part` is also in `whole`, whatever its value.
-pub spec fn names_within(part: Config, whole: Config) -> Bool {
-  every name, section in part {
-    whole.has(name) and every key, _ in section { whole[name].has(key) }
-  }
-}
-
 // Counts the section headers and the settings.
 pub fn line_count(settings: Config) -> Int { settings.values().sum(section => 1 + section.size) }
 

@@ -1,6 +1,6 @@
 // Reduces the customers' files to shared profiles and a record of exceptions for each customer.
 import json { Json }
-import ./blanks
+import ./blanks { stands_for }
 import ./config { Config }
 import ./customer { Customer }
 import ./deviations { Percent, default_percent }
@@ -9,7 +9,7 @@ import ./ini { Encoding }
 import ./profiles { Profile }
 import ./report
 import ./secrets { Patterns, is_secret, quotes_no_secret }
-import ./redaction { Redacted, has_none_marked }
+import ./redaction { Redacted }
 
 // All that's kept of one customer. No profile has secrets, so they're among the exceptions.
 pub data Record { profile: Text?, encoding: Encoding, exceptions: Exceptions }
@@ -62,7 +62,7 @@ fn publish(customers: [Redacted], rare: Percent) -> (List<Profile>, Text) uses n
   claim profiles.have_distinct_names(result.0)
   claim every profile in result.0 {
     every name, section in profile.templates {
-      (any customer in customers { customer.settings.has(name) })
+      (any customer in customers { blanks.is_section_of(customer, name) })
         and every key, template in section {
           any customer in customers { blanks.is_template_of(customer, name, key, template) }
         }
@@ -75,17 +75,42 @@ fn publish(customers: [Redacted], rare: Percent) -> (List<Profile>, Text) uses n
   (shared, text)
 }
 
-// Each template stands for a customer's value. No secret is in that, its key or a section's name.
-spec fn shares_no_secret(templates: Config, customers: [Customer], patterns: Patterns) -> Bool {
-  every name, section in templates {
-    quotes_no_secret(name, customers, patterns) and every key, template in section {
-      quotes_no_secret(key, customers, patterns) and any customer in customers {
-        customer.settings.has(name)
-          and customer.settings[name].get(key) is some(value)
-          and blanks.stands_for(template, value, customer.account)
-          and not is_secret(customer, patterns, name, key, value)
+// The template stands for the name of a customer's section, and no secret is in that.
+spec fn is_open_section(section: Text, customers: [Customer], patterns: Patterns) -> Bool {
+  opaque
+  any customer in customers {
+    any name, _ in customer.settings {
+      stands_for(section, name, customer.account) and quotes_no_secret(name, customers, patterns)
+    }
+  }
+}
+
+// The templates stand for a customer's setting that isn't marked, and no secret is in that.
+spec fn is_open_setting(
+  section: Text,
+  key: Text,
+  template: Text,
+  customers: [Customer],
+  patterns: Patterns,
+) -> Bool {
+  opaque
+  any customer in customers {
+    any real_name, settings in customer.settings {
+      stands_for(section, real_name, customer.account) and any real_key, value in settings {
+        stands_for(key, real_key, customer.account)
+          and stands_for(template, value, customer.account)
+          and not is_secret(customer, patterns, real_name, real_key, value)
+          and quotes_no_secret(real_key, customers, patterns)
           and quotes_no_secret(value, customers, patterns)
       }
+    }
+  }
+}
+
+spec fn shares_no_secret(templates: Config, customers: [Customer], patterns: Patterns) -> Bool {
+  every name, section in templates {
+    is_open_section(name, customers, patterns) and every key, template in section {
+      is_open_setting(name, key, template, customers, patterns)
     }
   }
 }
@@ -102,7 +127,6 @@ pub fn factor(
   claim profiles.have_distinct_names(result.profiles)
 
   // No profile has a setting that's marked as secret, or a copy of one.
-  claim every profile in result.profiles { has_none_marked(profile.templates, patterns) }
   claim every profile in result.profiles {
     shares_no_secret(profile.templates, customers, patterns)
   }

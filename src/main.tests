@@ -132,6 +132,34 @@ fn outcome(options: Str, accounts: [Str], rest_of: fn(Str) -> Text) -> List<Text
 
 const four: List<Str> = ["anna", "bert", "carl", "dora"]
 
+test "sections and keys with the account in their names are compared" with scenarios {
+  with_tool(() => {
+    found = outcome("", four, account => """
+      [vhost {account}.de]
+      root = /srv/{account}
+      ssl = {if account == "dora" { "off" } else { "on" }}
+      [alias]
+      info@{account}.de = {account}
+      """)
+    expect found == [
+      "Profiles:   1, with 10 lines",
+      "Exceptions: 1, including secrets",
+      "dora (profile-1)",
+      `[vhost {account}.de] ssl is "off" (1 of 4), but usually "on" (3)`,
+    ]
+    expect without_spaces("out/customers/dora.json")
+      == `{"profile":"profile-1","encoding":"utf8","exceptions":{"vhostdora.de":{"ssl":"off"}}}`
+  })
+}
+
+test "a section that everyone has is no deviation for the account that it's named like"
+    with scenarios {
+  with_tool(() => {
+    expect outcome("", ["anna", "bert", "carl", "web"], account => "[vhost {account}]\nssl = on")
+      == ["Profiles:   1, with 7 lines", "Exceptions: 0, including secrets"]
+  })
+}
+
 // Each has the options, the rest of each file, the profile's lines and the exceptions.
 const hidden_passwords: List<(Text, Text, Int, Int)> = [
   (

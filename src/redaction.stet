@@ -1,7 +1,7 @@
 // Takes the secrets out. Profiles and the report are made from what's left.
 import ./config { Config, Section }
 import ./customer { Customer }
-import ./secrets { Patterns, Secrets, is_marked, is_secret, quotes_no_secret }
+import ./secrets { Patterns, Secrets, is_secret, quotes_no_secret }
 
 // What may be shared or shown of a customer. Only this module can make one.
 pub type Redacted {
@@ -27,12 +27,6 @@ fn count_left_out(customer: Customer, kept: Config, known: Secrets) -> Int {
   }
 
   count
-}
-
-pub spec fn has_none_marked(settings: Config, patterns: Patterns) -> Bool {
-  every name, section in settings {
-    every key, _ in section { not is_marked(patterns, name, key) }
-  }
 }
 
 pub spec fn has_no_copies(settings: Config, customers: [Customer], patterns: Patterns) -> Bool {

@@ -21,6 +21,7 @@ FIXES = [
     (27, "php", "disable_functions", None, "[php] disable_functions is absent"),
     (40, "web", "root", "/srv/kunde00036/www", '[web] root is "/srv/kunde00036/www"'),
     (41, "web", "Maintenance", "bis Montag", '[web] Maintenance is "bis Montag"'),
+    (50, "vhost kunde00050.de", "ssl", "off", '[vhost {account}.de] ssl is "off"'),
 ]
 
 # Each is a key, and a way to write a password under it.
@@ -49,6 +50,7 @@ def invent(number, rng):
         "db": {password_key: spelling.format(password), "url": f"mysql://{account}:{password}@db"},
         "support": {"pin": "VERTRAULICH für alle"},
         f"plan {plan}": {},
+        f"vhost {account}.de": {"ssl": "on", f"info@{account}.de": account, "env{HOME}": "/srv"},
     }
     for customer, section, key, value, _ in FIXES:
         if customer == number and value is None:
@@ -89,7 +91,9 @@ def check_customer(account, settings, encoding):
     record = json.loads(Path(f"out/customers/{account}.json").read_bytes())
     profile = json.loads(Path(f"out/profiles/{record['profile']}.json").read_bytes())
     filled = {
-        name: {key: template.format(account=account) for key, template in section.items()}
+        name.format(account=account): {
+            key.format(account=account): template.format(account=account) for key, template in section.items()
+        }
         for name, section in profile.items()
     }
     assert merge_patch(filled, record["exceptions"]) == settings, account
