@@ -4,6 +4,9 @@
 - **Does a reference in `[DEFAULT]` reach the sections that inherit it?** The ticket names only the
   same section and `[DEFAULT]`. Here it does: with `password = %(base)s` in `[DEFAULT]`, an application
   takes `[db]`'s own `base` as that section's password, and no secret may be shared.
+- **May a name be shared if it's marked for just one account?** With `--secret 'vhost anna.de:pin'`, the
+  others' `[vhost {account}.de] pin` is still shared. If anna's is the same and too short to be searched
+  for, the profile so gives it away, like any short copy. `--secret 'vhost *:pin'` hides them all.
 
 ## Rules that must always hold
 1. Every customer's regenerated file has exactly the original's sections, keys and values, whatever names have blanks.
@@ -65,6 +68,6 @@ The report
 - A group that isn't rare is taken for a plan, and its differences aren't reported.
 - The members of a profile of five or fewer are named, since it may itself be a copied fix.
 - A setting isn't reported if over a quarter of the group (rounded up) has rare values for it, as with a customer number. Nor is it then reported where it's absent or empty.
-- A customer isn't reported for lacking a name that fills in as one that it has, or that would be marked once its account name is filled in.
+- A customer isn't reported for lacking a name that fills in as one that it has, or that would be marked once its account name is filled in. A name that's left out for holding a copy of a secret counts as absent.
 - Names and values are compared and quoted as in a profile, with `{account}` for the account name and other braces doubled.
 - An added or missing section is one deviation. Keys are compared only among those who have the section.

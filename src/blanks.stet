@@ -12,6 +12,7 @@ fn with_all_blanks(text: Str, account: Str) -> Text {
 }
 
 fn fill_text(template: Str, account: Str) -> Text {
+  if not template.has('{') and not template.has('}') { return template }
   pieces = template.split_text(`{{`).map(piece => {
     piece.split_text(blank).map(part => part.replace(`}}`, `}`)).join(account)
   })
@@ -108,12 +109,27 @@ fn Votes.templates_for(self, place: Place, texts: [Text], account: Text) -> Map<
   best
 }
 
-// A customer in the form in which it's compared with others: no secrets, and templates for values.
+// A customer in the form in which it's compared with others: no secrets, and only templates.
 pub type Outline {
   pub readonly account: Text,
   pub readonly templates: Config,
-  pub readonly withheld: Set<(Text, Text)>,
   pub readonly left_out: Int,
+  customer: Redacted,
+}
+
+// A namesake is another name that fills in alike.
+pub type Gap = absent | hidden | namesake
+
+// Says why the templates lack a section, or one of its keys.
+pub fn Outline.gap_at(self, section: Str, key: Text?) -> Gap {
+  real_section = fill_text(section, @account)
+  real_key = key.map(name => fill_text(name, @account))
+  if @customer.settings.get(real_section) is some(keys) {
+    name = real_key else return :namesake
+    if keys.has(name) { return :namesake }
+  }
+
+  if @customer.may_hide(real_section, real_key) { :hidden } else { :absent }
 }
 
 pub spec fn is_section_of(customer: Redacted, section: Text) -> Bool {
@@ -165,12 +181,7 @@ fn outline_of(customer: Redacted, votes: Votes) -> Outline {
     templates[names[name]] = votes.blanked(names[name], section, customer.account)
   }
 
-  Outline {
-    account: customer.account,
-    templates,
-    withheld: customer.withheld,
-    left_out: customer.left_out,
-  }
+  Outline { account: customer.account, templates, left_out: customer.left_out, customer }
 }
 
 pub fn recognize(customers: [Redacted]) -> List<Outline> {

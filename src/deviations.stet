@@ -1,5 +1,5 @@
 // Finds the settings in which a few members of a group differ from the rest.
-import ./blanks { Outline }
+import ./blanks { Gap, Outline }
 import ./config { line_count, lines_in_common }
 import ./profiles { Profile }
 
@@ -65,25 +65,47 @@ fn names_in(outlines: [Outline], members: [Size]) -> Map<Text, Set<Text>> {
   names
 }
 
-// Returns none if the customer isn't compared. A missing section is reported once, and not for each
-// of its keys, and a withheld value isn't an absent one.
+// Returns none for a key of a missing section, which is reported once and not for each of its keys.
 fn state_of(outline: Outline, section: Str, key: Text?) -> State? {
   name = key else return if outline.templates.has(section) { :present } else { :absent }
   templates = try outline.templates.get(section)
-  if templates.get(name) is some(template) { return :value(template) }
-  if outline.withheld.has((section, name)) { none } else { :absent }
+  if templates.get(name) is some(template) { :value(template) } else { :absent }
+}
+
+fn holders_of(
+  outlines: [Outline],
+  members: [Size],
+  section: Str,
+  key: Text?,
+) -> Map<State, List<Text>> {
+  var holders = Map<State, List<Text>>(), namesakes = List<Text>(), compared = 0
+  for member in members {
+    outline = outlines[member]
+    state = state_of(outline, section, key) else continue
+    gap: Gap? = if state is :absent { outline.gap_at(section, key) } else { none }
+    match gap {
+      some(:hidden) => continue
+      some(:namesake) => namesakes.push(outline.account)
+      some(:absent) | none => holders.get_or_insert(state, []).push(outline.account)
+    }
+
+    compared += 1
+  }
+
+  // Those with a namesake are never reported, but they count among a majority that lacks the name.
+  // So anna's own [vhost anna] doesn't excuse the one that was left in bert's copy.
+  if edit holders.get(:absent) is some(lacking) and 2 * (lacking.size + namesakes.size) > compared {
+    lacking.append(namesakes)
+  }
+
+  holders
 }
 
 fn in_group(outlines: [Outline], members: [Size], percent: Percent) -> List<Deviation> {
   var found = List<Deviation>()
   for section, keys in names_in(outlines, members) {
     for key in [none] + keys.map(key => some(copy key)) {
-      var holders = Map<State, List<Text>>()
-      for member in members {
-        state = state_of(outlines[member], section, key) else continue
-        holders.get_or_insert(state, []).push(outlines[member].account)
-      }
-
+      holders = holders_of(outlines, members, section, key)
       found.append(rare_among(holders, section, key, percent))
     }
   }

@@ -47,3 +47,26 @@ test "a key that only one customer's password refers to isn't called absent" {
   expect found_in([(1, "[s] base=1 password=%(base)s"), (1, "[s] base=2"), (5, "[s] base=3")])
     == ["c1 base =2"]
 }
+
+test "neither of two names that fill in alike is absent, whichever comes first" {
+  line = each("[v-NAME] a=1", "NAME=1")
+  (twin, is_first) = (each(0, 3), each(true, false))
+  files = List.filled_by(4, i => {
+    numbers = Set.of(if is_first { [twin, i] } else { [i, twin] })
+    "[s] " + numbers.map(number => line.replace("NAME", "c{number}")).join(" ")
+  })
+
+  expect found_in(files.map(text => (1, text[..]))).is_empty()
+}
+
+test "an earlier customer's section that was left in a copy is reported" {
+  expect found_in([(1, "[v-c0]"), (2, "[v-c1]")]) == [`c2 v-{account} absent`, "c2 v-c1 present"]
+}
+
+test "a withheld setting isn't called absent where its names have blanks" {
+  expect found_in([(1, "[c0] c0=pwd=x"), (1, "[c1] c1=1"), (1, "[c2] c2=1")]).is_empty()
+}
+
+test "a withheld key still shows that it's an account name by chance" {
+  expect found_in([(1, "[s] c0=1"), (3, "[s] c0=pwd=x")]).is_empty()
+}

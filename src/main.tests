@@ -160,6 +160,28 @@ test "a section that everyone has is no deviation for the account that it's name
   })
 }
 
+test "two sections of a profile may fill in alike" with scenarios {
+  with_tool(() => {
+    found = outcome("", ["anna", "bert", "carl", "demo"], account => {
+      own = if account == "demo" { "" } else { "[vhost {account}]\nssl = on\n" }
+      "{own}[vhost demo]\nssl = on"
+    })
+
+    expect found == ["Profiles:   1, with 9 lines", "Exceptions: 0, including secrets"]
+  })
+}
+
+test "a name that's marked for just one account is neither shown nor called absent" with scenarios {
+  with_tool(() => {
+    found = outcome("--secret *anna.de:pin", four + ["monkey", "geheimtipp"], account => {
+      pin = if account == "anna" { "Sommer2020" } else { "off" }
+      "[vhost {account}.de]\npin = {pin}\ninfo@{account}.de = on"
+    })
+
+    expect found == ["Profiles:   1, with 8 lines", "Exceptions: 1, including secrets"]
+  })
+}
+
 // Each has the options, the rest of each file, the profile's lines and the exceptions.
 const hidden_passwords: List<(Text, Text, Int, Int)> = [
   (

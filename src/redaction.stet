@@ -14,6 +14,16 @@ pub type Redacted {
 
   // This also counts those whose key or section can't be shown.
   pub readonly left_out: Int,
+  patterns: Patterns,
+}
+
+// Takes a name that another customer shows, which may be marked once it has this account in it.
+// That doesn't depend on whether the file has it, so it doesn't tell who has a secret.
+pub fn Redacted.may_hide(self, section: Str, key: Text?) -> Bool {
+  name = key else return secrets.has_secret_word(section)
+  @withheld.has((section, name))
+    or ((section.contains(@account) or name.contains(@account))
+      and secrets.is_marked(@patterns, section, name))
 }
 
 fn count_left_out(customer: Customer, kept: Config, known: Secrets) -> Int {
@@ -40,6 +50,7 @@ pub spec fn has_no_copies(settings: Config, customers: [Customer], patterns: Pat
 // It has exactly the customer's public sections and settings, and only the keys of withheld ones.
 pub spec fn Redacted.is_public_part(self, customer: Customer, known: Secrets) -> Bool {
   @account == customer.account
+    and @patterns == known.patterns
     and (every name, _ in @settings { customer.settings.has(name) })
     and (every name, section in customer.settings {
       @settings.has(name) != known.hides_section(@account, name)
@@ -115,7 +126,7 @@ fn redact_one(customer: Customer, known: Secrets) -> Redacted {
   }
 
   left_out = count_left_out(customer, settings, known)
-  Redacted { account: customer.account, settings, withheld, left_out }
+  Redacted { account: customer.account, settings, withheld, left_out, patterns: known.patterns }
 }
 
 pub fn redact(customers: [Customer], patterns: Patterns = Patterns {}) -> List<Redacted> {

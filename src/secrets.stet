@@ -52,7 +52,7 @@ fn has_secret_ending(key: Str) -> Bool {
   false
 }
 
-fn has_secret_word(name: Str) -> Bool {
+pub fn has_secret_word(name: Str) -> Bool {
   folded = unicode.name_key(name)
   secret_words.any(word => folded.contains(word))
 }
