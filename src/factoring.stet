@@ -115,6 +115,23 @@ spec fn shares_no_secret(templates: Config, customers: [Customer], patterns: Pat
   }
 }
 
+spec fn is_open(part: Redacted, customers: [Customer], patterns: Patterns) -> Bool {
+  (every name: Text {
+    not blanks.is_section_of(part, name) or is_open_section(name, customers, patterns)
+  })
+    and every name: Text, key: Text, template: Text {
+      not blanks.is_template_of(part, name, key, template)
+        or is_open_setting(name, key, template, customers, patterns)
+    }
+}
+
+proof fn part_is_open(part: Redacted, i: Size, customers: [Customer], patterns: Patterns) {
+  require i < customers.size, part.is_part_of(customers[i])
+  require redaction.has_no_copies(part.settings, customers, patterns)
+  require redaction.has_none_marked(part.settings, customers[i], patterns)
+  claim is_open(part, customers, patterns)
+}
+
 pub fn factor(
   customers: [Customer],
   patterns: Patterns = Patterns {},
@@ -138,11 +155,8 @@ pub fn factor(
   )
 
   redacted = redaction.redact(customers, patterns)
-  prove every i, customer in redacted {
-    customer.account == customers[i].account and every name, section in customer.settings {
-      customers[i].settings.has(name)
-        and every key, value in section { customers[i].settings[name].get(key) == value }
-    }
+  prove every i, customer in redacted { is_open(customer, customers, patterns) } by {
+    part_is_open(customer, i, customers, patterns)
   }
 
   (shared, text) = publish(redacted, rare)

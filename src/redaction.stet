@@ -39,11 +39,24 @@ fn count_left_out(customer: Customer, kept: Config, known: Secrets) -> Int {
   count
 }
 
+pub spec fn has_none_marked(settings: Config, owner: Customer, patterns: Patterns) -> Bool {
+  every name, section in settings {
+    every key, value in section { not is_secret(owner, patterns, name, key, value) }
+  }
+}
+
 pub spec fn has_no_copies(settings: Config, customers: [Customer], patterns: Patterns) -> Bool {
   every name, section in settings {
     quotes_no_secret(name, customers, patterns) and every key, value in section {
       quotes_no_secret(key, customers, patterns) and quotes_no_secret(value, customers, patterns)
     }
+  }
+}
+
+pub spec fn Redacted.is_part_of(self, customer: Customer) -> Bool {
+  @account == customer.account and every name, section in @settings {
+    customer.settings.has(name)
+      and every key, value in section { customer.settings[name].get(key) == value }
   }
 }
 
@@ -121,6 +134,17 @@ fn redact_one(customer: Customer, known: Secrets) -> Redacted {
 
   var settings: Config = Map(), withheld = Set<(Text, Text)>()
   for name, section in customer.settings {
+    invariant every place in withheld {
+      settings.has(place.0)
+        and customer.settings.get(place.0) is some(whole)
+        and is_withheld(place, customer.account, whole, known)
+    }
+
+    invariant every other, kept in settings {
+      not known.occur_in(other)
+        and every key, value in kept { known.are_absent_from(customer.account, other, key, value) }
+    }
+
     if known.hides_section(customer.account, name) { continue }
     settings[name] = redact_section(customer.account, name, section, known, edit withheld)
   }
@@ -129,11 +153,22 @@ fn redact_one(customer: Customer, known: Secrets) -> Redacted {
   Redacted { account: customer.account, settings, withheld, left_out, patterns: known.patterns }
 }
 
+proof fn keeps_none_marked(part: Redacted, customer: Customer, known: Secrets) {
+  require part.is_part_of(customer), known.include_all_of(customer)
+  require every name, section in part.settings {
+    every key, value in section { known.are_absent_from(customer.account, name, key, value) }
+  }
+
+  claim has_none_marked(part.settings, customer, known.patterns)
+}
+
 pub fn redact(customers: [Customer], patterns: Patterns = Patterns {}) -> List<Redacted> {
   claim result.size == customers.size
   claim every i, customer in customers {
     result[i].is_public_part(customer, Secrets(customers, patterns))
   }
+
+  claim every i, customer in customers { result[i].is_part_of(customer) }
 
   // The count can tell the report nothing else about a secret.
   claim every i, customer in customers {
@@ -141,14 +176,17 @@ pub fn redact(customers: [Customer], patterns: Patterns = Patterns {}) -> List<R
   }
 
   // What's left has no marked setting, and no copy of anyone's.
-  claim every i, customer in customers {
-    every name, section in result[i].settings {
-      every key, value in section { not is_secret(customer, patterns, name, key, value) }
-    }
-  }
-
+  claim every i, customer in customers { has_none_marked(result[i].settings, customer, patterns) }
   claim every customer in result { has_no_copies(customer.settings, customers, patterns) }
 
   known = Secrets(customers, patterns)
-  customers.map(customer => redact_one(customer, known))
+  redacted = customers.map(customer => redact_one(customer, known))
+  prove every i, customer in customers { redacted[i].is_part_of(customer) }
+  prove every i, customer in customers {
+    has_none_marked(redacted[i].settings, customer, patterns)
+  } by {
+    keeps_none_marked(redacted[i], customer, known)
+  }
+
+  redacted
 }
