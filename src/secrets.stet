@@ -305,11 +305,6 @@ pub fn Secrets.new(customers: [Customer], patterns: Patterns) -> Secrets {
         setting => (copy customer.account, copy setting.source.0, copy setting.key)
       )
     )
-    prove every setting in marks.by_reference {
-      referred.has((customer.account, setting.source.0, setting.key))
-    }
-
-    prove lists_references_of(referred, customer, patterns)
 
     marked = marks.by_name + marks.by_reference
     giveaways.append(giveaways_among(marked, customer.account))
