@@ -33,7 +33,12 @@ Options is cli.Cli {
   rare as "--rare PERCENT"
 }
 
-fn Options.patterns(self) -> Patterns { Patterns { secret: @secret, harmless: @harmless } }
+fn Options.patterns(self) -> Patterns {
+  // The claim on `run` calls this too, so it wouldn't notice if a pattern were dropped here.
+  claim result.secret == @secret and result.harmless == @harmless
+
+  Patterns { secret: @secret, harmless: @harmless }
+}
 
 table Cause     | exit_code: u8 {
   bad_input     | 1
