@@ -61,7 +61,7 @@ Profiles
 - A profile has at least two members, and holds what more than half of them have.
 - A customer that's like no other has no profile, and all of its settings are exceptions.
 - Blanks are in values and in the names of sections and keys, and match the account name's exact case.
-- An account name isn't made a blank where other customers show that it's there by chance.
+- An account name isn't made a blank where other customers show that it's there by chance. The template that fits the most customers wins, and in a tie the first one read. So a name that fits two templates is compared under just one.
 
 The report
 - Customers are compared within their group. A group is also compared with the most similar larger one, if they share half of their lines and it's rare (by `--rare`) among the two together.

@@ -65,13 +65,14 @@ its members are listed with `(profile-2, compared with profile-1)`.
   passed the check below. The saved JSON means the profiles and records that were worked out. The
   proof ends at `write_file`, whose one line hands the bytes to the library.
 - **A failed check** exits with 4, and nothing unchecked is saved.
-- **No profile has a marked setting, or an exact copy of one.** Each of its values is a template of
-  some customer's value. No such value, no key and no section's name contains the value of anyone's
-  marked setting. That leaves out a secret that's under 6 bytes, its owner's account name, or a switch
-  word such as `enabled`. Account names aren't searched.
-- **The report is made without the secrets.** It depends only on `--rare` and on what's left once
-  those settings and copies are taken out. That includes which harmless keys held a copy, and how
-  many unmarked settings were taken out.
+- **No profile has a marked setting, or an exact copy of one.** Each of its sections and settings is a
+  template of some customer's, and that setting isn't marked in that customer's file. Those real names
+  and values don't contain the value of anyone's marked setting. That leaves out a secret that's under
+  6 bytes, its owner's account name, or a switch word such as `enabled`. Account names aren't searched.
+- **`--harmless` never overrules `--secret`.** A setting that a `--secret` pattern matches is marked.
+- **The report is made without the secrets.** It depends only on the options and on what's left once
+  those settings and copies are taken out. That includes which keys with unmarked names held a copy or
+  were referred to by a secret, and how many unmarked settings were taken out.
 - The program changes no file except by saving its output folder.
 
 **Checked on every run,** before anything is saved: each file is regenerated from the very JSON that
@@ -81,7 +82,8 @@ which isn't proved. It's also checked that no two files of the output have the s
 **Only tested:**
 - Reading the originals, which is configparser's work, and refusing one that mixes encodings.
 - Which names are marked. Each built-in word has a case of its own.
-- That a misspelled `--secret` pattern is refused.
+- Which keys a marked value refers to, and which settings `--harmless` reaches.
+- That a misspelled pattern is refused, as is a wildcard in a harmless key.
 - Finding a secret that's indented under another key, or written inside a value, a URL or a header.
 - Finding a copy that isn't exact, as when the secret has quotes or a comment, or the copy is escaped,
   in another case or in base64.

@@ -8,7 +8,7 @@ pub type Redacted {
   pub readonly account: Text,
   pub readonly settings: Config,
 
-  // The sections and keys of settings whose names are harmless, but that were left out for
+  // The sections and keys of settings whose names aren't marked, but that were left out for
   // containing a secret, or because a secret refers to them.
   pub readonly withheld: Set<(Text, Text)>,
 

@@ -349,7 +349,7 @@ pub fn Secrets.hides_section(self, account: Text, name: Text) -> Bool {
   has_secret_word(name) or @sources.has((account, (name, none))) or @are_revealed_by(name, account)
 }
 
-// Nothing is shown of a secret setting. A withheld one has a harmless key.
+// Nothing is shown of a secret setting. A withheld one has a key that may be shown.
 pub type Verdict = public | withheld | secret
 
 pub fn Secrets.verdict(self, account: Text, section: Text, key: Text, value: Text) -> Verdict {
