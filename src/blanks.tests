@@ -7,7 +7,7 @@ fn templates_of(values: [(Str, Str)]) -> List<Text> {
     Customer { account, settings: Map.of_pairs([("a", Map.of_pairs([("x", copy value)]))]) }
   })
 
-  outlines_of(customers).map(outline => copy outline.templates["a"]["x"])
+  outlines_of(customers).map(outline => copy outline.templates.values()[0].values()[0])
 }
 
 test "the account name becomes a blank" {

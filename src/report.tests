@@ -1,6 +1,7 @@
+import ./config { Config }
 import ./customer { Customer }
 import ./factoring
-import ./samples { Line, config_of, customers_with, fleet, marking }
+import ./samples { Line, Value, config_of, customers_with, fleet, marking }
 
 fn report_on(customers: [Customer]) -> Text { factoring.factor(customers).report }
 
@@ -113,6 +114,23 @@ test "whether a secret is there, and what it is, changes neither profiles nor re
   expect first.profiles == second.profiles and first.report == second.report
 }
 
+// One of the sample values has an indented [b].
+fn is_under_b(section: config.Section, key: Str) -> Bool {
+  at = section.position(key) else panic("the section has the key")
+  section.values()[..at].has(Value.lines.text)
+}
+
+// Another refers to root.
+fn is_referred(settings: Config, name: Str, key: Str) -> Bool {
+  key is "root" | "Root" and settings.any((other, keys) => {
+    keys.get("password") == Value.symbols.text
+      and (other == name
+        or other == "DEFAULT"
+        or name == "DEFAULT"
+        or (is_under_b(keys, "password") and is_under_b(settings[name], key)))
+  })
+}
+
 test "every unmarked setting is either compared or counted" (files: List<List<Line>>) {
   var customers = customers_with(files.map(lines => config_of(lines)))
 
@@ -123,13 +141,8 @@ test "every unmarked setting is either compared or counted" (files: List<List<Li
   var missing = 0
   for i, outline in samples.outlines_of(customers) {
     for name, section in customers[i].settings {
-      is_root_marked = customers[i].settings.any((other, keys) => {
-        (other == name or other == "DEFAULT" or name == "DEFAULT")
-          and keys.get("password") == samples.Value.symbols.text
-      })
-
       missing += section.count((key, _) => {
-        is_marked = key is "password" | "tokens" or (is_root_marked and key is "root" | "Root")
+        is_marked = key is "password" | "tokens" or is_referred(customers[i].settings, name, key)
         not is_marked and outline.templates.get(name)?.get(key) is none
       })
     }
