@@ -1,12 +1,14 @@
 # Notes
 
 ## Open questions
-- **Does a reference in `[DEFAULT]` reach the sections that inherit it?** The ticket names only the
-  same section and `[DEFAULT]`. Here it does: with `password = %(base)s` in `[DEFAULT]`, an application
-  takes `[db]`'s own `base` as that section's password, and no secret may be shared.
-- **May a name be shared if it's marked for just one account?** With `--secret 'vhost anna.de:pin'`, the
-  others' `[vhost {account}.de] pin` is still shared. If anna's is the same and too short to be searched
-  for, the profile so gives it away, like any short copy. `--secret 'vhost *:pin'` hides them all.
+- **Does a secret that only a current file has make a profile faulty?** Secrets are found in the
+  generated and current files together, but an unedited FACTORED has to be accepted. Here a copy of such
+  a secret is a mistake, unless the current files of most of the profile's customers already have that
+  very setting. So a profile can't spread an old password, and a password that someone changed to
+  `index.php` in a current file doesn't stop a run.
+- **Should generated files keep the original order of keys?** Factoring doesn't save it, so a key may move
+  above or below an indented `[header]`. To accept an unedited FACTORED, such a header makes a profile faulty
+  only through the lines of its own value. Printed changes still go by the order in each file.
 
 ## Rules that must always hold
 1. Every customer's regenerated file has exactly the original's sections, keys and values, whatever names have blanks.
@@ -16,6 +18,10 @@
 5. The original files are never changed.
 6. The output is complete and checked, or there is none. No customer is silently left out.
 7. `--harmless` never overrules `--secret`.
+8. Each generated file is exactly its profile with its exceptions applied.
+9. An unedited FACTORED, with the patterns that made it, is accepted and gives its regenerated files, byte for byte.
+10. No difference goes unmentioned: a customer is unchanged exactly if both files have the same sections, keys and values.
+11. No secret is printed, in changes or in errors.
 
 ## Other rules
 Reading
@@ -27,7 +33,6 @@ Reading
 - Anything in the input folder that isn't named ACCOUNT.ini is skipped with a warning. A link that leaves the folder is an error.
 
 Running
-- Files are regenerated only as part of a run. There's no command to do it later, from edited profiles.
 - Once the output is saved, the run exits with 0. If its summary can't be printed, it warns.
 
 Secrets
@@ -36,7 +41,7 @@ Secrets
 - A `--secret` pattern that matches no setting, or names a section that no file has, is an error, since it's probably misspelled.
 - `SECTION:KEY` also marks that key in `[DEFAULT]`, from which the section would inherit it.
 - `DEFAULT:KEY` marks that key in every section, even if no file has `[DEFAULT]`. A wildcard that happens to match `DEFAULT`, as in `d*:pin`, doesn't.
-- A `%(name)s` in a marked value marks that key, in any case, in that file's same section and its `[DEFAULT]`, and so on along a chain. A chain that passes through `[DEFAULT]` can return to the section where it began. A loop or a missing key is no error.
+- A `%(name)s` in a marked value marks that key, in any case, in that file's same section and its `[DEFAULT]`, and so on along a chain. One in `[DEFAULT]` also reaches each section that inherits it. A chain that passes through `[DEFAULT]` can return to the section where it began. A loop or a missing key is no error.
 - A value is treated as secret if a marked setting is written inside it: on an indented line, or as in `host=db;password=…`, `--password …`, `"password": "…"`, `password => …` or `<password>…</password>`. So is a URL that has a password.
 - So is one with `password:`, `passwort:` or `kennwort:`, in any case. The secret is what directly follows, up to the next space.
 - So is one with a word `-pSECRET` after `mysql` or `mariadb`, in lower case, on the same line of the file, which includes the key. A bare `-p`, `-P3306` and `--port` don't count.
@@ -59,6 +64,7 @@ Harmless keys
 Profiles
 - Two groups are merged if that saves lines, and they have at least half of their usual settings in common.
 - A profile has at least two members, and holds what more than half of them have.
+- It leaves out a setting that `--secret` marks for any member, or would mark if that member had it. That changes neither the groups nor the report.
 - A customer that's like no other has no profile, and all of its settings are exceptions.
 - Blanks are in values and in the names of sections and keys, and match the account name's exact case.
 - An account name isn't made a blank where other customers show that it's there by chance. The template that fits the most customers wins, and in a tie the first one read. So a name that fits two templates is compared under just one.
@@ -71,3 +77,14 @@ The report
 - A customer isn't reported for lacking a name that fills in as one that it has, or that would be marked once its account name is filled in. A name that's left out for holding a copy of a secret counts as absent.
 - Names and values are compared and quoted as in a profile, with `{account}` for the account name and other braces doubled.
 - An added or missing section is one deviation. Keys are compared only among those who have the section.
+
+Generating
+- A mistake is given by its file and line. No name from inside the file is quoted, since it may hold a secret.
+- `"profile": null` means no profile. A `null` for `encoding` or for all of `exceptions` is a mistake.
+- A pattern has to match a setting in a generated file, a current file or a profile.
+- `--secret HEADER:KEY` is also accepted if KEY has moved above that indented header. If it then matches nothing, it hides the changes to KEY in every section.
+- `--secret` makes a profile faulty through the accounts whose records name it, and no others.
+- A setting that's marked only through its account's name, as in `[vhost geheimtipp.de]`, isn't searched for in profiles. Its changes are still hidden.
+- A file is reread in its record's encoding. Every account whose file fails that is named.
+- Another encoding, order or comment isn't a change.
+- The blanks in what was are those that the current files agree on, and in what is now, those of the generated ones.
