@@ -132,6 +132,12 @@ pub fn Outline.gap_at(self, section: Str, key: Text?) -> Gap {
   if @customer.may_hide(real_section, real_key) { :hidden } else { :absent }
 }
 
+// Takes the templates of a setting, or of a section's name with no key and an empty value.
+pub fn Outline.forbids_sharing(self, section: Str, key: Text?, template: Str) -> Bool {
+  real_key = key.map(name => fill_text(name, @account))
+  @customer.forbids_sharing(fill_text(section, @account), real_key, fill_text(template, @account))
+}
+
 pub spec fn is_section_of(customer: Redacted, section: Text) -> Bool {
   opaque
   any name, _ in customer.settings { stands_for(section, name, customer.account) }

@@ -70,9 +70,9 @@ fn publish(customers: [Redacted], rare: Percent) -> (List<Profile>, Text) uses n
   }
 
   outlines = blanks.recognize(customers)
-  shared = profiles.build(outlines)
-  text = report.write(outlines, shared, rare)
-  (shared, text)
+  usual = profiles.build(outlines)
+  text = report.write(outlines, usual, rare)
+  (usual.map(profile => profile.without_marked(outlines)), text)
 }
 
 // The template stands for the name of a customer's section, and no secret is in that.

@@ -142,3 +142,22 @@ test "a password after mysql's -p, or after a bare colon, isn't reported" {
   files = [parsed("[cron]\na=1\nb=1\nx={value}")] + List.filled(3, parsed("[cron]\na=1\nb=1"))
   expect factor(customers_with(files)).report.contains("There are no rare deviations.")
 }
+
+test "what --secret marks for one member stays out of that profile, and no other" {
+  setting = each("pin=4711", "dsn=host=db;pin=4711", "user=u\n  pin=4711")
+  own = each(setting, setting.replace("4711", "1"), "")
+  files = List.filled_by(6, i => {
+    plan = if i < 4 { "[s]\na=1\nb=1\nc=1\nd=1" } else { "[t]\na=2\nb=2\nc=2\nd=2" }
+    parsed("{plan}\n[vhost c{i}.de]\n{if i == 0 { own } else { setting }}")
+  })
+
+  factored = factor(customers_with(files), marking(["vhost c0.de:pin"]))
+  expect factored.profiles.map(profile => profile.templates[`vhost {account}.de`].size) == [0, 1]
+}
+
+test "so does a setting that --secret marks through one member's indented header" {
+  files = [parsed("[db]\na=1\nb=1\nuser=u\n  [support]\npin=4711")]
+    + List.filled(3, parsed("[db]\na=1\nb=1\nuser=u\npin=4711"))
+  expect factor(customers_with(files), marking(["support:pin"])).profiles[0].templates
+    == parsed("[db]\na=1\nb=1\nuser=u")
+}

@@ -178,7 +178,7 @@ test "a name that's marked for just one account is neither shown nor called abse
       "[vhost {account}.de]\npin = {pin}\ninfo@{account}.de = on"
     })
 
-    expect found == ["Profiles:   1, with 8 lines", "Exceptions: 1, including secrets"]
+    expect found == ["Profiles:   1, with 7 lines", "Exceptions: 6, including secrets"]
   })
 }
 

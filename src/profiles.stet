@@ -65,3 +65,29 @@ pub fn build(outlines: [Outline]) -> List<Profile> {
 
   profiles
 }
+
+fn is_forbidden(
+  outlines: [Outline],
+  members: [Size],
+  section: Str,
+  key: Text?,
+  template: Str,
+) -> Bool {
+  members.any(member => outlines[member].forbids_sharing(section, key, template))
+}
+
+// Leaves out what --secret marks for any member, whose secret the others' value might give away.
+pub fn Profile.without_marked(self, outlines: [Outline]) -> Profile {
+  claim result.name == @name
+  claim if comes_from(@templates, outlines) { comes_from(result.templates, outlines) }
+
+  var templates: Config = Map()
+  for name, section in @templates {
+    if is_forbidden(outlines, @members, name, none, "") { continue }
+    var kept = copy section
+    kept.retain((key, template) => not is_forbidden(outlines, @members, name, key, template))
+    templates[name] = kept
+  }
+
+  Profile { name: @name, members: @members, templates }
+}

@@ -12,6 +12,9 @@ pub type Redacted {
   // containing a secret, or because a secret refers to them.
   pub readonly withheld: Set<(Text, Text)>,
 
+  // Those of them that --secret marks, through an indented header.
+  requested: List<(Text, Text)>,
+
   // This also counts those whose key or section can't be shown.
   pub readonly left_out: Int,
   patterns: Patterns,
@@ -24,6 +27,23 @@ pub fn Redacted.may_hide(self, section: Str, key: Text?) -> Bool {
   @withheld.has((section, name))
     or ((section.contains(@account) or name.contains(@account))
       and secrets.is_marked(@patterns, section, name))
+}
+
+// Takes a setting that some customer shows, and says whether --secret marks it for this one, or
+// would if this one had it. Only an indented header or the account name can make that difference.
+pub fn Redacted.forbids_sharing(self, section: Text, key: Text?, value: Text) -> Bool {
+  has_account =
+    section.contains(@account) or (key else "").contains(@account) or value.contains(@account)
+  (key is some(name) and @requested.has((section, name)))
+    or (has_account and secrets.holds_requested(@patterns, section, key, value))
+}
+
+fn requested_among(
+  withheld: Set<(Text, Text)>,
+  account: Text,
+  known: Secrets,
+) -> List<(Text, Text)> {
+  withheld.keys().filter(((section, key)) => known.requested.has((account, section, key)))
 }
 
 fn count_left_out(customer: Customer, kept: Config, known: Secrets) -> Int {
@@ -64,6 +84,7 @@ pub spec fn Redacted.is_part_of(self, customer: Customer) -> Bool {
 pub spec fn Redacted.is_public_part(self, customer: Customer, known: Secrets) -> Bool {
   @account == customer.account
     and @patterns == known.patterns
+    and @requested == requested_among(@withheld, @account, known)
     and (every name, _ in @settings { customer.settings.has(name) })
     and (every name, section in customer.settings {
       @settings.has(name) != known.hides_section(@account, name)
@@ -150,7 +171,15 @@ fn redact_one(customer: Customer, known: Secrets) -> Redacted {
   }
 
   left_out = count_left_out(customer, settings, known)
-  Redacted { account: customer.account, settings, withheld, left_out, patterns: known.patterns }
+  requested = requested_among(withheld, customer.account, known)
+  Redacted {
+    account: customer.account,
+    settings,
+    withheld,
+    requested,
+    left_out,
+    patterns: known.patterns,
+  }
 }
 
 proof fn keeps_none_marked(part: Redacted, customer: Customer, known: Secrets) {

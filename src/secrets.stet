@@ -127,6 +127,20 @@ fn is_marked_in(section: Str, setting: Setting, patterns: Patterns) -> Bool {
   }
 }
 
+// Whether --secret marks the setting, and not just a built-in word or a reference.
+fn is_requested(setting: Setting, patterns: Patterns) -> Bool {
+  patterns.secret.any(pattern => {
+    matches(pattern, setting.source.0, setting.key)
+      or matches(pattern, setting.section, setting.key)
+  })
+}
+
+// Whether --secret marks this setting, or one that's written inside it or in this section's name.
+pub fn holds_requested(patterns: Patterns, section: Text, key: Text?, value: Text) -> Bool {
+  not patterns.secret.is_empty()
+    and apparent.settings_at(section, key, value).any(setting => is_requested(setting, patterns))
+}
+
 fn has_section(customer: Customer, pattern: Str) -> Bool {
   customer.settings.any((name, _) => matches_name(pattern, name))
     or apparent.settings_of(customer.settings)
@@ -262,6 +276,9 @@ pub type Secrets {
 
   // The account, section and key of each setting that a marked value refers to.
   referred: Set<(Text, Text, Text)>,
+
+  // The same for each that --secret marks, perhaps only through an indented header above it.
+  pub readonly requested: Set<(Text, Text, Text)>,
 }
 
 // The text doesn't contain the value of anyone's marked setting. That leaves out other spellings,
@@ -294,7 +311,7 @@ pub fn Secrets.new(customers: [Customer], patterns: Patterns) -> Secrets {
   claim result.cover(customers)
 
   var giveaways = List<Text>(), sources = Set<(Text, Source)>()
-  var referred = Set<(Text, Text, Text)>()
+  var referred = Set<(Text, Text, Text)>(), requested = Set<(Text, Text, Text)>()
   for done, customer in customers {
     invariant every i in 0..done { lists_secrets_of(giveaways, customers[i], patterns) }
     invariant every i in 0..done { lists_references_of(referred, customers[i], patterns) }
@@ -306,12 +323,18 @@ pub fn Secrets.new(customers: [Customer], patterns: Patterns) -> Secrets {
       )
     )
 
+    for setting in marks.by_name {
+      if setting.source.1 == setting.key and is_requested(setting, patterns) {
+        requested.add((customer.account, setting.source.0, setting.key))
+      }
+    }
+
     marked = marks.by_name + marks.by_reference
     giveaways.append(giveaways_among(marked, customer.account))
     for setting in marked { sources.add((customer.account, setting.source)) }
   }
 
-  Secrets { patterns, giveaways: Search(giveaways), sources, referred }
+  Secrets { patterns, giveaways: Search(giveaways), sources, referred, requested }
 }
 
 pub fn Secrets.include(self, account: Text, section: Text, key: Text) -> Bool {
