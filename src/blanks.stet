@@ -20,6 +20,21 @@ fn fill_text(template: Str, account: Str) -> Text {
   pieces.join(`{`)
 }
 
+// Finds the first brace that's neither doubled nor part of the blank.
+pub fn find_stray_brace(template: [u8]) -> Int? {
+  var at = 0
+  while at < template.size {
+    match template[at..] {
+      ['{', '{', ..] | ['}', '}', ..] => at += 2
+      ['{', ..] if template[at..].starts_with(blank) => at += blank.size
+      ['{' | '}', ..] => return at
+      else => at += 1
+    }
+  }
+
+  none
+}
+
 // The template was made from the text, or else gives that text when it's filled in.
 pub spec fn stands_for(template: Text, text: Text, account: Text) -> Bool {
   opaque

@@ -44,6 +44,7 @@ test "filling a template gives the value back" (
   for i, template in templates_of(values.map(pair => (pair.0[..], pair.1[..]))) {
     (account, value) = values[i]
     expect fill_text(template, account) == value
+    expect find_stray_brace(template) is none
   }
 }
 

@@ -12,7 +12,7 @@ import ./secrets { Patterns, is_secret, quotes_no_secret }
 import ./redaction { Redacted }
 
 // All that's kept of one customer. No profile has secrets, so they're among the exceptions.
-pub data Record { profile: Text?, encoding: Encoding, exceptions: Exceptions }
+pub data Record { profile: Text?, encoding: Encoding = :utf8, exceptions: Exceptions = Map() }
 
 pub Record is Json { is_saved = true }
 
