@@ -56,4 +56,6 @@ def render(settings, encoding):
     parser.read_dict(settings)
     text = io.StringIO()
     parser.write(text)
-    return text.getvalue().encode(CODECS[encoding])
+
+    # A character that the encoding lacks becomes "?", which is noticed when the file is reread.
+    return text.getvalue().encode(CODECS[encoding], "replace")

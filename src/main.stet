@@ -1,6 +1,8 @@
 // inifactor INPUT OUTPUT
+// inifactor --generate FACTORED OUTPUT
 //
-// Reduces a folder of customers' INI files to shared profiles and lists of exceptions.
+// Reduces a folder of customers' INI files to shared profiles and lists of exceptions, and
+// generates the files again once those have been edited.
 import cli
 import io
 import ./config { line_count }
@@ -8,18 +10,23 @@ import ./customer { Customer }
 import ./deviations { Percent, default_percent }
 import ./exceptions
 import ./factoring { Factoring }
+import ./generation { Factored }
 import ./ini { Ini }
+import ./listing { Listing }
 import ./output { Output }
 import ./secrets { Patterns }
 
 // The only way in which this program changes any file is by saving a checked Output.
 claim never uses files except [files.read, Output.save]
-claim never uses Output.save except [run]
+claim never uses Output.save except [save]
+claim never uses save except [run, generate]
 
 // Reduces customers' INI files to shared profiles and lists of exceptions.
 data Options {
-  input: cli.File,  // a folder with an ACCOUNT.ini for each customer
+  // a folder with an ACCOUNT.ini for each customer, or with --generate an earlier result
+  input: cli.File,
   output: cli.File,  // a new folder for the result
+  generate: Bool,  // write each ACCOUNT.ini from INPUT's profiles and customers
   secret: List<Text>,  // also treat KEY or SECTION:KEY as secret, with * and ? as wildcards
   harmless: List<Text>,  // keep the built-in words from marking KEY or SECTION:KEY as secret
   rare: Percent = default_percent,  // report values that at most this much of a group has
@@ -150,6 +157,12 @@ fn check_patterns(patterns: Patterns, customers: [Customer]) {
   }
 }
 
+fn save(checked: Output, folder: cli.File) {
+  checked.save(folder.path()) catch e {
+    fail Failure { cause: :write_failed, message: "couldn't create {folder}: {e}" }
+  }
+}
+
 fn run(options: Options) {
   claim if succeeds { Output.save returned _ }
 
@@ -176,12 +189,10 @@ fn run(options: Options) {
     }
   }
 
-  checked.save(options.output.path()) catch e {
-    fail Failure { cause: :write_failed, message: "couldn't create {options.output}: {e}" }
-  }
-
-  text = "{summary_of(customers, factored)}\nThe report is in {options.output}/report.txt.\n"
-  io.write_stdout(text) catch e { warn("the output was saved, but its summary was lost: {e}") }
+  save(checked, options.output)
+  print_summary(
+    "{summary_of(customers, factored)}\nThe report is in {options.output}/report.txt.\n"
+  )
 }
 
 fn summary_of(customers: [Customer], factored: Factoring) -> Text {
@@ -196,6 +207,57 @@ fn summary_of(customers: [Customer], factored: Factoring) -> Text {
     """
 }
 
+fn read_factored(folder: Path) -> Factored {
+  shared = Listing.read("{folder}/profiles") catch io.Error { reason: :missing, .. } { Listing {} }
+  own = Listing.read("{folder}/customers")
+  for name in shared.skipped { warn("skipped profiles/{name}, which isn't named NAME.json") }
+  for name in own.skipped {
+    warn("skipped customers/{name}, which isn't named ACCOUNT.json")
+  }
+
+  var factored = Factored.parse(shared, own)
+  if own.files.is_empty() and own.unreadable.is_empty() {
+    factored.mistakes.push("there are no records in {folder}/customers")
+  }
+
+  factored
+}
+
+fn check_mistakes(mistakes: [Text]) {
+  if mistakes.is_empty() { return }
+  for mistake in mistakes { warn(mistake) }
+  fail Failure {
+    cause: :bad_input,
+    message: "found {mistakes.size.with_noun("mistake", "mistakes")}, so nothing was written",
+  }
+}
+
+fn generate(options: Options) {
+  factored = read_factored(options.input.path()) catch e {
+    fail Failure { cause: :bad_input, message: "{e}" }
+  }
+
+  customers = factored.customers()
+  check_mistakes(factored.mistakes)
+  check_patterns(options.patterns(), customers)
+
+  checked = Output.generated(customers) catch e {
+    names = e.accounts.sorted().map(account => "{account}.ini").join(", ")
+    fail Failure {
+      cause: :check_failed,
+      message: "{names} wouldn't be reread exactly, so nothing was written",
+    }
+  }
+
+  text = "Generated and reread: {customers.size}\n"
+  save(checked, options.output)
+  print_summary(text)
+}
+
+fn print_summary(text: Str) {
+  io.write_stdout(text) catch e { warn("the output was saved, but its summary was lost: {e}") }
+}
+
 fn warn(message: Str) { io.print_error("inifactor: {message}") }
 
 fn main() -> u8 {
@@ -207,7 +269,7 @@ fn main() -> u8 {
   }
 
   options = cli.read<Options>("inifactor") catch e { return cli.report(e) }
-  run(options) catch failure {
+  (if options.generate { generate(options) } else { run(options) }) catch failure {
     warn(failure.message)
     return failure.cause.exit_code
   }

@@ -43,10 +43,15 @@ test "it writes profiles, exceptions and regenerated files" with scenarios {
 
 test "every ACCOUNT.ini is saved, however it's named" with scenarios {
   with_tool(() => {
-    accounts = ["Anna", "anna.ini", "anna.json", ".", "..", "a b", "ü", "profile-1"]
+    accounts = [
+      "Anna", "anna.ini", "anna.json", ".", "..", "a b", "ü", "profile-1", "c:", ".git", "a\\b",
+      "-a", "~",
+    ]
     for account in accounts { write_file("in/{account}.ini", "[s]\nowner = {account}\n") }
     expect run_command("in out").exit_code == 0
+    expect run_command("--generate out again").exit_code == 0
     for account in accounts {
+      expect read_file("again/{account}.ini") == read_file("out/regenerated/{account}.ini")
       expect read_file("out/regenerated/{account}.ini") == "[s]\nowner = {account}\n\n"
       expect read_file("out/customers/{account}.json") is not none
     }
@@ -331,4 +336,108 @@ test "whatever fails, the output is whole or missing" with scenarios {
 
 test "two runs into one folder don't mix their files" with scenarios {
   with_tool(() => check_concurrent("in out", "in out --secret pin", busy: ["in progress"]))
+}
+
+// Takes each file's path in FACTORED, without .json.
+fn write_factored(files: [(Str, Str)]) {
+  for (path, text) in files { write_file("fact/{path}.json", text) }
+}
+
+const basis: (Str, Str) = ("profiles/basis", `{"web": {"root": "/srv/{account}"}}`)
+const uses_basis = `{"profile": "basis"}`
+
+test "--generate writes each record's profile, with its exceptions applied" with scenarios {
+  with_tool(() => {
+    write_factored([
+      basis,
+      ("customers/anna", uses_basis),
+      (
+        "customers/bert",
+        `{"profile": "basis", "exceptions": {"web": {"root": null, "index": ""}}}`,
+      ),
+      ("customers/carl", `{"profile": "basis", "exceptions": {"web": null, "{account}": {}}}`),
+    ])
+    expect run_command("--generate fact out --rare 0")
+      == CommandResult { stdout: "Generated and reread: 3\n" }
+    expect read_file("out/anna.ini") == "[web]\nroot = /srv/anna\n\n"
+    expect read_file("out/bert.ini") == "[web]\nindex = \n\n"
+    expect read_file("out/carl.ini") == "[\{account}]\n\n"
+  })
+}
+
+test "the profiles may be missing, but not the records, and other files are skipped"
+    with scenarios {
+  with_tool(() => {
+    expect run_command("--generate in out")
+      == refusal(1, [`"in/customers": no such file or folder`])
+
+    write_file("fact/customers/anna.json~", "")
+    skipped = "skipped customers/anna.json~, which isn't named ACCOUNT.json"
+    expect run_command("--generate fact out") == refusal(1, [
+      skipped,
+      "there are no records in fact/customers",
+      "found 1 mistake, so nothing was written",
+    ])
+
+    write_factored([("customers/anna", `{}`)])
+    expect run_command("--generate fact out")
+      == CommandResult { stdout: "Generated and reread: 1\n", stderr: "inifactor: {skipped}\n" }
+    expect read_file("out/anna.ini") == ""
+  })
+}
+
+test "every faulty profile and record is named, without its text" with scenarios {
+  with_tool(() => {
+    write_factored([
+      basis,
+      ("profiles/profi", `{"web": {"root": "/srv/{acount}"}}`),
+      ("profiles/shop", `{"db": {"password": Sommer2020}}`),
+      ("profiles/", ""),
+      ("customers/anna", `{"profile": "gold"}`),
+      ("customers/bert", uses_basis),
+      ("customers/carl", `{"profil": "basis"}`),
+      ("customers/dora", `{"profile": "shop"}`),
+      ("customers/emil", `{"profile": "../profiles/basis"}`),
+    ])
+    expect run_command("--generate fact out") == refusal(1, [
+      "skipped profiles/.json, which isn't named NAME.json",
+      `profiles/profi.json:1: this has a blank other than {account}`,
+      "profiles/shop.json:1: this isn't valid JSON",
+      "customers/anna.json: the profile that it names is missing",
+      "customers/carl.json:1: unknown field: expected profile, encoding or exceptions",
+      "customers/emil.json: the profile that it names is missing",
+      "found 5 mistakes, so nothing was written",
+    ])
+    expect read_file("out/bert.ini") is none
+  })
+}
+
+test "a file that wouldn't be reread exactly exits with 4, and nothing is written" with scenarios {
+  own = each(
+    `{"konto": {"ort": "Łódź"}}`,
+    `{"a": {"b=c": "d"}}`,
+    `{"a": {"b": " c"}}`,
+    `{"a": {"b\nc": ""}}`,
+  )
+  with_tool(() => {
+    record = "\{\"profile\": \"basis\", \"encoding\": \"windows_1252\", \"exceptions\": {own}}"
+    write_factored([
+      basis,
+      ("customers/anna", uses_basis),
+      ("customers/bert", record),
+      ("customers/carl", record),
+    ])
+    expect run_command("--generate fact out")
+      == refusal(4, ["bert.ini, carl.ini wouldn't be reread exactly, so nothing was written"])
+    expect read_file("out/anna.ini") is none
+  })
+}
+
+test "generated files replace no folder, and are whole or missing" with scenarios {
+  with_tool(() => {
+    write_factored([basis, ("customers/anna", uses_basis), ("customers/bert", uses_basis)])
+    expect run_command("--generate fact in")
+      == refusal(3, ["couldn't create in: it already exists"])
+    check_all_or_nothing("--generate fact out")
+  })
 }

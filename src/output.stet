@@ -10,16 +10,18 @@ import ./ini { Ini }
 // The contents of each file, by its path.
 type Files = Map<Text, List<u8>>
 
-// Only `Output.checked` makes one, so nothing unchecked can be saved.
-pub type Output { files: Files }
+// Only `Output.checked` and `Output.generated` make one, so nothing unchecked can be saved.
+pub type Output { folders: List<Text>, files: Files }
 
 pub data Mismatch { account: Text }
+pub data Mismatches { accounts: List<Text> }
 
 const report_path: Text = "report.txt"
 
 fn profile_path(name: Str) -> Text { "profiles/{name}.json" }
 fn record_path(account: Str) -> Text { "customers/{account}.json" }
 fn regenerated_path(account: Str) -> Text { "regenerated/{account}.ini" }
+fn generated_path(account: Str) -> Text { "{account}.ini" }
 
 // This works from the bytes that will be saved, so it shows that they're all that's needed.
 fn regenerate(files: Files, account: Str) -> List<u8>? {
@@ -32,6 +34,11 @@ fn regenerate(files: Files, account: Str) -> List<u8>? {
   Ini.render(record.rebuild(account, templates), record.encoding)
 }
 
+fn reads_back(contents: List<u8>, customer: Customer) -> Bool {
+  settings = Ini.parse(contents, customer.encoding) catch _ { return false }
+  settings == customer.settings
+}
+
 fn regenerate_checked(files: Files, customer: Customer) -> List<u8>? {
   // A file passes only if configparser reread those bytes, and found the original's settings.
   claim if result is some(passed) {
@@ -39,8 +46,7 @@ fn regenerate_checked(files: Files, customer: Customer) -> List<u8>? {
   }
 
   contents = try regenerate(files, customer.account)
-  settings = Ini.parse(contents, customer.encoding) catch _ { return none }
-  if settings == customer.settings { contents } else { none }
+  if reads_back(contents, customer) { contents } else { none }
 }
 
 fn json_file<T: Json>(value: T) -> List<u8> {
@@ -101,7 +107,20 @@ pub fn Output.checked(customers: [Customer], factored: Factoring) -> Output {
     add_new(edit files, regenerated_path(customer.account), contents)
   }
 
-  Output { files }
+  Output { folders: ["profiles", "customers", "regenerated"], files }
+}
+
+// Has an ACCOUNT.ini for each customer, and nothing else.
+pub fn Output.generated(customers: [Customer]) -> Output {
+  var files: Files = Map(), accounts = List<Text>()
+  for customer in customers {
+    contents = Ini.render(customer.settings, customer.encoding)
+    if not reads_back(contents, customer) { accounts.push(customer.account) }
+    add_new(edit files, generated_path(customer.account), contents)
+  }
+
+  if not accounts.is_empty() { fail Mismatches { accounts } }
+  Output { folders: [], files }
 }
 
 // A claim can't see what a closure writes, so this function gives the bytes a name.
@@ -129,7 +148,7 @@ pub fn Output.save(self, folder: Path) {
   }
 
   file_trees.save_tree_with(folder, options, tree => {
-    for name in ["profiles", "customers", "regenerated"] { tree.add_folder(name) }
+    for name in @folders { tree.add_folder(name) }
     for path, contents in @files { write_file(edit tree, path, contents) }
   })
 }

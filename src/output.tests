@@ -54,3 +54,41 @@ test "every generated customer is regenerated exactly" (
       == customer.settings
   }
 }
+
+const fragments: List<Text> = [
+  "",
+  "a",
+  "a",
+  "b",
+  "\n",
+  "\r",
+  " ",
+  "\u{a0}",
+  "\u{0}",
+  "=",
+  ":",
+  "[",
+  "]",
+  "#",
+  "%",
+  "Ł",
+]
+
+test "whatever a customer's texts hold, its file reads back or is refused" (
+  drawn: List<[[u8; 3]; 3]>,
+  encoding: ini.Encoding,
+) {
+  var settings: Config = Map()
+  for line in drawn {
+    texts = line.map(text => text.map(n => copy fragments[n % fragments.size]).join(""))
+    settings.get_or_insert(texts[0], Map())[texts[1]] = texts[2]
+  }
+
+  made = Output.generated([Customer { account: "anna", settings, encoding }]) catch e {
+    expect e.accounts == ["anna"]
+    return
+  }
+
+  expect made.folders.is_empty() and made.files.keys() == ["anna.ini"]
+  expect Ini.parse(made.files["anna.ini"], encoding) == settings
+}

@@ -1,0 +1,60 @@
+// Works out each customer's settings from the profiles and records in FACTORED.
+import ./customer { Customer }
+import ./edited { Fault, Profile }
+import ./factoring { Record }
+import ./listing { Listing }
+
+// It has the files that could be parsed, by their names, and a message for each mistake.
+pub data Factored { profiles: Map<Text, Profile>, records: Map<Text, Record>, mistakes: List<Text> }
+
+fn describe(folder: Str, name: Str, fault: Fault) -> Text {
+  "{folder}/{name}.json:{fault.line}: {fault.mistake.message}"
+}
+
+pub fn Factored.parse(shared: Listing, own: Listing) -> Factored {
+  var mistakes = shared.unreadable.values() + own.unreadable.values()
+  var profiles = Map<Text, Profile>()
+  for name, contents in shared.files {
+    profile = Profile.parse(contents) catch fault {
+      mistakes.push(describe("profiles", name, fault))
+      continue
+    }
+
+    mistakes.append(profile.brace_faults().map(fault => describe("profiles", name, fault)))
+    profiles[name] = profile
+  }
+
+  var records = Map<Text, Record>()
+  for account, contents in own.files {
+    record = edited.parse_record(contents) catch fault {
+      mistakes.push(describe("customers", account, fault))
+      continue
+    }
+
+    if record.profile is some(name)
+        and not shared.files.has(name)
+        and not shared.unreadable.has(name) {
+      mistakes.push("customers/{account}.json: the profile that it names is missing")
+    }
+
+    records[account] = record
+  }
+
+  Factored { profiles, records, mistakes }
+}
+
+// A profile that's missing or couldn't be parsed is among the mistakes. Its customers still have
+// their exceptions, whose secrets may show that other profiles are faulty too.
+fn Factored.customer(self, account: Text, record: Record) -> Customer {
+  settings = if record.profile is some(name) and @profiles.get(name) is some(profile) {
+    record.rebuild(account, profile.templates)
+  } else {
+    record.rebuild(account, Map())
+  }
+
+  Customer { account, settings, encoding: record.encoding }
+}
+
+pub fn Factored.customers(self) -> List<Customer> {
+  @records.map((account, record) => @customer(account, record))
+}
