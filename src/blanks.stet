@@ -1,5 +1,6 @@
 // Recognizes names and values that differ only by the account name. A template is a text in which
 // `{account}` is the blank and other braces are doubled, as for Python's str.format.
+import ./apparent { Source }
 import ./config { Config, Section }
 import ./redaction { Redacted }
 
@@ -130,6 +131,15 @@ pub type Outline {
   pub readonly templates: Config,
   pub readonly left_out: Int,
   customer: Redacted,
+}
+
+// Returns the templates of a real section and key, or none if those are absent or hidden. The
+// templates are in the order of the settings.
+pub fn Outline.with_blanks(self, place: Source) -> Source? {
+  at = try @customer.settings.position(place.0)
+  section = @templates.key_at(at)
+  key = place.1 else return (section, none)
+  (section, @templates.value_at(at).key_at(try @customer.settings.value_at(at).position(key)))
 }
 
 // A namesake is another name that fills in alike.

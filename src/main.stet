@@ -1,10 +1,11 @@
 // inifactor INPUT OUTPUT
-// inifactor --generate FACTORED OUTPUT
+// inifactor --generate FACTORED OUTPUT [--current FOLDER]
 //
 // Reduces a folder of customers' INI files to shared profiles and lists of exceptions, and
 // generates the files again once those have been edited.
 import cli
 import io
+import ./changes
 import ./config { line_count }
 import ./customer { Customer }
 import ./deviations { Percent, default_percent }
@@ -27,14 +28,16 @@ data Options {
   input: cli.File,
   output: cli.File,  // a new folder for the result
   generate: Bool,  // write each ACCOUNT.ini from INPUT's profiles and customers
+  current: cli.File?,  // with --generate, show what changes from the files in this folder
   secret: List<Text>,  // also treat KEY or SECTION:KEY as secret, with * and ? as wildcards
   harmless: List<Text>,  // keep the built-in words from marking KEY or SECTION:KEY as secret
   rare: Percent = default_percent,  // report values that at most this much of a group has
-}
+} where generate or current is none, "--current needs --generate"
 
 Options is cli.Cli {
   input as "INPUT",
   output as "OUTPUT",
+  current as "--current FOLDER",
   secret as "--secret PATTERN",
   harmless as "--harmless PATTERN",
   rare as "--rare PERCENT"
@@ -239,7 +242,8 @@ fn generate(options: Options) {
 
   customers = factored.customers()
   check_mistakes(factored.mistakes)
-  check_patterns(options.patterns(), customers)
+  current = if options.current is some(folder) { read_customers(folder.path()) } else { [] }
+  check_patterns(options.patterns(), customers + current)
 
   checked = Output.generated(customers) catch e {
     names = e.accounts.sorted().map(account => "{account}.ini").join(", ")
@@ -249,7 +253,11 @@ fn generate(options: Options) {
     }
   }
 
-  text = "Generated and reread: {customers.size}\n"
+  var text = "Generated and reread: {customers.size}\n"
+  if options.current is not none {
+    text.add(changes.compare(current, customers, options.patterns()).write())
+  }
+
   save(checked, options.output)
   print_summary(text)
 }

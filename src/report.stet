@@ -34,7 +34,7 @@ fn profile_lines(outlines: [Outline], shared: [Profile]) -> List<Text> {
   lines
 }
 
-fn describe(state: State) -> Text {
+pub fn describe(state: State) -> Text {
   match state {
     :absent => "absent"
     :present => "present"
