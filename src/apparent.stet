@@ -131,7 +131,7 @@ fn url_passwords_in(line: Str) -> List<Text> {
   found
 }
 
-fn names_mysql(text: Str) -> Bool { text.contains("mysql") or text.contains("mariadb") }
+pub fn names_mysql(text: Str) -> Bool { text.contains("mysql") or text.contains("mariadb") }
 
 // Finds `mysql -p1`. For other programs, -p is seldom a password.
 fn mysql_passwords_in(line: Str, key: Str) -> List<Text> {

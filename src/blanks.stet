@@ -12,7 +12,7 @@ fn with_all_blanks(text: Str, account: Str) -> Text {
   text.split_text(account).map(part => escape(part)).join(blank)
 }
 
-fn fill_text(template: Str, account: Str) -> Text {
+pub fn fill_text(template: Str, account: Str) -> Text {
   if not template.has('{') and not template.has('}') { return template }
   pieces = template.split_text(`{{`).map(piece => {
     piece.split_text(blank).map(part => part.replace(`}}`, `}`)).join(account)

@@ -15,6 +15,7 @@ pub table Mistake  | message: Str {
   misplaced_null   | "this can't be null"
   lone_brace       | "this has a lone brace, which has to be doubled"
   unknown_blank    | `this has a blank other than {account}`
+  secret           | "this is a secret or holds one, which belongs in a customer's exceptions"
 }
 
 // This holds nothing of the file's text, since even a name may have a secret in it.

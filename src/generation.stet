@@ -1,8 +1,10 @@
 // Works out each customer's settings from the profiles and records in FACTORED.
+import ./audit { Audit }
 import ./customer { Customer }
 import ./edited { Fault, Profile }
 import ./factoring { Record }
 import ./listing { Listing }
+import ./secrets { Patterns }
 
 // It has the files that could be parsed, by their names, and a message for each mistake.
 pub data Factored { profiles: Map<Text, Profile>, records: Map<Text, Record>, mistakes: List<Text> }
@@ -57,4 +59,29 @@ fn Factored.customer(self, account: Text, record: Record) -> Customer {
 
 pub fn Factored.customers(self) -> List<Customer> {
   @records.map((account, record) => @customer(account, record))
+}
+
+// Returns a message for each line of a profile that has a secret.
+pub fn Factored.shared_secrets(
+  self,
+  generated: [Customer],
+  current: [Customer],
+  patterns: Patterns,
+) -> List<Text> {
+  known = Audit(generated, current, patterns, account => @records[account].profile is not none)
+  var mistakes = List<Text>()
+  for name, profile in @profiles {
+    members = @records.keys().filter(account => @records[account].profile == name)
+    for (section, key), line in profile.lines {
+      if known.refuses(
+        audit.Line { section, key, value: profile.template_at(section, key) },
+        members,
+      ) {
+        mistakes.push(describe("profiles", name, Fault { line, mistake: :secret }))
+      }
+    }
+  }
+
+  mistakes.dedup()
+  mistakes
 }

@@ -226,6 +226,10 @@ fn read_factored(folder: Path) -> Factored {
   factored
 }
 
+fn read_current(options: Options) -> List<Customer> {
+  if options.current is some(folder) { read_customers(folder.path()) } else { [] }
+}
+
 fn check_mistakes(mistakes: [Text]) {
   if mistakes.is_empty() { return }
   for mistake in mistakes { warn(mistake) }
@@ -241,8 +245,17 @@ fn generate(options: Options) {
   }
 
   customers = factored.customers()
-  check_mistakes(factored.mistakes)
-  current = if options.current is some(folder) { read_customers(folder.path()) } else { [] }
+  current = read_current(options) catch failure {
+    for mistake in factored.mistakes + factored.shared_secrets(customers, [], options.patterns()) {
+      warn(mistake)
+    }
+
+    fail failure
+  }
+
+  check_mistakes(
+    factored.mistakes + factored.shared_secrets(customers, current, options.patterns())
+  )
   check_patterns(options.patterns(), customers + current)
 
   checked = Output.generated(customers) catch e {

@@ -579,3 +579,25 @@ test "--current names those whose secrets changed, and shows their other changes
       }
   })
 }
+
+test "a profile with a copy of a secret is named, even beside an unreadable current file"
+    with scenarios {
+  with_tool(() => {
+    write_factored([
+      ("profiles/basis", `{"web": {"root": "/srv/{account}", "note": "wie Sommer2020"}}`),
+      ("customers/anna", uses_basis),
+      ("customers/bert", `{"exceptions": {"db": {"password": "Sommer2020"}}}`),
+    ])
+    mistake = "profiles/basis.json:1: this is a secret or holds one, which belongs in a customer's exceptions"
+    expect run_command("--generate fact out")
+      == refusal(1, [mistake, "found 1 mistake, so nothing was written"])
+
+    write_file("in/carl.ini", "password = Sommer2020")
+    expect run_command("--generate fact out --current in") == refusal(1, [
+      "carl.ini:1: expected a [section] first",
+      mistake,
+      "couldn't read 1 file, so nothing was written",
+    ])
+    expect read_file("out/anna.ini") is none
+  })
+}

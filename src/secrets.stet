@@ -57,6 +57,14 @@ pub fn has_secret_word(name: Str) -> Bool {
   secret_words.any(word => folded.contains(word))
 }
 
+// Whether the name has a built-in word of which `part` is only a part.
+pub fn has_word_around(name: Str, part: Str) -> Bool {
+  (folded, piece) = (unicode.name_key(name), unicode.name_key(part))
+  (secret_words + secret_endings).any(
+    word => word != piece and word.contains(piece) and folded.contains(word)
+  )
+}
+
 // What the command line says about names.
 pub data Patterns { secret: List<Text> = [], harmless: List<Text> = [] }
 
@@ -127,8 +135,15 @@ fn is_marked_in(section: Str, setting: Setting, patterns: Patterns) -> Bool {
   }
 }
 
+// Under an indented header, a setting is in one section for a person and another for configparser.
+// Either can mark it.
+pub fn marks_setting(patterns: Patterns, setting: Setting) -> Bool {
+  is_marked_in(setting.source.0, setting, patterns)
+    or (setting.section != setting.source.0 and is_marked_in(setting.section, setting, patterns))
+}
+
 // Whether --secret marks the setting, and not just a built-in word or a reference.
-fn is_requested(setting: Setting, patterns: Patterns) -> Bool {
+pub fn is_requested(setting: Setting, patterns: Patterns) -> Bool {
   patterns.secret.any(pattern => {
     matches(pattern, setting.source.0, setting.key)
       or matches(pattern, setting.section, setting.key)
@@ -171,8 +186,6 @@ pub fn calls_anything_harmless(pattern: Str, customers: [Customer]) -> Bool {
 // A file's marked settings.
 data Marks { by_name: List<Setting>, by_reference: List<Setting> }
 
-// Under an indented header, a setting is in one section for a person and another for configparser.
-// Either can mark it.
 fn marks_in(customer: Customer, patterns: Patterns) -> Marks {
   claim every name, section in customer.settings {
     every key, value in section {
@@ -181,11 +194,7 @@ fn marks_in(customer: Customer, patterns: Patterns) -> Marks {
   }
 
   settings = apparent.settings_of(customer.settings)
-  by_name = settings.filter(setting => {
-    is_marked_in(setting.source.0, setting, patterns)
-      or (setting.section != setting.source.0 and is_marked_in(setting.section, setting, patterns))
-  })
-
+  by_name = settings.filter(setting => marks_setting(patterns, setting))
   Marks { by_name, by_reference: references.follow(by_name, settings) }
 }
 
@@ -227,7 +236,7 @@ fn giveaways_of(value: Str, account: Str) -> List<Text> {
   (exact + similar).filter(text => text.size >= min_searched_bytes)
 }
 
-fn giveaways_among(marked: [Setting], account: Str) -> List<Text> {
+pub fn giveaways_among(marked: [Setting], account: Str) -> List<Text> {
   claim every text in result { text.size >= min_searched_bytes }
   claim every setting in marked {
     if is_distinctive(setting.value, account) { result.has(setting.value) }
@@ -359,17 +368,19 @@ pub spec fn Secrets.are_absent_from(
     and not @occur_in(value)
 }
 
-fn Secrets.are_revealed_by(self, text: Str, account: Str) -> Bool {
-  @giveaways.finds_any_in(text)
-    or spellings.readings_of(text).any(reading => @giveaways.finds_any_in(reading))
-    or spellings.likenesses_of(text, account).any(likeness => @giveaways.finds_any_in(likeness))
+pub fn reveals(text: Str, giveaways: Search, account: Str) -> Bool {
+  giveaways.finds_any_in(text)
+    or spellings.readings_of(text).any(reading => giveaways.finds_any_in(reading))
+    or spellings.likenesses_of(text, account).any(likeness => giveaways.finds_any_in(likeness))
 }
 
 // Nothing is shown of such a section, not even its name.
 pub fn Secrets.hides_section(self, account: Text, name: Text) -> Bool {
   claim result or not @occur_in(name)
 
-  has_secret_word(name) or @sources.has((account, (name, none))) or @are_revealed_by(name, account)
+  has_secret_word(name)
+    or @sources.has((account, (name, none)))
+    or reveals(name, @giveaways, account)
 }
 
 // Nothing is shown of a secret setting. A withheld one has a key that may be shown.
@@ -379,9 +390,9 @@ pub fn Secrets.verdict(self, account: Text, section: Text, key: Text, value: Tex
   claim result is :secret or not (is_marked(@patterns, section, key) or @occur_in(key))
   claim if result is :public { @are_absent_from(account, section, key, value) }
 
-  if is_marked(@patterns, section, key) or @are_revealed_by(key, account) { return :secret }
+  if is_marked(@patterns, section, key) or reveals(key, @giveaways, account) { return :secret }
   if @referred.has((account, section, key)) { return :withheld }
-  if @sources.has((account, (section, key))) or @are_revealed_by(value, account) {
+  if @sources.has((account, (section, key))) or reveals(value, @giveaways, account) {
     :withheld
   } else {
     :public

@@ -1,0 +1,162 @@
+// Finds secrets in edited profiles. Factoring may hide a setting in doubt, but this may not refuse
+// a profile for an account's name, or refuse any that factoring made.
+import ./apparent { Setting, Source }
+import ./blanks { fill_text }
+import ./config { Config }
+import ./customer { Customer }
+import ./references
+import ./search { Search }
+import ./secrets { Patterns }
+
+// Stands in for any account. It's a letter, but is in no built-in word.
+pub const anyone = "ŋ"
+
+// A setting, or a section's name with no key and an empty value.
+pub data Line { section: Text, key: Text?, value: Text }
+
+fn Line.filled(self, account: Str) -> Line {
+  Line {
+    section: fill_text(@section, account),
+    key: @key.map(key => fill_text(key, account)),
+    value: fill_text(@value, account),
+  }
+}
+
+fn Line.is_in(self, settings: Config) -> Bool {
+  section = settings.get(@section) else return false
+  section.get(@key else return true) == @value
+}
+
+fn Line.is_marked(self, patterns: Patterns) -> Bool {
+  secrets.has_secret_word(@section)
+    or apparent.settings_at(@section, @key, @value)
+      .any(setting => secrets.marks_setting(patterns, setting))
+}
+
+fn Line.has_copy(self, giveaways: Search, account: Str) -> Bool {
+  secrets.reveals(@key else @section, giveaways, account)
+    or secrets.reveals(@value, giveaways, account)
+}
+
+// The account `pass` is in `password` only by chance.
+fn without_account(name: Str, account: Str) -> Text {
+  if secrets.has_word_around(name, account) { name } else { name.replace(account, anyone) }
+}
+
+// Whether a marked setting would also be marked if its customer had another name.
+fn is_marked_for_anyone(setting: Setting, owner: Customer) -> Bool {
+  (section, key) = setting.source
+  if setting.form is :keyless and apparent.names_mysql(owner.account) {
+    text = if key is some(name) { "{name} = {owner.settings[section][name]}" } else { copy section }
+    return apparent.settings_at(text.replace(owner.account, anyone), none, "")
+      .any(other => other.form is :keyless)
+  }
+
+  secrets.marks_setting(
+    Patterns {},
+    Setting {
+      ..setting,
+      section: without_account(setting.section, owner.account),
+      key: without_account(setting.key, owner.account),
+      source: (without_account(section, owner.account), none),
+    },
+  )
+}
+
+// The texts that would give some files' secrets away, and the account and place of each setting
+// that a secret refers to.
+data Found { giveaways: List<Text> = [], referred: Set<(Text, Source)> = Set() }
+
+fn Found.add(edit self, owner: Customer, settings: [Setting], patterns: Patterns) {
+  marked = settings.filter(setting => {
+    secrets.marks_setting(patterns, setting)
+      and (secrets.is_requested(setting, patterns) or is_marked_for_anyone(setting, owner))
+  })
+
+  referred = references.follow(marked, settings)
+  @giveaways.append(secrets.giveaways_among(marked + referred, owner.account))
+  for setting in referred { @referred.add((owner.account, setting.source)) }
+}
+
+// A profile's keys come before the exceptions, so a key may have moved below an indented header.
+fn settings_in_any_order(settings: Config) -> List<Setting> {
+  var found = List<Setting>()
+  for name, section in settings {
+    found.append(apparent.settings_at(name, none, ""))
+    for key, value in section { found.append(apparent.settings_at(name, key, value)) }
+  }
+
+  found
+}
+
+pub type Audit {
+  patterns: Patterns,
+  referred: Set<(Text, Source)>,
+  generated_secrets: Search,
+  current_secrets: Search,
+  current: Map<Text, Config>,
+}
+
+pub fn Audit.new(
+  generated: [Customer],
+  current: [Customer],
+  patterns: Patterns,
+  has_profile: fn(Text) -> Bool,
+) -> Audit {
+  var in_generated = Found {}, in_current = Found {}
+  for owner in generated {
+    settings = if has_profile(owner.account) {
+      settings_in_any_order(owner.settings)
+    } else {
+      apparent.settings_of(owner.settings)
+    }
+
+    in_generated.add(owner, settings, patterns)
+  }
+
+  for owner in current {
+    in_current.add(owner, apparent.settings_of(owner.settings), patterns)
+  }
+
+  Audit {
+    patterns,
+    referred: in_generated.referred,
+    generated_secrets: Search(in_generated.giveaways),
+    current_secrets: Search(in_current.giveaways),
+    current: Map.of(current, owner => (copy owner.account, copy owner.settings)),
+  }
+}
+
+// The current files may have got new secrets since they were factored. Those count only against a
+// line that the account doesn't have yet.
+fn Audit.is_secret_for(self, template: Line, account: Str) -> Bool {
+  line = template.filled(account)
+  is_installed = @current.get(account) is some(settings) and line.is_in(settings)
+  line.is_marked(@patterns)
+    or line.has_copy(@generated_secrets, account)
+    or (not is_installed and line.has_copy(@current_secrets, account))
+}
+
+fn Audit.is_requested_for(self, template: Line, account: Str) -> Bool {
+  line = template.filled(account)
+  secrets.holds_requested(@patterns, line.section, line.key, line.value)
+}
+
+fn Audit.is_referred_for(self, template: Line, account: Text) -> Bool {
+  line = template.filled(account)
+  @referred.has((account, (line.section, line.key)))
+}
+
+// Takes a line of a profile, and the accounts whose records name that profile.
+pub fn Audit.refuses(self, template: Line, members: [Text]) -> Bool {
+  if members.any(account => @is_requested_for(template, account)) { return true }
+  is_suspect = @is_secret_for(template, anyone)
+  if members.is_empty() { return is_suspect }
+
+  // Factoring shares what more than half of the members can show, as when --harmless names theirs.
+  hiding = members.count(account => {
+    @is_referred_for(template, account) or (is_suspect and @is_secret_for(template, account))
+  })
+
+  2 * hiding >= members.size
+}
