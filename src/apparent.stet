@@ -27,6 +27,11 @@ fn header_in(line: Str) -> Str? {
   name
 }
 
+pub fn headers_in(value: Str) -> List<Text> {
+  rest = value.cut('\n').1 else return []
+  rest.lines().filter_map(line => header_in(line).map(name => copy name))
+}
+
 fn setting_in(line: Str) -> (Text, Text)? {
   at = try line.find_in(delimiters)
   (line[..at].trim(), line[at + 1..].trim())

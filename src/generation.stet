@@ -1,5 +1,7 @@
 // Works out each customer's settings from the profiles and records in FACTORED.
+import ./apparent
 import ./audit { Audit }
+import ./blanks
 import ./customer { Customer }
 import ./edited { Fault, Profile }
 import ./factoring { Record }
@@ -84,4 +86,20 @@ pub fn Factored.shared_secrets(
 
   mistakes.dedup()
   mistakes
+}
+
+// Returns what else shows that a pattern isn't misspelled: the profiles, which may be unused, and
+// each section's keys under each of its indented headers, where they may have been before
+// factoring.
+pub fn Factored.other_matches(self, generated: [Customer]) -> List<Customer> {
+  var found = @profiles.map((_, profile) => blanks.fill(profile.templates, audit.anyone))
+  for customer in generated {
+    for _, section in customer.settings {
+      for header in section.values().flat_map(value => apparent.headers_in(value)) {
+        found.push(Map.of_pairs([(copy header, copy section)]))
+      }
+    }
+  }
+
+  found.map(settings => Customer { account: audit.anyone, settings })
 }

@@ -256,7 +256,7 @@ fn generate(options: Options) {
   check_mistakes(
     factored.mistakes + factored.shared_secrets(customers, current, options.patterns())
   )
-  check_patterns(options.patterns(), customers + current)
+  check_patterns(options.patterns(), customers + current + factored.other_matches(customers))
 
   checked = Output.generated(customers) catch e {
     names = e.accounts.sorted().map(account => "{account}.ini").join(", ")
@@ -268,7 +268,8 @@ fn generate(options: Options) {
 
   var text = "Generated and reread: {customers.size}\n"
   if options.current is not none {
-    text.add(changes.compare(current, customers, options.patterns()).write())
+    patterns = options.patterns().widened_for(customers + current)
+    text.add(changes.compare(current, customers, patterns).write())
   }
 
   save(checked, options.output)

@@ -601,3 +601,77 @@ test "a profile with a copy of a secret is named, even beside an unreadable curr
     expect read_file("out/anna.ini") is none
   })
 }
+
+test "--harmless may be needed for a profile that nobody uses" with scenarios {
+  with_tool(() => {
+    write_factored([("profiles/shop", `{"db": {"cache_key": "domain"}}`), ("customers/anna", `{}`)])
+    expect run_command("--generate fact out").exit_code == 1
+    expect run_command("--generate fact out --harmless cache_key").exit_code == 0
+  })
+}
+
+test "a pattern still hides a key that has moved above its indented header" with scenarios {
+  with_tool(() => {
+    write_factored([
+      ("customers/anna", `{"exceptions": {"db": {"pin": "4711", "user": "u\n[support]"}}}`),
+    ])
+    write_file("now/anna.ini", "[db]\npin = 0815\nuser = u\n  [support]")
+    expect run_command("--generate fact out --current now --secret support:pin")
+      == CommandResult { stdout: "Generated and reread: 1\nSecrets changed: anna\nUnchanged: 0\n" }
+  })
+}
+
+// Settings that are secret for some accounts, in some orders, or beside some others.
+table Tricky    | text: Str {
+  plain         | "index = index.php"
+  same_value    | "start = index.php"
+  path          | "root = /srv/ACCOUNT/\{x}"
+  named_key     | "info@ACCOUNT.de = postmaster"
+  command       | "sync = rsync ACCOUNT -ptgoDrl"
+  pin           | "pin = 4711"
+  inner_pin     | "dsn = host=db;pin=4711"
+  secret_header | "user = u\n  [Zugangsdaten]"
+  named_header  | "owner = u\n  [support]"
+  reference     | "password = %(base)s"
+  base          | "base = 0815"
+  other_account | "token = sommer"
+  harmless      | "cache_key = domain"
+}
+
+test "an unedited result is accepted, and gives its regenerated files" (
+  common: List<Tricky>,
+  files: [(List<Tricky>, List<Tricky>, Tricky?); 5],
+) with scenarios {
+  accounts = ["anna", "sommer", "monkey", "mysql01", "geheimtipp"]
+  with_tool(() => {
+    var customers = List<Customer>()
+    for i, (first, last, dropped) in files {
+      lines =
+        Set.of(first + common + last).keys().filter(line => line != dropped).map(line => line.text)
+      text =
+        "[s]\na=1\nb=1\nc=1\n[vhost ACCOUNT]\n{lines.join("\n")}".replace("ACCOUNT", accounts[i])
+      write_file("fleet/{accounts[i]}.ini", text)
+      customers.push(Customer.parse(accounts[i], text))
+    }
+
+    var options = ""
+    for pattern in ["*anna:pin", "support:index"] {
+      if secrets.marks_anything(pattern, customers) { options.add(" --secret {pattern}") }
+    }
+
+    if secrets.calls_anything_harmless("*m*:cache_key", customers) {
+      options.add(" --harmless *m*:cache_key")
+    }
+
+    expect run_command("fleet fact{options}").exit_code == 0
+    for i, current in ["", " --current fleet", " --current fact/regenerated"] {
+      expect run_command("--generate fact out{i}{options}{current}") == CommandResult {
+        stdout: "Generated and reread: 5\n{if i == 0 { "" } else { "Unchanged: 5\n" }}",
+      }
+
+      for account in accounts {
+        expect read_file("out{i}/{account}.ini") == read_file("fact/regenerated/{account}.ini")
+      }
+    }
+  })
+}

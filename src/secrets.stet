@@ -175,6 +175,16 @@ pub fn marks_anything(pattern: Str, customers: [Customer]) -> Bool {
   }))
 }
 
+// A key may have moved out from under the indented header that its pattern names. It's then marked
+// wherever it is.
+pub fn Patterns.widened_for(self, customers: [Customer]) -> Patterns {
+  claim result.harmless == @harmless and every pattern in @secret { result.secret.has(pattern) }
+
+  idle = @secret.filter(pattern => not marks_anything(pattern, customers))
+  keys = idle.filter_map(pattern => pattern.cut_last(':').1.map(key => copy key))
+  Patterns { secret: @secret + keys, harmless: @harmless }
+}
+
 pub fn calls_anything_harmless(pattern: Str, customers: [Customer]) -> Bool {
   customers.any(customer => apparent.settings_of(customer.settings).any(setting => {
     setting.form is not :keyless

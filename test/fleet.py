@@ -3,6 +3,7 @@
 
 Runs $PROGRAM on an invented company with four plans and a few forgotten fixes. It then rebuilds
 every customer from the saved JSON as README.md describes it, using none of the program's code.
+Last, it edits a profile and generates the files.
 """
 import configparser
 import json
@@ -116,6 +117,40 @@ def check_report():
     assert sorted(found) == [(account_of(fix[0]), fix[-1]) for fix in FIXES], found
 
 
+def generate(folder):
+    arguments = ["--generate", "out", folder, "--current", "in", "--secret", "support:pin"]
+    run = subprocess.run([os.environ["PROGRAM"], *arguments], capture_output=True, text=True)
+    assert (run.returncode, run.stderr) == (0, ""), run.stderr
+    return run.stdout.splitlines()
+
+
+def edit_json(path, change):
+    value = json.loads(path.read_bytes())
+    change(value)
+    path.write_text(json.dumps(value))
+
+
+def check_generating(count):
+    members = [account_of(number) for number in range(0, count, PLANS)]
+    name = json.loads(Path(f"out/customers/{members[0]}.json").read_bytes())["profile"]
+    edit_json(Path(f"out/profiles/{name}.json"), lambda profile: profile["limits"].update(limit_79="{account}"))
+    edit_json(Path(f"out/customers/{account_of(1)}.json"), lambda record: record["exceptions"].pop("db"))
+    assert generate("edited") == [
+        f"Generated and reread: {count}",
+        "  " + ", ".join(members),
+        '    [limits] limit_79 was "79", and is now "{account}"',
+        f"Secrets changed: {account_of(1)}",
+        f"Unchanged: {count - len(members) - 1}",
+    ]
+
+    assert sorted(os.listdir("edited")) == sorted(os.listdir("in"))
+    for account in map(account_of, [0, *range(2, count)]):
+        expected = Path(f"out/regenerated/{account}.ini").read_bytes()
+        if account in members:
+            expected = expected.replace(b"limit_79 = 79", f"limit_79 = {account}".encode())
+        assert Path(f"edited/{account}.ini").read_bytes() == expected, account
+
+
 def main():
     rng = random.Random(1)
     count = int(sys.argv[1]) if sys.argv[1:] else 900
@@ -135,6 +170,8 @@ def main():
     assert len(profiles) == PLANS, profiles
     for public in [run.stdout, Path("out/report.txt").read_bytes(), *map(Path.read_bytes, profiles)]:
         assert not any(word in public for word in [b"VERTRAULICH", b"Passwort", b"pin"]), public
+
+    check_generating(count)
 
 
 main()

@@ -13,9 +13,12 @@ cp -R in originals
 diff -r originals in
 diff -r in out/regenerated
 grep -qF 'München' out/profiles/profile-1.json
+"$PROGRAM" --generate out generated --current in > changes
+grep -qx 'Unchanged: 5' changes
+diff -r in generated
 
 # These hold secrets, so nobody else may read them.
-for file in out/customers/anna.json out/regenerated/anna.ini; do
+for file in out/customers/anna.json out/regenerated/anna.ini generated/anna.ini; do
   test "$(ls -l "$file" | cut -c 1-10)" = -rw-------
 done
 
@@ -27,6 +30,14 @@ status=0
 test "$status" = 1
 test ! -e refused
 grep -qF "couldn't read 2 files" errors
+
+cp -R out damaged
+mkdir damaged/customers/folder.json damaged/profiles/folder.json
+status=0
+"$PROGRAM" --generate damaged refused 2> errors || status=$?
+test "$status" = 1
+test ! -e refused
+grep -qF "found 2 mistakes" errors
 
 # Once the output is saved, the run has succeeded, even if nobody gets its summary.
 python3 - <<'END'
