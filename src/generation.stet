@@ -4,6 +4,7 @@ import ./audit { Audit }
 import ./blanks
 import ./customer { Customer }
 import ./edited { Fault, Profile }
+import ./exceptions
 import ./factoring { Record }
 import ./listing { Listing }
 import ./secrets { Patterns }
@@ -15,10 +16,29 @@ fn describe(folder: Str, name: Str, fault: Fault) -> Text {
   "{folder}/{name}.json:{fault.line}: {fault.mistake.message}"
 }
 
+pub spec fn Factored.has_every_profile(self) -> Bool {
+  every _, record in @records {
+    if record.profile is some(name) { @profiles.has(name) }
+  }
+}
+
 pub fn Factored.parse(shared: Listing, own: Listing) -> Factored {
+  // A record is never dropped, or left without its profile, in silence.
+  claim if result.mistakes.is_empty() {
+    result.has_every_profile()
+      and own.unreadable.is_empty()
+      and every account, _ in own.files { result.records.has(account) }
+  }
+
   var mistakes = shared.unreadable.values() + own.unreadable.values()
   var profiles = Map<Text, Profile>()
   for name, contents in shared.files {
+    invariant if mistakes.is_empty() {
+      shared.unreadable.is_empty()
+        and own.unreadable.is_empty()
+        and every other, _ in shared.files { _rest.has(other) or profiles.has(other) }
+    }
+
     profile = Profile.parse(contents) catch fault {
       mistakes.push(describe("profiles", name, fault))
       continue
@@ -30,6 +50,16 @@ pub fn Factored.parse(shared: Listing, own: Listing) -> Factored {
 
   var records = Map<Text, Record>()
   for account, contents in own.files {
+    invariant if mistakes.is_empty() {
+      shared.unreadable.is_empty()
+        and own.unreadable.is_empty()
+        and (every name, _ in shared.files { profiles.has(name) })
+        and (every other, _ in own.files { _rest.has(other) or records.has(other) })
+        and every _, other in records {
+          if other.profile is some(name) { profiles.has(name) }
+        }
+    }
+
     record = edited.parse_record(contents) catch fault {
       mistakes.push(describe("customers", account, fault))
       continue
@@ -47,9 +77,31 @@ pub fn Factored.parse(shared: Listing, own: Listing) -> Factored {
   Factored { profiles, records, mistakes }
 }
 
+// The customer has exactly the profile that its record names, with the exceptions applied.
+spec fn Factored.gives(self, customer: Customer) -> Bool {
+  record = @records.get(customer.account) else return false
+  customer.encoding == record.encoding and match record.profile {
+    some(name) => @profiles.has(name)
+      and if blanks.fill(@profiles[name].templates, customer.account) returns base {
+        exceptions.give(base, record.exceptions, customer.settings)
+      }
+    none => exceptions.give(Map(), record.exceptions, customer.settings)
+  }
+}
+
+pub spec fn Factored.gives_exactly(self, customers: [Customer]) -> Bool {
+  customers.size == @records.size and every i, customer in customers {
+    customer.account == @records.key_at(i) and @gives(customer)
+  }
+}
+
 // A profile that's missing or couldn't be parsed is among the mistakes. Its customers still have
 // their exceptions, whose secrets may show that other profiles are faulty too.
-fn Factored.customer(self, account: Text, record: Record) -> Customer {
+fn Factored.customer(self, account: Text) -> Customer {
+  claim result.account == account
+  claim if @has_every_profile() { @gives(result) }
+
+  record = @records[account]
   settings = if record.profile is some(name) and @profiles.get(name) is some(profile) {
     record.rebuild(account, profile.templates)
   } else {
@@ -60,7 +112,9 @@ fn Factored.customer(self, account: Text, record: Record) -> Customer {
 }
 
 pub fn Factored.customers(self) -> List<Customer> {
-  @records.map((account, record) => @customer(account, record))
+  claim if @has_every_profile() { @gives_exactly(result) }
+
+  @records.keys().map(account => @customer(account))
 }
 
 // Returns a message for each line of a profile that has a secret.

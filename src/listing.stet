@@ -10,14 +10,33 @@ pub data Listing {
 
 fn path_in(folder: Path, name: Str) -> Path { "{folder}/{name}" }
 
+spec fn is_json_file(name: Str) -> Bool { name.size > 5 and name.ends_with(".json") }
+
 fn stem_of(name: Str) -> Str? {
+  claim (result is not none) == is_json_file(name)
+  claim if result is some(stem) { name == "{stem}.json" }
+
   stem = try name.strip_suffix(".json")
   if stem.is_empty() { none } else { stem }
 }
 
+spec fn Listing.covers(self, name: Text) -> Bool {
+  not is_json_file(name) or (stem_of(name) is some(stem) and @files.has(stem))
+}
+
 pub fn Listing.read(folder: Path) -> Listing {
+  // No NAME.json is left out.
+  claim if succeeds and result.unreadable.is_empty() {
+    any io.list_names(listed) returned names {
+      listed == folder and every name in names { result.covers(name) }
+    }
+  }
+
+  names = io.list_names(folder)
   var listing = Listing {}
-  for name in io.list_names(folder) {
+  for done, name in names {
+    invariant not listing.unreadable.is_empty() or every i in 0..done { listing.covers(names[i]) }
+
     stem = stem_of(name) else {
       listing.skipped.push(name)
       continue

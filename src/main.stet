@@ -211,6 +211,8 @@ fn summary_of(customers: [Customer], factored: Factoring) -> Text {
 }
 
 fn read_factored(folder: Path) -> Factored {
+  claim if succeeds and result.mistakes.is_empty() { result.has_every_profile() }
+
   shared = Listing.read("{folder}/profiles") catch io.Error { reason: :missing, .. } { Listing {} }
   own = Listing.read("{folder}/customers")
   for name in shared.skipped { warn("skipped profiles/{name}, which isn't named NAME.json") }
@@ -231,6 +233,8 @@ fn read_current(options: Options) -> List<Customer> {
 }
 
 fn check_mistakes(mistakes: [Text]) {
+  claim succeeds == mistakes.is_empty()
+
   if mistakes.is_empty() { return }
   for mistake in mistakes { warn(mistake) }
   fail Failure {
@@ -240,6 +244,19 @@ fn check_mistakes(mistakes: [Text]) {
 }
 
 fn generate(options: Options) {
+  claim if succeeds { Output.save returned _ }
+  claim never uses Console except [io.write_stdout]
+
+  // What's saved is a reread file for each record of a FACTORED that has no mistake.
+  claim before Output.save(saved, to) {
+    to == options.output.path() and any read_factored(from) returned factored {
+      from == options.input.path()
+        and factored.mistakes.is_empty()
+        and factored.gives_exactly(factored.customers())
+        and saved.is_generated_from(factored.customers())
+    }
+  }
+
   factored = read_factored(options.input.path()) catch e {
     fail Failure { cause: :bad_input, message: "{e}" }
   }
@@ -286,7 +303,12 @@ fn main() -> u8 {
   // Once the arguments are accepted, it exits with 0 exactly if the output was saved.
   claim not cli.read<Options> returned _ or (result == 0) == (Output.save returned _)
   claim if Output.checked failed _ { result == 4 }
+  claim if Output.generated failed _ { result == 4 }
   claim before run(options) {
+    any cli.read<Options> returned given { identical(options, given) }
+  }
+
+  claim before generate(options) {
     any cli.read<Options> returned given { identical(options, given) }
   }
 

@@ -110,10 +110,29 @@ pub fn Output.checked(customers: [Customer], factored: Factoring) -> Output {
   Output { folders: ["profiles", "customers", "regenerated"], files }
 }
 
-// Has an ACCOUNT.ini for each customer, and nothing else.
+spec fn has_reread(files: Files, customer: Customer) -> Bool {
+  any Ini.parse(reread, encoding) returned found {
+    files.get(generated_path(customer.account)) == reread
+      and encoding == customer.encoding
+      and found == customer.settings
+  }
+}
+
+// It has nothing but each customer's file, in which configparser has found just its settings.
+pub spec fn Output.is_generated_from(self, customers: [Customer]) -> Bool {
+  @folders.is_empty()
+    and @files.size == customers.size
+    and every customer in customers { has_reread(@files, customer) }
+}
+
 pub fn Output.generated(customers: [Customer]) -> Output {
+  claim if succeeds { result.is_generated_from(customers) }
+
   var files: Files = Map(), accounts = List<Text>()
-  for customer in customers {
+  for done, customer in customers {
+    invariant files.size == done
+    invariant not accounts.is_empty() or every i in 0..done { has_reread(files, customers[i]) }
+
     contents = Ini.render(customer.settings, customer.encoding)
     if not reads_back(contents, customer) { accounts.push(customer.account) }
     add_new(edit files, generated_path(customer.account), contents)
