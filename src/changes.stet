@@ -29,6 +29,11 @@ fn state_at(settings: Config, place: Source) -> State {
 }
 
 fn places_in(settings: Config) -> List<Source> {
+  claim every place in result { state_at(settings, place) is not :absent }
+  claim every name, section in settings {
+    result.has((name, none)) and every key, _ in section { result.has((name, key)) }
+  }
+
   var places = List<Source>()
   for name, section in settings {
     places.push((name, none))
@@ -38,7 +43,39 @@ fn places_in(settings: Config) -> List<Source> {
   places
 }
 
+proof fn same_states(before: Config, after: Config) {
+  require every place: Source { state_at(before, place) == state_at(after, place) }
+  claim before == after
+
+  prove every name: Text { before.has(name) == after.has(name) } by {
+    prove state_at(before, (name, none)) == state_at(after, (name, none))
+  }
+
+  prove every name: Text, key: Text {
+    if before.has(name) { before[name].get(key) == after[name].get(key) }
+  } by {
+    prove state_at(before, (name, key)) == state_at(after, (name, key))
+  }
+}
+
+proof fn other_state(before: Config, after: Config, place: Source) {
+  require state_at(before, place) != state_at(after, place)
+  claim before != after
+}
+
 fn differences(before: Config, after: Config) -> List<Source> {
+  claim every place: Source {
+    result.has(place) == (state_at(before, place) != state_at(after, place))
+  }
+
+  claim result.is_empty() == (before == after) by {
+    if result.is_empty() {
+      same_states(before, after)
+    } else {
+      other_state(before, after, result[0])
+    }
+  }
+
   places_in(before).filter(place => state_at(before, place) != state_at(after, place))
     + places_in(after).filter(place => state_at(before, place) is :absent)
 }
@@ -58,15 +95,63 @@ fn change_at(place: Source, before: Side, after: Side) -> Change? {
   Change { section, key, before: try before.shown_at(place), after: try after.shown_at(place) }
 }
 
+spec fn Comparison.mentions(self, account: Text) -> Bool {
+  @secrets_changed.has(account) or any _, accounts in @entries { accounts.has(account) }
+}
+
+fn Comparison.add_entry(edit self, change: Change, account: Text) {
+  claim @entries.has(change) and @entries[change].has(account)
+
+  @entries.get_or_insert(change, []).push(account)
+}
+
 fn Comparison.add(edit self, account: Text, before: Side, after: Side) {
+  claim @unchanged.size
+    == (old @unchanged).size + if before.settings == after.settings { 1 } else { 0 }
+  claim before.settings == after.settings or @mentions(account)
+  claim every other: Text {
+    if (old self).mentions(other) { @mentions(other) }
+  }
+
   places = differences(before.settings, after.settings)
   shown = places.filter_map(place => change_at(place, before, after))
   if places.is_empty() { @unchanged.push(account) }
   if shown.size < places.size { @secrets_changed.push(account) }
-  for change in shown { @entries.get_or_insert(change, []).push(account) }
+  for done, change in shown {
+    invariant done == 0 or @mentions(account)
+
+    @add_entry(change, account)
+  }
+}
+
+fn find_account(customers: [Customer], account: Text) -> Int? {
+  claim match result {
+    some(at) => customers.get(at)?.account == account
+    none => every customer in customers { customer.account != account }
+  }
+
+  customers.find_where(customer => customer.account == account)
+}
+
+spec fn is_unchanged(customer: Customer, current: [Customer]) -> Bool {
+  find_account(current, customer.account) is some(at)
+    and current.get(at)?.settings == customer.settings
+}
+
+spec fn Comparison.accounts_for(self, customer: Customer, current: [Customer]) -> Bool {
+  if find_account(current, customer.account) is none { return @added.has(customer.account) }
+  is_unchanged(customer, current) or @mentions(customer.account)
 }
 
 pub fn compare(current: [Customer], generated: [Customer], patterns: Patterns) -> Comparison {
+  // Exactly those with the same sections, keys and values are unchanged, and all others are named.
+  claim result.unchanged.size == generated.count(customer => is_unchanged(customer, current))
+  claim every customer in generated { result.accounts_for(customer, current) }
+  claim every customer in current {
+    result.without_record.has(customer.account)
+      == (find_account(generated, customer.account) is none)
+  }
+
   // Either side may quote the other's secrets. Their blanks are found apart, or a customer's two
   // files would pass for two customers that agree on a text with its name in it.
   redacted = redaction.redact(current + generated, patterns)
@@ -75,7 +160,11 @@ pub fn compare(current: [Customer], generated: [Customer], patterns: Patterns) -
 
   var comparison = Comparison {}
   for i, customer in generated {
-    at = current.find_where(other => other.account == customer.account) else {
+    invariant comparison.unchanged.size
+      == generated[..i].count(other => is_unchanged(other, current))
+    invariant every done in 0..i { comparison.accounts_for(generated[done], current) }
+
+    at = find_account(current, customer.account) else {
       comparison.added.push(customer.account)
       continue
     }
@@ -87,7 +176,7 @@ pub fn compare(current: [Customer], generated: [Customer], patterns: Patterns) -
 
   comparison.without_record = current
     .map(customer => copy customer.account)
-    .filter(account => not generated.any(other => other.account == account))
+    .filter(account => find_account(generated, account) is none)
   comparison
 }
 
