@@ -6,6 +6,7 @@ import ./blanks { Outline }
 import ./config { Config }
 import ./customer { Customer }
 import ./deviations { State }
+import ./factoring { shares_no_secret }
 import ./redaction
 import ./report
 import ./secrets { Patterns }
@@ -83,14 +84,31 @@ fn differences(before: Config, after: Config) -> List<Source> {
 // One of a customer's two files, and what may be shown of it.
 data Side { settings: read Config, outline: read Outline }
 
+spec fn is_state_in(state: State, templates: Config) -> Bool {
+  state is :absent or any place: Source { state_at(templates, place) == state }
+}
+
 // Returns none if there's a secret at that place.
 fn Side.shown_at(self, place: Source) -> State? {
   if state_at(@settings, place) is :absent { return :absent }
   state_at(@outline.templates, try @outline.with_blanks(place))
 }
 
+// Each of its texts is in one of those templates.
+spec fn Change.comes_from(self, before: Config, after: Config) -> Bool {
+  opaque
+  place: Source = (@section, @key)
+  (state_at(before, place) is not :absent or state_at(after, place) is not :absent)
+    and is_state_in(@before, before)
+    and is_state_in(@after, after)
+}
+
 // Returns none if either side has a secret there.
 fn change_at(place: Source, before: Side, after: Side) -> Change? {
+  claim if result is some(change) {
+    change.comes_from(before.outline.templates, after.outline.templates)
+  }
+
   (section, key) = try (after.outline.with_blanks(place) else before.outline.with_blanks(place))
   Change { section, key, before: try before.shown_at(place), after: try after.shown_at(place) }
 }
@@ -111,6 +129,11 @@ fn Comparison.add(edit self, account: Text, before: Side, after: Side) {
   claim before.settings == after.settings or @mentions(account)
   claim every other: Text {
     if (old self).mentions(other) { @mentions(other) }
+  }
+
+  claim every change, _ in @entries {
+    (old @entries).has(change)
+      or change.comes_from(before.outline.templates, after.outline.templates)
   }
 
   places = differences(before.settings, after.settings)
@@ -143,6 +166,39 @@ spec fn Comparison.accounts_for(self, customer: Customer, current: [Customer]) -
   is_unchanged(customer, current) or @mentions(customer.account)
 }
 
+// Either side may quote the other's secrets. Their blanks are found apart, or a customer's two
+// files would pass for two customers that agree on a text with its name in it.
+fn outlines_of(
+  current: [Customer],
+  generated: [Customer],
+  patterns: Patterns,
+) -> (List<Outline>, List<Outline>) {
+  claim every outline in result.0 {
+    shares_no_secret(outline.templates, current + generated, patterns)
+  }
+
+  claim every outline in result.1 {
+    shares_no_secret(outline.templates, current + generated, patterns)
+  }
+
+  both = current + generated
+  redacted = redaction.redact(both, patterns)
+  prove every i, customer in redacted { factoring.is_open(customer, both, patterns) } by {
+    factoring.part_is_open(customer, i, both, patterns)
+  }
+
+  (blanks.recognize(redacted[..current.size]), blanks.recognize(redacted[current.size..]))
+}
+
+spec fn Change.is_open(self, customers: [Customer], patterns: Patterns) -> Bool {
+  opaque
+  any before: Config, after: Config {
+    @comes_from(before, after)
+      and shares_no_secret(before, customers, patterns)
+      and shares_no_secret(after, customers, patterns)
+  }
+}
+
 pub fn compare(current: [Customer], generated: [Customer], patterns: Patterns) -> Comparison {
   // Exactly those with the same sections, keys and values are unchanged, and all others are named.
   claim result.unchanged.size == generated.count(customer => is_unchanged(customer, current))
@@ -152,16 +208,19 @@ pub fn compare(current: [Customer], generated: [Customer], patterns: Patterns) -
       == (find_account(generated, customer.account) is none)
   }
 
-  // Either side may quote the other's secrets. Their blanks are found apart, or a customer's two
-  // files would pass for two customers that agree on a text with its name in it.
-  redacted = redaction.redact(current + generated, patterns)
-  old_outlines = blanks.recognize(redacted[..current.size])
-  new_outlines = blanks.recognize(redacted[current.size..])
+  // An entry shows only what a profile could share: no marked setting of any file, and no copy of
+  // one.
+  claim every change, _ in result.entries { change.is_open(current + generated, patterns) }
 
+  (old_outlines, new_outlines) = outlines_of(current, generated, patterns)
   var comparison = Comparison {}
   for i, customer in generated {
     invariant comparison.unchanged.size
       == generated[..i].count(other => is_unchanged(other, current))
+    invariant every change, _ in comparison.entries {
+      change.is_open(current + generated, patterns)
+    }
+
     invariant every done in 0..i { comparison.accounts_for(generated[done], current) }
 
     at = find_account(current, customer.account) else {

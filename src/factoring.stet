@@ -107,7 +107,7 @@ spec fn is_open_setting(
   }
 }
 
-spec fn shares_no_secret(templates: Config, customers: [Customer], patterns: Patterns) -> Bool {
+pub spec fn shares_no_secret(templates: Config, customers: [Customer], patterns: Patterns) -> Bool {
   every name, section in templates {
     is_open_section(name, customers, patterns) and every key, template in section {
       is_open_setting(name, key, template, customers, patterns)
@@ -115,7 +115,7 @@ spec fn shares_no_secret(templates: Config, customers: [Customer], patterns: Pat
   }
 }
 
-spec fn is_open(part: Redacted, customers: [Customer], patterns: Patterns) -> Bool {
+pub spec fn is_open(part: Redacted, customers: [Customer], patterns: Patterns) -> Bool {
   (every name: Text {
     not blanks.is_section_of(part, name) or is_open_section(name, customers, patterns)
   })
@@ -125,7 +125,7 @@ spec fn is_open(part: Redacted, customers: [Customer], patterns: Patterns) -> Bo
     }
 }
 
-proof fn part_is_open(part: Redacted, i: Size, customers: [Customer], patterns: Patterns) {
+pub proof fn part_is_open(part: Redacted, i: Size, customers: [Customer], patterns: Patterns) {
   require i < customers.size, part.is_part_of(customers[i])
   require redaction.has_no_copies(part.settings, customers, patterns)
   require redaction.has_none_marked(part.settings, customers[i], patterns)
