@@ -2,7 +2,8 @@
 
 Reduces a folder of copied customer INI files to a few shared profiles and a short list of
 exceptions for each customer. It regenerates and rereads every file with Python's configparser, and
-reports rare deviations that may be forgotten temporary fixes.
+reports rare deviations that may be forgotten temporary fixes. Once you've edited the profiles, it
+generates the files from them and shows what changes.
 
 ## Running it
 
@@ -15,9 +16,10 @@ The first folder has an ACCOUNT.ini for each customer, and is only read. The sec
 
 | Option | Meaning |
 |-|-|
-| `--secret PATTERN` | Marks `KEY` or `SECTION:KEY` as secret, in any case, with `*` and `?` as wildcards. It can be repeated. Names such as `password`, `Kennwort`, `token` and `api_key` are marked without it, and so is a key that a marked value refers to with `%(name)s`. `DEFAULT:KEY` marks the key in every section. |
+| `--secret PATTERN` | Marks `KEY` or `SECTION:KEY` as secret, in any case, with `*` and `?` as wildcards. It can be repeated. Names such as `password`, `Kennwort`, `token` and `api_key` are marked without it, and so is a key that a marked value refers to with `%(name)s`. `DEFAULT:KEY` marks the key in every section. What it marks for any member stays out of that profile. |
 | `--harmless PATTERN` | Keeps those built-in names from marking `KEY` or `SECTION:KEY`, such as `foreign_key_checks`, so that it's shared and compared. It's in any case and can be repeated, but only SECTION may have wildcards. It never overrules `--secret`. |
 | `--rare PERCENT` | A value is rare if one customer, or at most this much of a group, has it. From 0 to 25, and 5 by default. |
+| `--generate`, `--current FOLDER` | See "Generating from edited profiles". |
 
 It exits with 1 if an input can't be read, 2 for wrong arguments, 3 if the output can't be written,
 and 4 if a regenerated file differs from its original. 900 files of 100 lines take about 3 seconds,
@@ -54,6 +56,39 @@ values, but not its comments, spacing or order.
 A fix that was copied many times may get a profile of its own. If that's rare beside a like profile,
 its members are listed with `(profile-2, compared with profile-1)`.
 
+## Generating from edited profiles
+
+    tmp/main --generate tmp/factored tmp/generated --current example --secret support:pin
+
+This reads only profiles/NAME.json, of any name, and customers/ACCOUNT.json. It writes an ACCOUNT.ini
+for each record into a new folder that only you can read. A record may leave out any field, which
+means no profile, `utf8` or no exceptions. `--secret` and `--harmless` work as above, over the
+generated and current files together, and `--rare` has no effect.
+
+With `--current`, which is read like the first folder above, it shows what would change:
+
+    Generated and reread: 5
+      dora
+        [php] disable_functions was absent, and is now empty
+      anna, bert
+        [web] root was "/srv/{account}", and is now "/data/{account}"
+    Secrets changed: anna
+    New: emil
+    No record: fred
+    Unchanged: 1
+
+A change with a secret on either side is only named under `Secrets changed`. `New` has those with no
+current file, and `No record` those with only that. Changes still exit with 0.
+
+Nothing is written if it exits with:
+- 1, for bad JSON, a repeated name, an unknown field or encoding, a value that isn't a string, a
+  missing profile or no records. So it does for a profile, even an unused one, with a lone brace, a
+  blank other than `{account}`, a secret or a copy of one. Each faulty file is named, with none of its text.
+- 2, for `--current` without `--generate`, or a pattern that matches nothing.
+- 4, if a file wouldn't be reread exactly, as with `=` in a key or a character that its encoding lacks.
+
+With `--current`, 900 files take about 3 seconds, and 4,000 about 15.
+
 ## What's proved, checked and tested
 
 **Proved,** for every input on which the code finishes:
@@ -61,9 +96,9 @@ its members are listed with `(profile-2, compared with profile-1)`.
   names, or to none, give exactly the sections, keys and values that were read. Absent stays absent,
   and empty stays empty. That the blanks are filled in as `str.format` would is only tested.
 - **Nobody is left out.** A run with accepted arguments exits with 0 exactly if it saved its output.
-  Every ACCOUNT.ini in the input was then read, and was saved as a record and as the very bytes that
-  passed the check below. The saved JSON means the profiles and records that were worked out. The
-  proof ends at `write_file`, whose one line hands the bytes to the library.
+  If it was factoring, every ACCOUNT.ini in the input was then read, and was saved as a record and as
+  the very bytes that passed the check below. The saved JSON means the profiles and records that were
+  worked out. The proof ends at `write_file`, whose one line hands the bytes to the library.
 - **A failed check** exits with 4, and nothing unchecked is saved.
 - **No profile has a marked setting, or an exact copy of one.** Each of its sections and settings is a
   template of some customer's, and that setting isn't marked in that customer's file. Those real names
@@ -72,12 +107,21 @@ its members are listed with `(profile-2, compared with profile-1)`.
 - **`--harmless` never overrules `--secret`.** A setting that a `--secret` pattern matches is marked.
 - **The report is made without the secrets.** It depends only on the options and on what's left once
   those settings and copies are taken out. That includes which keys with unmarked names held a copy or
-  were referred to by a secret, and how many unmarked settings were taken out.
+  were referred to by a secret, and how many unmarked settings were taken out. It also includes which keys
+  `--secret` marks through an indented header.
+- **A generated customer is its profile with its exceptions applied.** What's saved has one file for each
+  record that was parsed, and nothing else. None is saved if a record's profile is missing.
+- **No difference goes unmentioned.** The comparison counts as unchanged exactly the customers whose two
+  files have the same sections, keys and values. Each other one is in an entry, or among those with changed
+  secrets, no current file or no record. That each of its differences has its own entry is only tested.
+- **An entry shows only what a profile could share,** in the sense above, for the secrets of the generated
+  and current files together.
 - The program changes no file except by saving its output folder.
 
 **Checked on every run,** before anything is saved: each file is regenerated from the very JSON that
 will be saved, reread by configparser, and compared with the original. That covers Python's writing,
-which isn't proved. It's also checked that no two files of the output have the same path.
+which isn't proved. A generated file is likewise reread, and compared with its profile and exceptions.
+It's also checked that no two files of the output have the same path.
 
 **Only tested:**
 - Reading the originals, which is configparser's work, and refusing one that mixes encodings.
@@ -88,6 +132,11 @@ which isn't proved. It's also checked that no two files of the output have the s
 - Finding a copy that isn't exact, as when the secret has quotes or a comment, or the copy is escaped,
   in another case or in base64.
 - That harmless settings aren't hidden too.
+- That what `--secret` marks for one member stays out of its profile.
+- Reading edited JSON, finding its mistakes and a profile's secrets, and that errors quote none of it.
+- That an unedited result is accepted, and gives its regenerated files byte for byte. The first question
+  in NOTES.md has the one exception.
+- Passing the files and patterns to the comparison, and printing it.
 - That the groups, blanks and deviations are the useful ones, and the exception lists short.
 - That the output never replaces a folder, and is whole or missing after a crash or a disk error.
 
@@ -98,6 +147,8 @@ which isn't proved. It's also checked that no two files of the output have the s
 - `-pSECRET`, unless `mysql` or `mariadb`, in lower case, comes before it on the same line.
 - A copy in hex or with HTML's escapes, or a part of a secret.
 - A copy of a password that's itself inside a value, if it has an `=` in it or goes on to another line.
+- In an edited profile, a copy of a secret whose only built-in word is its own account's name, such as
+  the `api_token` of the account `token`.
 
 Mark such a setting with `--secret`.
 
