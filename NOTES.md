@@ -19,7 +19,7 @@
 6. The output is complete and checked, or there is none. No customer is silently left out.
 7. `--harmless` never overrules `--secret`.
 8. Each generated file is exactly its profile with its exceptions applied.
-9. An unedited FACTORED, with the patterns that made it, is accepted and gives its regenerated files, byte for byte.
+9. An unedited FACTORED, with the patterns that made it, is accepted and gives its regenerated files, byte for byte. For `--current` with other files, see the first question.
 10. No difference goes unmentioned: a customer is unchanged exactly if both files have the same sections, keys and values.
 11. No secret is printed, in changes or in errors.
 
@@ -80,6 +80,8 @@ The report
 
 Generating
 - A mistake is given by its file and line. No name from inside the file is quoted, since it may hold a secret.
+- A record that can't be parsed gives no secrets, so their copies in profiles are found once it's mended.
+- A profile's key that secrets refer to is a mistake if its value is searched for, or if at least half of the profile's customers refer to it.
 - `"profile": null` means no profile. A `null` for `encoding` or for all of `exceptions` is a mistake.
 - A pattern has to match a setting in a generated file, a current file or a profile.
 - `--secret HEADER:KEY` is also accepted if KEY has moved above that indented header. If it then matches nothing, it hides the changes to KEY in every section.
