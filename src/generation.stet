@@ -90,6 +90,7 @@ spec fn Factored.gives(self, customer: Customer) -> Bool {
 }
 
 pub spec fn Factored.gives_exactly(self, customers: [Customer]) -> Bool {
+  opaque
   customers.size == @records.size and every i, customer in customers {
     customer.account == @records.key_at(i) and @gives(customer)
   }

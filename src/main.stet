@@ -252,8 +252,9 @@ fn generate(options: Options) {
     to == options.output.path() and any read_factored(from) returned factored {
       from == options.input.path()
         and factored.mistakes.is_empty()
-        and factored.gives_exactly(factored.customers())
-        and saved.is_generated_from(factored.customers())
+        and any Output.generated(customers) returned _ {
+          factored.gives_exactly(customers) and saved.is_generated_from(customers)
+        }
     }
   }
 

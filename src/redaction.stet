@@ -155,17 +155,6 @@ fn redact_one(customer: Customer, known: Secrets) -> Redacted {
 
   var settings: Config = Map(), withheld = Set<(Text, Text)>()
   for name, section in customer.settings {
-    invariant every place in withheld {
-      settings.has(place.0)
-        and customer.settings.get(place.0) is some(whole)
-        and is_withheld(place, customer.account, whole, known)
-    }
-
-    invariant every other, kept in settings {
-      not known.occur_in(other)
-        and every key, value in kept { known.are_absent_from(customer.account, other, key, value) }
-    }
-
     if known.hides_section(customer.account, name) { continue }
     settings[name] = redact_section(customer.account, name, section, known, edit withheld)
   }
