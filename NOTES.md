@@ -1,14 +1,10 @@
 # Notes
 
 ## Open questions
-- **Does a secret that only a current file has make a profile faulty?** Secrets are found in the
-  generated and current files together, but an unedited FACTORED has to be accepted. Here a copy of such
-  a secret is a mistake, unless the current files of most of the profile's customers already have that
-  very setting. So a profile can't spread an old password, and a password that someone changed to
-  `index.php` in a current file doesn't stop a run.
-- **Should generated files keep the original order of keys?** Factoring doesn't save it, so a key may move
-  above or below an indented `[header]`. To accept an unedited FACTORED, such a header makes a profile faulty
-  only through the lines of its own value. Printed changes still go by the order in each file.
+- **What should `--expect` say about a secret?** Everyone who differs has to be named, but no secret may be
+  in the report. Here a secret is compared like any setting, and those who differ are named and counted, but
+  their entry leaves the secret out (see "Expectations"). So a reader can tell that those who aren't named
+  share the expected secret, though not what it is.
 
 ## Rules that must always hold
 1. Every customer's regenerated file has exactly the original's sections, keys and values, whatever names have blanks.
@@ -19,9 +15,11 @@
 6. The output is complete and checked, or there is none. No customer is silently left out.
 7. `--harmless` never overrules `--secret`.
 8. Each generated file is exactly its profile with its exceptions applied.
-9. An unedited FACTORED, with the patterns that made it, is accepted and gives its regenerated files, byte for byte. For `--current` with other files, see the first question.
+9. An unedited FACTORED, with the patterns that made it, is accepted and gives its regenerated files, byte for byte. For `--current` with other files, see the first rule under "Generating".
 10. No difference goes unmentioned: a customer is unchanged exactly if both files have the same sections, keys and values.
 11. No secret is printed, in changes or in errors.
+12. Everyone who differs from an expectation is named, and nobody who meets them all is.
+13. `--expect` changes no profile, record, regenerated file or rare deviation.
 
 ## Other rules
 Reading
@@ -78,7 +76,17 @@ The report
 - Names and values are compared and quoted as in a profile, with `{account}` for the account name and other braces doubled.
 - An added or missing section is one deviation. Keys are compared only among those who have the section.
 
+Expectations
+- Real names and values are compared, once the customer's account name is filled in. Two expectations for one key are both checked.
+- An error quotes nothing of an expectation, which may hold a secret. It says `--expect number 2`, counting every `--expect` on the command line.
+- A customer's value that contains a secret isn't shown: `[db] url holds a secret, but should be "none"`. All such customers share one entry.
+- If the setting is marked for a customer, or the expectation would hold a secret in its file, its entry only says `--expect number 2 isn't met, and involves a secret`. That's the same for absent, empty and any value.
+- Everyone who differs gets that entry if the expectation holds a secret whatever the account's name. So they do if someone meets it with a setting that `--secret`, a reference or an indented header marks, whose value it would give away.
+- The report still ends with `Secret settings weren't compared.` and its count, which are about the deviations.
+
 Generating
+- A copy of a secret that only a current file has makes a profile faulty, unless the current files of most of the profile's customers already have that very setting.
+- The order of keys isn't kept, so an indented `[header]` makes a profile faulty only through the lines of its own value. Printed changes go by the order in each file.
 - A mistake is given by its file and line. No name from inside the file is quoted, since it may hold a secret.
 - A record that can't be parsed gives no secrets, so their copies in profiles are found once it's mended.
 - A profile's key that secrets refer to is a mistake if its value is searched for, or if at least half of the profile's customers refer to it.
