@@ -14,7 +14,7 @@ pub const anyone = "ŋ"
 // A setting, or a section's name with no key and an empty value.
 pub data Line { section: Text, key: Text?, value: Text }
 
-fn Line.filled(self, account: Str) -> Line {
+pub fn Line.filled(self, account: Str) -> Line {
   Line {
     section: fill_text(@section, account),
     key: @key.map(key => fill_text(key, account)),
@@ -27,13 +27,13 @@ fn Line.is_in(self, settings: Config) -> Bool {
   section.get(@key else return true) == @value
 }
 
-fn Line.is_marked(self, patterns: Patterns) -> Bool {
+pub fn Line.is_marked(self, patterns: Patterns) -> Bool {
   secrets.has_secret_word(@section)
     or apparent.settings_at(@section, @key, @value)
       .any(setting => secrets.marks_setting(patterns, setting))
 }
 
-fn Line.has_copy(self, giveaways: Search, account: Str) -> Bool {
+pub fn Line.has_copy(self, giveaways: Search, account: Str) -> Bool {
   secrets.reveals(@key else @section, giveaways, account)
     or secrets.reveals(@value, giveaways, account)
 }

@@ -4,7 +4,7 @@ import ./apparent { Source }
 import ./config { Config, Section }
 import ./redaction { Redacted }
 
-const blank = `{account}`
+pub const blank = `{account}`
 
 fn escape(text: Str) -> Text { text.replace(`{`, `{{`).replace(`}`, `}}`) }
 

@@ -8,7 +8,7 @@ import ./customer { Customer }
 import ./deviations { State }
 import ./factoring { shares_no_secret }
 import ./redaction
-import ./report
+import ./report { listed }
 import ./secrets { Patterns }
 
 // Its texts are templates. The key is none if a section comes or goes.
@@ -82,14 +82,14 @@ fn differences(before: Config, after: Config) -> List<Source> {
 }
 
 // One of a customer's two files, and what may be shown of it.
-data Side { settings: read Config, outline: read Outline }
+pub data Side { settings: read Config, outline: read Outline }
 
 spec fn is_state_in(state: State, templates: Config) -> Bool {
   state is :absent or any place: Source { state_at(templates, place) == state }
 }
 
 // Returns none if there's a secret at that place.
-fn Side.shown_at(self, place: Source) -> State? {
+pub fn Side.shown_at(self, place: Source) -> State? {
   if state_at(@settings, place) is :absent { return :absent }
   state_at(@outline.templates, try @outline.with_blanks(place))
 }
@@ -245,8 +245,6 @@ fn Change.line(self) -> Text {
     "[{@section}]{key} was {report.describe(@before)}, and is now {report.describe(@after)}"
   )
 }
-
-fn listed(accounts: [Text]) -> Text { printf.replace_control_chars(accounts.sorted().join(", ")) }
 
 fn line_for(title: Str, accounts: [Text]) -> Text {
   if accounts.is_empty() { "" } else { "{title}: {listed(accounts)}\n" }

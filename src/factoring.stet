@@ -10,6 +10,7 @@ import ./profiles { Profile }
 import ./report
 import ./secrets { Patterns, is_secret, quotes_no_secret }
 import ./redaction { Redacted }
+import ./unexpected { Outcome }
 
 // All that's kept of one customer. No profile has secrets, so they're among the exceptions.
 pub data Record { profile: Text?, encoding: Encoding = :utf8, exceptions: Exceptions = Map() }
@@ -58,7 +59,8 @@ fn record_for(customer: Customer, position: Size, shared: [Profile]) -> Record {
 }
 
 // Returns the profiles and the report, which is all that others may see.
-fn publish(customers: [Redacted], rare: Percent) -> (List<Profile>, Text) uses nothing {
+fn publish(customers: [Redacted], rare: Percent, outcomes: [Outcome]) -> (List<Profile>, Text)
+    uses nothing {
   claim profiles.have_distinct_names(result.0)
   claim every profile in result.0 {
     every name, section in profile.templates {
@@ -71,7 +73,7 @@ fn publish(customers: [Redacted], rare: Percent) -> (List<Profile>, Text) uses n
 
   outlines = blanks.recognize(customers)
   usual = profiles.build(outlines)
-  text = report.write(outlines, usual, rare)
+  text = report.write(outlines, usual, rare, outcomes)
   (usual.map(profile => profile.without_marked(outlines)), text)
 }
 
@@ -136,6 +138,7 @@ pub fn factor(
   customers: [Customer],
   patterns: Patterns = Patterns {},
   rare: Percent = default_percent,
+  outcomes: [Outcome] = [],
 ) -> Factoring {
   claim result.records.size == customers.size
 
@@ -148,10 +151,11 @@ pub fn factor(
     shares_no_secret(profile.templates, customers, patterns)
   }
 
-  // The profiles and the report depend on nothing but what's left once the secrets are taken out.
+  // The profiles and the report depend on nothing but what's left once the secrets are taken out,
+  // and the outcomes of --expect.
   claim identical(
     (result.profiles, result.report),
-    publish(redaction.redact(customers, patterns), rare),
+    publish(redaction.redact(customers, patterns), rare, outcomes),
   )
 
   redacted = redaction.redact(customers, patterns)
@@ -159,7 +163,7 @@ pub fn factor(
     part_is_open(customer, i, customers, patterns)
   }
 
-  (shared, text) = publish(redacted, rare)
+  (shared, text) = publish(redacted, rare, outcomes)
   records = List.filled_by(customers.size, i => record_for(customers[i], i, shared))
   Factoring { profiles: shared, records, report: text }
 }

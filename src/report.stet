@@ -1,9 +1,10 @@
-// Writes the report. It's given only outlines and profiles, which hold no secrets.
+// Writes the report. It's given only outlines, profiles and outcomes, which hold no secrets.
 import json
 import printf
 import ./blanks { Outline }
 import ./deviations { Deviation, Percent, State }
 import ./profiles { Profile }
+import ./unexpected { Finding, Outcome }
 
 // A profile this small may itself be a fix that was copied, so its members are named.
 const max_named_members = 5
@@ -66,8 +67,42 @@ fn deviation_lines(outlines: [Outline], shared: [Profile], percent: Percent) -> 
   lines
 }
 
-pub fn write(outlines: [Outline], shared: [Profile], percent: Percent) -> Text uses nothing {
+pub fn listed(accounts: [Text]) -> Text {
+  printf.replace_control_chars(accounts.sorted().join(", "))
+}
+
+fn finding_line(finding: Finding) -> Text {
+  (expected, found) = match finding {
+    :shown(setting, state) => (setting, "is {describe(state)}")
+    :withheld(setting) => (setting, "holds a secret")
+    :secret(number) => return "--expect number {number} isn't met, and involves a secret"
+  }
+
+  printf.replace_control_chars(
+    "[{expected.section}] {expected.key} {found}, but should be {describe(:value(expected.value))}"
+  )
+}
+
+fn unexpected_lines(outcomes: [Outcome]) -> List<Text> {
+  if outcomes.all(outcome => outcome.entries.is_empty()) {
+    return ["Every setting is as expected."]
+  }
+
+  var lines: List<Text> = ["Unexpected settings"]
+  for outcome in outcomes {
+    entries = outcome.entries.map(
+      (finding, accounts) => (accounts.size, finding_line(finding), listed(accounts))
+    )
+    for (_, line, accounts) in entries.sorted() { lines.append(["  {accounts}", "    {line}"]) }
+  }
+
+  lines
+}
+
+pub fn write(outlines: [Outline], shared: [Profile], percent: Percent, outcomes: [Outcome]) -> Text
+    uses nothing {
   var lines = profile_lines(outlines, shared) + [""] + deviation_lines(outlines, shared, percent)
+  if not outcomes.is_empty() { lines.append([""] + unexpected_lines(outcomes)) }
   lines.append(["", "Secret settings weren't compared."])
   left_out = outlines.sum(outline => outline.left_out)
   if left_out > 0 {

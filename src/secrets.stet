@@ -291,7 +291,7 @@ pub type Secrets {
   pub readonly giveaways: Search,
 
   // The account and the source of each text in which a person would see a marked setting.
-  sources: Set<(Text, Source)>,
+  pub readonly sources: Set<(Text, Source)>,
 
   // The account, section and key of each setting that a marked value refers to.
   referred: Set<(Text, Text, Text)>,

@@ -1,0 +1,118 @@
+// Finds who differs from each expectation. Real names and values decide that, secrets included, and
+// a finding keeps only what may be shown.
+import ./audit { Line, anyone }
+import ./blanks { Outline }
+import ./changes { Side }
+import ./customer { Customer }
+import ./deviations { State }
+import ./expectation { Expectation }
+import ./redaction
+import ./secrets { Patterns, Secrets }
+
+pub type Finding =
+  | shown(Expectation, State)
+  | withheld(Expectation)  // The customer's value contains a secret.
+  | secret(Int)            // Only the expectation's number may be shown.
+
+// The accounts that differ from one expectation. Only this module can make one.
+pub type Outcome { pub readonly entries: Map<Finding, List<Text>> = Map() }
+
+fn line_of(expected: Expectation) -> Line {
+  Line { section: expected.section, key: expected.key, value: expected.value }
+}
+
+// Whether the expected setting would be marked in that account's file, or have a copy of a secret.
+fn holds_secret(expected: Expectation, account: Text, known: Secrets) -> Bool {
+  setting = line_of(expected).filled(account)
+  header = Line { section: setting.section, key: none, value: "" }
+  [header, setting].any(
+    line => line.is_marked(known.patterns) or line.has_copy(known.giveaways, account)
+  )
+}
+
+// Whether --secret marks the setting for this customer, or a reference or an indented header in its
+// file does. Unlike a built-in word in an account's name, none of those happens by chance.
+fn is_marked_for(expected: Expectation, customer: Customer, known: Secrets) -> Bool {
+  line = line_of(expected).filled(customer.account)
+  if secrets.holds_requested(known.patterns, line.section, line.key, line.value) { return true }
+  value = expected.found_in(customer) else return false
+  known.sources.has((customer.account, (line.section, line.key)))
+    and not Line { ..line, value }.is_marked(known.patterns)
+}
+
+// A secret with two braces in a row may have been pasted in without doubling them.
+fn has_copy_as_written(expected: Expectation, known: Secrets) -> Bool {
+  [expected.section, expected.key, expected.value].any(
+    template => secrets.reveals(template.replace(blanks.blank, anyone), known.giveaways, anyone)
+  )
+}
+
+// Whoever isn't named has the expected value, so that may give away even a secret that's too short
+// to be searched for.
+fn gives_away_secret(expected: Expectation, customers: [Customer], known: Secrets) -> Bool {
+  holds_secret(expected, anyone, known)
+    or has_copy_as_written(expected, known)
+    or customers.any(
+      customer => expected.is_met_by(customer) and is_marked_for(expected, customer, known)
+    )
+}
+
+fn finding_for(
+  expected: Expectation,
+  customer: Customer,
+  outline: Outline,
+  known: Secrets,
+) -> Finding {
+  if holds_secret(expected, customer.account, known) or is_marked_for(expected, customer, known) {
+    return :secret(expected.number)
+  }
+
+  line = line_of(expected).filled(customer.account)
+  match Side { settings: customer.settings, outline }.shown_at((line.section, line.key)) {
+    some(state) => :shown(expected, state)
+    none => :withheld(expected)
+  }
+}
+
+fn Outcome.new(
+  expected: Expectation,
+  customers: [Customer],
+  outlines: [Outline],
+  known: Secrets,
+) -> Outcome {
+  is_secret = gives_away_secret(expected, customers, known)
+  var outcome = Outcome {}
+  for i, customer in customers {
+    if expected.is_met_by(customer) { continue }
+    finding: Finding = if is_secret {
+      :secret(expected.number)
+    } else {
+      finding_for(expected, customer, outlines[i], known)
+    }
+
+    outcome.entries.get_or_insert(finding, []).push(customer.account)
+  }
+
+  outcome
+}
+
+// Returns an outcome for each expectation, in their order.
+pub fn find(
+  expectations: [Expectation],
+  customers: [Customer],
+  patterns: Patterns,
+) -> List<Outcome> {
+  if expectations.is_empty() { return [] }
+  known = Secrets(customers, patterns)
+  outlines = blanks.recognize(redaction.redact(customers, patterns))
+  expectations.map(expected => Outcome(expected, customers, outlines, known))
+}
+
+pub fn accounts_in(outcomes: [Outcome]) -> Set<Text> {
+  var named = Set<Text>()
+  for outcome in outcomes {
+    for _, accounts in outcome.entries { named.extend(accounts) }
+  }
+
+  named
+}

@@ -1,0 +1,96 @@
+import ./factoring
+import ./samples { fleet, marking }
+
+// Returns the report's entries, each on one line.
+fn entries(options: [Text], customers: [Customer], patterns: Patterns = Patterns {}) -> List<Text> {
+  outcomes = find(expectation.parse_all(options), customers, patterns)
+  part = factoring.factor(customers, patterns, outcomes: outcomes).report.split_text("\n\n")[2]
+  part.replace("\n    ", ": ").lines()[1..].map(line => copy line.trim())
+}
+
+fn named(files: [(Str, Str)]) -> List<Customer> {
+  files.map(((account, text)) => Customer.parse(account, text.replace("ACCOUNT", account)))
+}
+
+test "entries go by option, then fewest customers, then their second line" {
+  customers = fleet([(2, "[s] a=1 z=1"), (1, "[s] a= z=1"), (1, "[s] z=1"), (1, "[s] a=2 z=1")])
+  expect entries(["s:z=", "s:a=0"], customers.reversed()) == [
+    `c0, c1, c2, c3, c4: [s] z is "1", but should be empty`,
+    `c4: [s] a is "2", but should be "0"`,
+    `c3: [s] a is absent, but should be "0"`,
+    `c2: [s] a is empty, but should be "0"`,
+    `c0, c1: [s] a is "1", but should be "0"`,
+  ]
+}
+
+test "names are shown as in the option, and values with the blanks that customers agree on" {
+  file = "[vhost ACCOUNT]\nroot = /www/\{ACCOUNT}"
+  customers = named([("www", file), ("anna", file), ("Zoe", file)])
+  expect entries([`vhost {account}:root="{account}"`, "vhost anna:root=/anna"], customers) == [
+    `Zoe, anna, www: [vhost {account}] root is "/www/{{{account}}}", but should be "\"{account}\""`,
+    `anna: [vhost anna] root is "/www/{{{account}}}", but should be "/anna"`,
+    `Zoe, www: [vhost anna] root is absent, but should be "/anna"`,
+  ]
+}
+
+test "those whose values contain a secret are named together" {
+  customers = fleet([
+    (1, "[db] url=db://u:Winter2021@db"),
+    (1, "[db] url=x \tpassword=Sommer2020"),
+    (1, "[db] url=/Sommer2020"),
+    (1, "[db] url=other"),
+    (1, "[db] url=none"),
+  ])
+  expect entries(["db:url=none"], customers) == [
+    `c3: [db] url is "other", but should be "none"`,
+    `c0, c1, c2: [db] url holds a secret, but should be "none"`,
+  ]
+}
+
+const hidden = "--expect number 1 isn't met, and involves a secret"
+
+// Each is an expectation, and a file that meets it with a secret.
+const secret_expectations: List<(Text, Text)> = [
+  ("db:password=1", "[db]\npassword=1"),
+  ("db:pin=1", "[db]\npin=1"),
+  ("Zugangsdaten:k=1", "[Zugangsdaten]\nk=1"),
+  ("db:k=db://u:1@db", "[db]\nk=db://u:1@db"),
+  ("db://u:1@db:k=1", "[db://u:1@db]\nk=1"),
+  ("db:k=Sommer2020", "[db]\nk=Sommer2020\ntoken=Sommer2020"),
+  ("db:Sommer2020=1", "[db]\nSommer2020=1\ntoken=Sommer2020"),
+  ("Sommer2020:k=1", "[Sommer2020]\nk=1\ntoken=Sommer2020"),
+  (`db:k={account}-2020`, "[db]\nk=anna-2020\ntoken=anna-2020"),
+  ("db:k=1", "[db]\nk=1\npassword=%(k)s"),
+  ("db:k=1", "[db]\nuser=u\n  [Zugangsdaten]\nk=1"),
+]
+
+test "a secret is compared, but nothing is shown of it or of what the others have" {
+  (option, file) = secret_expectations[each(0..secret_expectations.size)]
+  customers = named([("anna", file), ("bert", "[db]\nk=2\npin=\npassword=2"), ("carl", "")])
+  expect entries([option], customers, marking(["pin"])) == ["bert, carl: {hidden}"]
+}
+
+test "a copy of a secret isn't shown even if nobody meets the expectation" {
+  (secret, value) =
+    each(("Sommer2020", "wie sommer2020"), (`So{{mmer`, `So{{{{mmer`), (`So{{mmer`, `So{{mmer`))
+  expect entries(["s:k={value}"], fleet([(1, "[s] k=1 token={secret}")])) == ["c0: {hidden}"]
+}
+
+test "a setting that's marked for one customer is shown for the others, unless that gives it away" {
+  customers = named([("anna", "[ACCOUNT]\npin=4711"), ("bert", "[ACCOUNT]\npin=on")])
+  expect entries([`{account}:pin=off`], customers, marking(["anna:pin"]))
+    == ["anna: {hidden}", `bert: [{account}] pin is "on", but should be "off"`]
+  expect entries([`{account}:pin=4711`], customers, marking(["anna:pin"])) == ["bert: {hidden}"]
+}
+
+test "a built-in word in one account's name hides nothing of the others" {
+  customers = named([("geheimtipp", "[ACCOUNT]\nssl=on"), ("bert", "[ACCOUNT]\nssl=off")])
+  expect entries([`{account}:ssl=off`, `{account}:ssl=on`], customers)
+    == ["geheimtipp: {hidden}", `bert: [{account}] ssl is "off", but should be "on"`]
+}
+
+test "a harmless key is shown" {
+  customers = fleet([(1, "[s] cache_key=domain"), (1, "[s] cache_key=path")])
+  expect entries(["s:cache_key=domain"], customers, Patterns { harmless: ["cache_key"] })
+    == [`c1: [s] cache_key is "path", but should be "domain"`]
+}
