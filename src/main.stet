@@ -10,12 +10,14 @@ import ./config { line_count }
 import ./customer { Customer }
 import ./deviations { Percent, default_percent }
 import ./exceptions
+import ./expectation { Expectation }
 import ./factoring { Factoring }
 import ./generation { Factored }
 import ./ini { Ini }
 import ./listing { Listing }
 import ./output { Output }
 import ./secrets { Patterns }
+import ./unexpected { Outcome }
 
 // The only way in which this program changes any file is by saving a checked Output.
 claim never uses files except [files.read, Output.save]
@@ -32,7 +34,10 @@ data Options {
   secret: List<Text>,  // also treat KEY or SECTION:KEY as secret, with * and ? as wildcards
   harmless: List<Text>,  // keep the built-in words from marking KEY or SECTION:KEY as secret
   rare: Percent = default_percent,  // report values that at most this much of a group has
-} where generate or current is none, "--current needs --generate"
+  expected: List<Text>,  // report who differs from SECTION:KEY=VALUE, written as in a profile
+}
+  where generate or current is none, "--current needs --generate",
+    not generate or expected.is_empty(), "--expect can't be used with --generate"
 
 Options is cli.Cli {
   input as "INPUT",
@@ -40,7 +45,8 @@ Options is cli.Cli {
   current as "--current FOLDER",
   secret as "--secret PATTERN",
   harmless as "--harmless PATTERN",
-  rare as "--rare PERCENT"
+  rare as "--rare PERCENT",
+  expected as "--expect SETTING"
 }
 
 fn Options.patterns(self) -> Patterns {
@@ -160,6 +166,19 @@ fn check_patterns(patterns: Patterns, customers: [Customer]) {
   }
 }
 
+// This quotes nothing of the expectation, which may hold a secret.
+fn bad_expectation(number: Int, reason: Str) -> Failure {
+  Failure { cause: :bad_arguments, message: "--expect number {number} {reason}" }
+}
+
+fn check_expectations(expectations: [Expectation], customers: [Customer]) {
+  for expected in expectations {
+    if customers.all(customer => expected.found_in(customer) is none) {
+      fail bad_expectation(expected.number, "names a key that no customer has in that section")
+    }
+  }
+}
+
 fn save(checked: Output, folder: cli.File) {
   checked.save(folder.path()) catch e {
     fail Failure { cause: :write_failed, message: "couldn't create {folder}: {e}" }
@@ -172,19 +191,33 @@ fn run(options: Options) {
   // If any other print is lost, the runtime ends the program or changes main's exit code.
   claim never uses Console except [io.write_stdout]
 
-  // What's saved is the checked factoring of all of INPUT, with the secrets that were asked for.
+  // What's saved is the checked factoring of all of INPUT, with the secrets and expectations that
+  // were asked for.
   claim before Output.save(saved, to) {
     to == options.output.path() and any read_customers(from) returned customers {
       from == options.input.path()
-        and saved.holds(customers, factoring.factor(customers, options.patterns(), options.rare))
-        and every customer in customers { saved.was_reread(customer) }
+        and (every customer in customers { saved.was_reread(customer) })
+        and any expectation.parse_all(texts) returned expectations {
+          outcomes = unexpected.find(expectations, customers, options.patterns())
+          texts == options.expected
+            and saved.holds(
+              customers,
+              factoring.factor(customers, options.patterns(), options.rare, outcomes),
+            )
+        }
     }
+  }
+
+  expectations = expectation.parse_all(options.expected) catch e {
+    fail bad_expectation(e.number, e.mistake.message)
   }
 
   customers = read_customers(options.input.path())
   check_patterns(options.patterns(), customers)
+  check_expectations(expectations, customers)
 
-  factored = factoring.factor(customers, options.patterns(), options.rare)
+  outcomes = unexpected.find(expectations, customers, options.patterns())
+  factored = factoring.factor(customers, options.patterns(), options.rare, outcomes)
   checked = Output.checked(customers, factored) catch e {
     fail Failure {
       cause: :check_failed,
@@ -194,18 +227,24 @@ fn run(options: Options) {
 
   save(checked, options.output)
   print_summary(
-    "{summary_of(customers, factored)}\nThe report is in {options.output}/report.txt.\n"
+    "{summary_of(customers, factored, outcomes)}\nThe report is in {options.output}/report.txt.\n"
   )
 }
 
-fn summary_of(customers: [Customer], factored: Factoring) -> Text {
+fn summary_of(customers: [Customer], factored: Factoring, outcomes: [Outcome]) -> Text {
   before = customers.sum(customer => line_count(customer.settings))
   shared = factored.profiles.sum(profile => line_count(profile.templates))
   own = factored.records.sum(record => exceptions.count(record.exceptions))
+  named = if outcomes.is_empty() {
+    ""
+  } else {
+    "\nUnexpected: {unexpected.accounts_in(outcomes).size}"
+  }
+
   """
     Customers:  {customers.size}, with {before.with_noun("line", "lines")}
     Profiles:   {factored.profiles.size}, with {shared.with_noun("line", "lines")}
-    Exceptions: {own}, including secrets
+    Exceptions: {own}, including secrets{named}
     Every file was regenerated and reread, and has its original settings.
     """
 }

@@ -675,3 +675,158 @@ test "an unedited result is accepted, and gives its regenerated files" (
     }
   })
 }
+
+const hosted = """
+  [web]
+  gzip = on
+  root = /srv/ACCOUNT
+  log = \{ACCOUNT}
+  [php]
+  version = 8.1
+  display_errors = Off
+  prepend =
+  [vhost ACCOUNT.de:443]
+  ssl = on
+  opts = mode=fast:1
+  """
+
+// Gives the files to anna, bert and so on.
+fn write_customers(files: [Text]) {
+  accounts = four + ["emil"]
+  for i, file in files {
+    write_file("in/{accounts[i]}.ini", file.replace("ACCOUNT", accounts[i]))
+  }
+}
+
+fn summary_with(customers: Int, lines: Int, shared: Int, own: Int, named: Int) -> CommandResult {
+  CommandResult {
+    stdout: """
+      Customers:  {customers}, with {lines} lines
+      Profiles:   1, with {shared} lines
+      Exceptions: {own}, including secrets
+      Unexpected: {named}
+      Every file was regenerated and reread, and has its original settings.
+      The report is in out/report.txt.
+
+      """,
+  }
+}
+
+// Returns what's between the report's empty lines.
+fn report_parts(folder: Str) -> List<Text> {
+  report = read_file("{folder}/report.txt") else panic("there's no report")
+  report.split_text("\n\n").map(part => copy part)
+}
+
+test "--expect names everyone who differs, however many they are" with scenarios {
+  with_tool(() => {
+    on = hosted.replace("Off", "On")
+    write_customers([
+      on,
+      on,
+      hosted,
+      hosted.replace("display_errors = Off", ""),
+      hosted.replace("Off", ""),
+    ])
+    expect run_command("in out --expect php:display_errors=Off")
+      == summary_with(customers: 5, lines: 54, shared: 10, own: 4, named: 4)
+    expect report_parts("out")[2..] == [
+      """
+        Unexpected settings
+          dora
+            [php] display_errors is absent, but should be "Off"
+          emil
+            [php] display_errors is empty, but should be "Off"
+          anna, bert
+            [php] display_errors is "On", but should be "Off"
+        """,
+      "Secret settings weren't compared.\n",
+    ]
+  })
+}
+
+test "--expect says so if nobody differs" with scenarios {
+  with_tool(() => {
+    write_customers([hosted, hosted, hosted])
+    expect run_command(
+      `in out --expect 'web:root=/srv/{account}' --expect 'web:log={{{account}}}'`
+        + ` --expect 'vhost {account}.de:443:opts=mode=fast:1' --expect php:prepend=`
+    ) == summary_with(customers: 3, lines: 33, shared: 11, own: 0, named: 0)
+    expect report_parts("out")[2] == "Every setting is as expected."
+  })
+}
+
+test "a customer is counted once, and so is a repeated --expect" with scenarios {
+  with_tool(() => {
+    write_customers([
+      hosted,
+      hosted.replace("/srv/ACCOUNT", "/srv/anna").replace("Off", "On"),
+      hosted.replace("prepend =", ""),
+      hosted.replace("Off", "off"),
+    ])
+    off = "--expect php:display_errors=Off"
+    expect run_command(
+      "in out {off} --expect 'web:root=/srv/\{account}' --expect php:prepend= {off}"
+    ) == summary_with(customers: 4, lines: 43, shared: 10, own: 6, named: 3)
+    expect report_parts("out")[2] == """
+      Unexpected settings
+        bert
+          [php] display_errors is "On", but should be "Off"
+        dora
+          [php] display_errors is "off", but should be "Off"
+        bert
+          [web] root is "/srv/anna", but should be "/srv/\{account}"
+        carl
+          [php] prepend is absent, but should be empty
+      """
+  })
+}
+
+test "--expect checks those with no profile, and inherits nothing from [DEFAULT]" with scenarios {
+  with_tool(() => {
+    on = hosted.replace("Off", "On")
+    write_customers([
+      on,
+      on,
+      "[DEFAULT]\ndisplay_errors = Off\n[php]\n",
+      "[mail]\nquota = 2G\n",
+      hosted,
+    ])
+    expect run_command("in out --expect php:display_errors=Off")
+      == summary_with(customers: 5, lines: 38, shared: 11, own: 4, named: 4)
+    expect report_parts("out")[2] == """
+      Unexpected settings
+        anna, bert
+          [php] display_errors is "On", but should be "Off"
+        carl, dora
+          [php] display_errors is absent, but should be "Off"
+      """
+  })
+}
+
+test "a malformed or misspelled --expect stops the run, and isn't quoted" with scenarios {
+  with_tool(() => {
+    write_customers([hosted])
+    for (option, reason) in [
+      ("php:display_error=Off", "names a key that no customer has in that section"),
+      ("web:display_errors=Off", "names a key that no customer has in that section"),
+      ("display_errors=Off", "isn't SECTION:KEY=VALUE, in which only VALUE may be empty"),
+      (`php:display_errors={acount}`, `has a lone brace, or a blank other than {account}`),
+    ] {
+      expect run_command("in out --expect web:gzip=on --expect '{option}'")
+        == refusal(2, ["--expect number 2 {reason}"])
+    }
+
+    expect read_file("out/report.txt") is none
+  })
+}
+
+test "--expect can't come with --generate" with scenarios {
+  with_tool(() => {
+    write_factored([("customers/anna", `{"exceptions": {"php": {"display_errors": "Off"}}}`)])
+    ran = run_command("--generate fact out --expect php:display_errors=Off")
+    expect ran.exit_code == 2 and ran.stdout == ""
+    expect ran.stderr.contains("--expect can't be used with --generate")
+    expect read_file("out/anna.ini") is none
+  })
+}

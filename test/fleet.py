@@ -3,7 +3,7 @@
 
 Runs $PROGRAM on an invented company with four plans and a few forgotten fixes. It then rebuilds
 every customer from the saved JSON as README.md describes it, using none of the program's code.
-Last, it edits a profile and generates the files.
+Last, it tries --expect, edits a profile and generates the files.
 """
 import configparser
 import json
@@ -117,6 +117,33 @@ def check_report():
     assert sorted(found) == [(account_of(fix[0]), fix[-1]) for fix in FIXES], found
 
 
+def check_expecting(customers):
+    expected = {
+        "php:display_errors=Off": [([5], '[php] display_errors is "On", but should be "Off"')],
+        "limits:limit_1=1": [
+            (range(plan, len(customers), PLANS), f'[limits] limit_1 is "{plan + 1}", but should be "1"')
+            for plan in range(1, PLANS)
+        ],
+        "db:Passwort=" + customers[0][1]["db"]["Passwort"]: [
+            (range(1, len(customers)), "--expect number 3 isn't met, and involves a secret")
+        ],
+        "support:pin=VERTRAULICH für alle": [],
+    }
+    arguments = ["in", "expected", "--secret", "support:pin", *(f"--expect={option}" for option in expected)]
+    run = subprocess.run([os.environ["PROGRAM"], *arguments], capture_output=True, text=True)
+    assert (run.returncode, run.stderr) == (0, ""), run.stderr
+    assert run.stdout.splitlines()[3] == f"Unexpected: {len(customers) - 1}", run.stdout
+
+    part = "Unexpected settings\n" + "".join(
+        f"  {', '.join(map(account_of, numbers))}\n    {line}\n"
+        for entries in expected.values()
+        for numbers, line in sorted(entries, key=lambda entry: len(entry[0]))
+    )
+    plain = Path("out/report.txt").read_text("utf-8")
+    assert Path("expected/report.txt").read_text("utf-8") == plain.replace("\nSecret", f"\n{part}\nSecret")
+    subprocess.run(["diff", "-r", "-x", "report.txt", "out", "expected"], check=True)
+
+
 def generate(folder):
     arguments = ["--generate", "out", folder, "--current", "in", "--secret", "support:pin"]
     run = subprocess.run([os.environ["PROGRAM"], *arguments], capture_output=True, text=True)
@@ -171,6 +198,7 @@ def main():
     for public in [run.stdout, Path("out/report.txt").read_bytes(), *map(Path.read_bytes, profiles)]:
         assert not any(word in public for word in [b"VERTRAULICH", b"Passwort", b"pin"]), public
 
+    check_expecting(customers)
     check_generating(count)
 
 
