@@ -79,7 +79,12 @@ table Spelling | text: Str {
 data SecretUse { place: Place, spelling: Spelling, has_copy: Bool }
 
 // Returns all that others may see of a run on four like files that share one secret.
-fn public_part(files: [SecretUse], secret: Str, folder: Str) -> (CommandResult, List<Text?>) {
+fn public_part(
+  files: [SecretUse],
+  secret: Str,
+  folder: Str,
+  expectations: [Str] = [],
+) -> (CommandResult, List<Text?>) {
   write_file("{folder}/other.ini", "[db]\npin = 1")
   for i, file in files {
     url = if file.has_copy { "db://u:{secret.percent_encode()}@db" } else { "db://db" }
@@ -87,7 +92,8 @@ fn public_part(files: [SecretUse], secret: Str, folder: Str) -> (CommandResult, 
     write_file("{folder}/c{i}.ini", "[db]\na = 1\nb = 1\nc = 1\nurl = {url}\n{setting}")
   }
 
-  ran = run_command("--secret db:pin {folder} {folder}-out")
+  options = expectations.map(text => " --expect {text.replace("SECRET", secret)}").join("")
+  ran = run_command("--secret db:pin {folder} {folder}-out{options}")
   expect ran.exit_code == 0
   paths = ["report.txt", "profiles/profile-1.json", "profiles/profile-2.json"]
   (
@@ -101,6 +107,15 @@ test "another secret changes nothing in the profiles, the report or what's print
 ) with scenarios {
   with_tool(() => {
     expect public_part(files, "Sommer2020", "first") == public_part(files, "Xy/9921@äbc", "second")
+  })
+}
+
+test "nor does it with --expect, even if that quotes the secret" (files: [SecretUse; 4])
+    with scenarios {
+  expectations: List<Str> = ["db:url=db://db", "db:url=/SECRET", "db:pin=SECRET"]
+  with_tool(() => {
+    expect public_part(files, "Sommer2020", "first", expectations)
+      == public_part(files, "Xy/9921@äbc", "second", expectations)
   })
 }
 

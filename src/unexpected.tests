@@ -1,5 +1,5 @@
-import ./factoring
-import ./samples { fleet, marking }
+import ./factoring { Factoring }
+import ./samples { KeyName, SectionName, Value, config_of, fleet, marking }
 
 // Returns the report's entries, each on one line.
 fn entries(options: [Text], customers: [Customer], patterns: Patterns = Patterns {}) -> List<Text> {
@@ -93,4 +93,38 @@ test "a harmless key is shown" {
   customers = fleet([(1, "[s] cache_key=domain"), (1, "[s] cache_key=path")])
   expect entries(["s:cache_key=domain"], customers, Patterns { harmless: ["cache_key"] })
     == [`c1: [s] cache_key is "path", but should be "domain"`]
+}
+
+fn as_template(text: Str) -> Text {
+  text.replace(`{`, `{{`).replace(`}`, `}}`).replace("anna", `{account}`)
+}
+
+test "the report names exactly those who differ, and nothing else changes" (
+  wanted: (SectionName, KeyName, Value),
+  files: [(Bool, List<samples.Line>); 5],
+) {
+  (section, key, value) = wanted
+  accounts = ["anna", "bert", "geheimtipp", "on", `{account}`]
+  var customers = List<Customer>(), differing = List<Text>()
+  for i, (starts_right, lines) in files {
+    right = value.text.replace("anna", accounts[i])
+    var settings = config_of(lines)
+    if starts_right {
+      _ = settings.get_or_insert(section.text, Map()).get_or_insert(key.text, right)
+    }
+
+    if settings.get(section.text)?.get(key.text) != right { differing.push(accounts[i]) }
+    customers.push(Customer { account: accounts[i], settings })
+  }
+
+  option = "{section.text}:{key.text}={as_template(value.text)}"
+  listed = entries([option], customers)
+    .flat_map(entry => entry.cut(':').0.split_text(", ").map(account => copy account))
+  expect listed.sorted() == differing
+
+  outcomes = find(expectation.parse_all([option]), customers, Patterns {})
+  factored = factoring.factor(customers, outcomes: outcomes)
+  var parts = factored.report.split_text("\n\n")
+  _ = parts.remove(2)
+  expect Factoring { ..factored, report: parts.join("\n\n") } == factoring.factor(customers)
 }
