@@ -13,7 +13,11 @@ pub table Mistake | message: Str {
 
 pub data Malformed { number: Int, mistake: Mistake }
 
+spec fn Expectation.is_written_as(self, text: Str) -> Bool { text == "{@section}:{@key}={@value}" }
+
 fn Expectation.parse(number: Int, text: Str) -> Expectation {
+  claim if succeeds { result.number == number and result.is_written_as(text) }
+
   bad_form = Malformed { number, mistake: :bad_form }
   (names, some(value)) = text.cut('=') else fail bad_form
   (section, some(key)) = names.cut_last(':') else fail bad_form
@@ -27,8 +31,25 @@ fn Expectation.parse(number: Int, text: Str) -> Expectation {
 
 // An exact repeat counts once.
 pub fn parse_all(texts: [Text]) -> List<Expectation> {
+  // None is lost, and none is made up.
+  claim if succeeds {
+    every text in texts {
+      any expected in result { expected.is_written_as(text) }
+    }
+  }
+
+  claim if succeeds {
+    every expected in result {
+      texts.get(expected.number - 1) is some(text) and expected.is_written_as(text)
+    }
+  }
+
   var parsed = List<Expectation>()
   for at, text in texts {
+    invariant every i in 0..at {
+      any expected in parsed { expected.is_written_as(texts[i]) }
+    }
+
     if not texts[..at].has(text) { parsed.push(Expectation.parse(at + 1, text)) }
   }
 
@@ -41,6 +62,17 @@ pub fn Expectation.found_in(self, customer: Customer) -> Text? {
   section.get(fill_text(@key, customer.account))
 }
 
+pub spec fn has_setting(customer: Customer, expected: Expectation) -> Bool {
+  any name, section in customer.settings {
+    name == fill_text(expected.section, customer.account) and any key, value in section {
+      key == fill_text(expected.key, customer.account)
+        and value == fill_text(expected.value, customer.account)
+    }
+  }
+}
+
 pub fn Expectation.is_met_by(self, customer: Customer) -> Bool {
+  claim result == has_setting(customer, self)
+
   @found_in(customer) == fill_text(@value, customer.account)
 }

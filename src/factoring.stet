@@ -167,3 +167,17 @@ pub fn factor(
   records = List.filled_by(customers.size, i => record_for(customers[i], i, shared))
   Factoring { profiles: shared, records, report: text }
 }
+
+// --expect changes no profile or record.
+pub proof fn outcomes_change_only_the_report(
+  customers: [Customer],
+  patterns: Patterns,
+  rare: Percent,
+  outcomes: [Outcome],
+) {
+  claim if factor(customers, patterns, rare) returns plain {
+    if factor(customers, patterns, rare, outcomes) returns factored {
+      identical(factored.profiles, plain.profiles) and identical(factored.records, plain.records)
+    }
+  }
+}

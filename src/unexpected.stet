@@ -5,7 +5,7 @@ import ./blanks { Outline }
 import ./changes { Side }
 import ./customer { Customer }
 import ./deviations { State }
-import ./expectation { Expectation }
+import ./expectation { Expectation, has_setting }
 import ./redaction
 import ./secrets { Patterns, Secrets }
 
@@ -16,6 +16,25 @@ pub type Finding =
 
 // The accounts that differ from one expectation. Only this module can make one.
 pub type Outcome { pub readonly entries: Map<Finding, List<Text>> = Map() }
+
+spec fn Outcome.names(self, account: Text) -> Bool {
+  any _, accounts in @entries { accounts.has(account) }
+}
+
+fn Outcome.add(edit self, finding: Finding, account: Text) {
+  claim @entries.has(finding) and @entries[finding].has(account)
+  claim every other: Text {
+    @names(other) == (other == account or (old self).names(other))
+  }
+
+  @entries.get_or_insert(finding, []).push(account)
+}
+
+spec fn differs(account: Text, expected: Expectation, customers: [Customer]) -> Bool {
+  any customer in customers {
+    customer.account == account and not has_setting(customer, expected)
+  }
+}
 
 fn line_of(expected: Expectation) -> Line {
   Line { section: expected.section, key: expected.key, value: expected.value }
@@ -80,9 +99,17 @@ fn Outcome.new(
   outlines: [Outline],
   known: Secrets,
 ) -> Outcome {
+  claim every account: Text {
+    result.names(account) == differs(account, expected, customers)
+  }
+
   is_secret = gives_away_secret(expected, customers, known)
   var outcome = Outcome {}
   for i, customer in customers {
+    invariant every account: Text {
+      outcome.names(account) == differs(account, expected, customers[..i])
+    }
+
     if expected.is_met_by(customer) { continue }
     finding: Finding = if is_secret {
       :secret(expected.number)
@@ -90,7 +117,7 @@ fn Outcome.new(
       finding_for(expected, customer, outlines[i], known)
     }
 
-    outcome.entries.get_or_insert(finding, []).push(customer.account)
+    outcome.add(finding, customer.account)
   }
 
   outcome
@@ -102,6 +129,14 @@ pub fn find(
   customers: [Customer],
   patterns: Patterns,
 ) -> List<Outcome> {
+  // Everyone who differs from an expectation is named for it, and nobody else is.
+  claim result.size == expectations.size
+  claim every i, expected in expectations {
+    every account: Text {
+      result[i].names(account) == differs(account, expected, customers)
+    }
+  }
+
   if expectations.is_empty() { return [] }
   known = Secrets(customers, patterns)
   outlines = blanks.recognize(redaction.redact(customers, patterns))
@@ -109,6 +144,10 @@ pub fn find(
 }
 
 pub fn accounts_in(outcomes: [Outcome]) -> Set<Text> {
+  claim every account: Text {
+    result.has(account) == any outcome in outcomes { outcome.names(account) }
+  }
+
   var named = Set<Text>()
   for outcome in outcomes {
     for _, accounts in outcome.entries { named.extend(accounts) }
