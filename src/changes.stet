@@ -84,7 +84,7 @@ fn differences(before: Config, after: Config) -> List<Source> {
 // One of a customer's two files, and what may be shown of it.
 pub data Side { settings: read Config, outline: read Outline }
 
-spec fn is_state_in(state: State, templates: Config) -> Bool {
+pub spec fn is_state_in(state: State, templates: Config) -> Bool {
   state is :absent or any place: Source { state_at(templates, place) == state }
 }
 

@@ -1,13 +1,15 @@
 // Finds who differs from each expectation. Real names and values decide that, secrets included, and
 // a finding keeps only what may be shown.
 import ./audit { Line, anyone }
-import ./blanks { Outline }
-import ./changes { Side }
+import ./blanks { Outline, fill_text }
+import ./changes { Side, is_state_in }
+import ./config { Config }
 import ./customer { Customer }
 import ./deviations { State }
 import ./expectation { Expectation, has_setting }
+import ./factoring { shares_no_secret }
 import ./redaction
-import ./secrets { Patterns, Secrets }
+import ./secrets { Patterns, Secrets, quotes_no_secret }
 
 pub type Finding =
   | shown(Expectation, State)
@@ -42,6 +44,12 @@ fn line_of(expected: Expectation) -> Line {
 
 // Whether the expected setting would be marked in that account's file, or have a copy of a secret.
 fn holds_secret(expected: Expectation, account: Text, known: Secrets) -> Bool {
+  claim every customers: [Customer] {
+    if known.cover(customers) {
+      result or is_open(expected, account, customers, known.patterns)
+    }
+  }
+
   setting = line_of(expected).filled(account)
   header = Line { section: setting.section, key: none, value: "" }
   [header, setting].any(
@@ -76,12 +84,56 @@ fn gives_away_secret(expected: Expectation, customers: [Customer], known: Secret
     )
 }
 
+// With that account's name filled in, it isn't marked and has no copy of anyone's secret.
+spec fn is_open(
+  expected: Expectation,
+  account: Text,
+  customers: [Customer],
+  patterns: Patterns,
+) -> Bool {
+  opaque
+  (section, key) = (fill_text(expected.section, account), fill_text(expected.key, account))
+  not secrets.is_marked(patterns, section, key)
+    and quotes_no_secret(section, customers, patterns)
+    and quotes_no_secret(key, customers, patterns)
+    and quotes_no_secret(fill_text(expected.value, account), customers, patterns)
+}
+
+spec fn Finding.is_open_for(
+  self,
+  account: Text,
+  customers: [Customer],
+  patterns: Patterns,
+) -> Bool {
+  opaque
+  match self {
+    :shown(expected, state) => is_open(expected, account, customers, patterns)
+      and any templates: Config {
+        is_state_in(state, templates) and shares_no_secret(templates, customers, patterns)
+      }
+    :withheld(expected) => is_open(expected, account, customers, patterns)
+    :secret(_) => true
+  }
+}
+
+spec fn Outcome.shows_no_secret(self, customers: [Customer], patterns: Patterns) -> Bool {
+  every finding, accounts in @entries {
+    every account in accounts { finding.is_open_for(account, customers, patterns) }
+  }
+}
+
 fn finding_for(
   expected: Expectation,
   customer: Customer,
   outline: Outline,
   known: Secrets,
 ) -> Finding {
+  claim every customers: [Customer] {
+    if known.cover(customers) and shares_no_secret(outline.templates, customers, known.patterns) {
+      result.is_open_for(customer.account, customers, known.patterns)
+    }
+  }
+
   if holds_secret(expected, customer.account, known) or is_marked_for(expected, customer, known) {
     return :secret(expected.number)
   }
@@ -99,6 +151,12 @@ fn Outcome.new(
   outlines: [Outline],
   known: Secrets,
 ) -> Outcome {
+  proved require known.cover(customers)
+  proved require every outline in outlines {
+    shares_no_secret(outline.templates, customers, known.patterns)
+  }
+
+  claim result.shows_no_secret(customers, known.patterns)
   claim every account: Text {
     result.names(account) == differs(account, expected, customers)
   }
@@ -137,9 +195,16 @@ pub fn find(
     }
   }
 
+  claim every outcome in result { outcome.shows_no_secret(customers, patterns) }
+
   if expectations.is_empty() { return [] }
   known = Secrets(customers, patterns)
-  outlines = blanks.recognize(redaction.redact(customers, patterns))
+  redacted = redaction.redact(customers, patterns)
+  prove every i, customer in redacted { factoring.is_open(customer, customers, patterns) } by {
+    factoring.part_is_open(customer, i, customers, patterns)
+  }
+
+  outlines = blanks.recognize(redacted)
   expectations.map(expected => Outcome(expected, customers, outlines, known))
 }
 
