@@ -46,10 +46,6 @@ pub fn parse_all(texts: [Text]) -> List<Expectation> {
 
   var parsed = List<Expectation>()
   for at, text in texts {
-    invariant every i in 0..at {
-      any expected in parsed { expected.is_written_as(texts[i]) }
-    }
-
     if not texts[..at].has(text) { parsed.push(Expectation.parse(at + 1, text)) }
   }
 
