@@ -19,6 +19,7 @@ The first folder has an ACCOUNT.ini for each customer, and is only read. The sec
 | `--secret PATTERN` | Marks `KEY` or `SECTION:KEY` as secret, in any case, with `*` and `?` as wildcards. It can be repeated. Names such as `password`, `Kennwort`, `token` and `api_key` are marked without it, and so is a key that a marked value refers to with `%(name)s`. `DEFAULT:KEY` marks the key in every section. What it marks for any member stays out of that profile. |
 | `--harmless PATTERN` | Keeps those built-in names from marking `KEY` or `SECTION:KEY`, such as `foreign_key_checks`, so that it's shared and compared. It's in any case and can be repeated, but only SECTION may have wildcards. It never overrules `--secret`. |
 | `--rare PERCENT` | A value is rare if one customer, or at most this much of a group, has it. From 0 to 25, and 5 by default. |
+| `--expect SECTION:KEY=VALUE` | Reports everyone who lacks that setting. See "Expecting a setting". |
 | `--generate`, `--current FOLDER` | See "Generating from edited profiles". |
 
 It exits with 1 if an input can't be read, 2 for wrong arguments, 3 if the output can't be written,
@@ -55,6 +56,27 @@ values, but not its comments, spacing or order.
 
 A fix that was copied many times may get a profile of its own. If that's rare beside a like profile,
 its members are listed with `(profile-2, compared with profile-1)`.
+
+## Expecting a setting
+
+    tmp/main example tmp/checked --secret support:pin --expect php:memory_limit=128M
+
+`--expect` can be repeated. It's split at its first `=`, and then at the last `:` before that. All three
+parts are written as in a profile, as in `'web:root=/srv/{account}/www'`, and have to match exactly. Only
+VALUE may be empty. Every customer is checked, and nothing is inherited from `[DEFAULT]`. After the
+deviations, the report has `Every setting is as expected.` or:
+
+    Unexpected settings
+      schmidt
+        [php] memory_limit is "2048M", but should be "128M"
+
+Entries go in the order of the options, and then fewest customers first. Those who differ in a secret are
+named too, but their entry only says that the setting `holds a secret`, or that `--expect number 2 isn't met,
+and involves a secret`.
+
+The summary's `Unexpected: 1` counts each named customer once, and the run still exits with 0. It exits with
+2, and writes nothing, if an expectation is malformed, if no customer has its key in that section, or with
+`--generate`.
 
 ## Generating from edited profiles
 
@@ -108,7 +130,14 @@ With `--current`, 900 files take about 3 seconds, and 4,000 about 15.
 - **The report is made without the secrets.** It depends only on the options and on what's left once
   those settings and copies are taken out. That includes which keys with unmarked names held a copy or
   were referred to by a secret, and how many unmarked settings were taken out. It also includes which keys
-  `--secret` marks through an indented header.
+  `--secret` marks through an indented header, and what `--expect` finds, for which secrets are compared too.
+- **`--expect` finds exactly those who differ** from each expectation, and no expectation is dropped. That
+  the report then names them is only tested.
+- **What it finds has no marked setting, or an exact copy of one.** A customer's value is kept only if a
+  profile could share it. An expectation is kept only if, with that customer's account name filled in, its
+  name isn't marked and no part of it has a copy, in the sense above.
+- **`--expect` changes no profile or record.** That it changes no regenerated file or rare deviation is only
+  tested.
 - **A generated customer is its profile with its exceptions applied.** What's saved has one file for each
   record that was parsed, and nothing else. None is saved if a record's profile is missing.
 - **No difference goes unmentioned.** The comparison counts as unchanged exactly the customers whose two
@@ -134,9 +163,11 @@ It's also checked that no two files of the output have the same path.
 - That harmless settings aren't hidden too.
 - That what `--secret` marks for one member stays out of its profile.
 - Reading edited JSON, finding its mistakes and a profile's secrets, and that errors quote none of it.
-- That an unedited result is accepted, and gives its regenerated files byte for byte. The first question
-  in NOTES.md has the one exception.
+- That an unedited result is accepted, and gives its regenerated files byte for byte. The first rule under
+  "Generating" in NOTES.md has the one exception.
 - Passing the files and patterns to the comparison, and printing it.
+- Where an expectation is split, which are refused, and the order and wording of its entries. That one is
+  hidden for a secret inside it, or for one that a reference or an indented header marks.
 - That the groups, blanks and deviations are the useful ones, and the exception lists short.
 - That the output never replaces a folder, and is whole or missing after a crash or a disk error.
 
