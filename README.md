@@ -116,36 +116,42 @@ With `--current`, 900 files take about 3 seconds, and 4,000 about 15.
 **Proved,** for every input on which the code finishes:
 - **Every customer's settings survive.** Its exceptions, applied to the one profile that its record
   names, or to none, give exactly the sections, keys and values that were read. Absent stays absent,
-  and empty stays empty. That the blanks are filled in as `str.format` would is only tested.
+  and empty stays empty.
 - **Nobody is left out.** A run with accepted arguments exits with 0 exactly if it saved its output.
   If it was factoring, every ACCOUNT.ini in the input was then read, and was saved as a record and as
-  the very bytes that passed the check below. The saved JSON means the profiles and records that were
-  worked out. The proof ends at `write_file`, whose one line hands the bytes to the library.
+  the very bytes that passed the check below. The saved JSON has the profiles and records that were
+  worked out. The last step, which hands the bytes to the file library, is only tested.
 - **A failed check** exits with 4, and nothing unchecked is saved.
-- **No profile has a marked setting, or an exact copy of one.** Each of its sections and settings is a
-  template of some customer's, and that setting isn't marked in that customer's file. Those real names
-  and values don't contain the value of anyone's marked setting. That leaves out a secret that's under
-  6 bytes, its owner's account name, or a switch word such as `enabled`. Account names aren't searched.
+- **A profile has only public settings.** Each one is unmarked in some customer's file, and contains no
+  exact copy of anyone's secret.
 - **`--harmless` never overrules `--secret`.** A setting that a `--secret` pattern matches is marked.
-- **The report is made without the secrets.** It depends only on the options and on what's left once
-  those settings and copies are taken out. That includes which keys with unmarked names held a copy or
-  were referred to by a secret, and how many unmarked settings were taken out. It also includes which keys
-  `--secret` marks through an indented header, and what `--expect` finds, for which secrets are compared too.
-- **`--expect` finds exactly those who differ** from each expectation, and no expectation is dropped. That
-  the report then names them is only tested.
-- **What it finds has no marked setting, or an exact copy of one.** A customer's value is kept only if a
-  profile could share it. An expectation is kept only if, with that customer's account name filled in, its
-  name isn't marked and no part of it has a copy, in the sense above.
+- **The report is made without the secrets,** apart from what `--expect` finds. Marked settings and exact
+  copies are taken out first. Of those, the report can only know how many unmarked ones there were, and which
+  keys held a copy, or were marked through a reference or an indented header.
+- **`--expect` finds exactly those who differ** from each expectation, even in a secret, and no expectation
+  is dropped.
+- **`--expect` shows only public values from the files.** It shows the expectation itself only if no built-in
+  word or `--secret` pattern marks its name, and it has no exact copy of a secret that's in the files.
+  A new password that no file has yet can still reach the report (REVIEWS.md).
 - **`--expect` changes no profile or record.** That it changes no regenerated file or rare deviation is only
   tested.
 - **A generated customer is its profile with its exceptions applied.** What's saved has one file for each
   record that was parsed, and nothing else. None is saved if a record's profile is missing.
-- **No difference goes unmentioned.** The comparison counts as unchanged exactly the customers whose two
+- **No changed customer goes unmentioned.** `--current` counts as unchanged exactly the customers whose two
   files have the same sections, keys and values. Each other one is in an entry, or among those with changed
   secrets, no current file or no record. That each of its differences has its own entry is only tested.
-- **An entry shows only what a profile could share,** in the sense above, for the secrets of the generated
-  and current files together.
+- **`--current` shows only public settings,** given the secrets of the generated and current files together.
 - The program changes no file except by saving its output folder.
+
+Those proofs share these limits:
+- A secret there is the whole value of a marked setting. Hiding a password that's inside a value or a URL is
+  only tested, and REVIEWS.md has some that are missed.
+- They don't cover copies of a secret that's under 6 bytes, its owner's account name, or a switch word such as
+  `enabled`. So a short PIN that's marked for one customer can be shared or shown if it's unmarked for others.
+  Account names are always shown.
+- For `--expect` and `--current`, they cover who's found and what may be shown. That each entry has that
+  customer's own values, and that it's printed, is only tested.
+- That `{account}` is filled in as `str.format` would is only tested.
 
 **Checked on every run,** before anything is saved: each file is regenerated from the very JSON that
 will be saved, reread by configparser, and compared with the original. That covers Python's writing,
