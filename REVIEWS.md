@@ -74,3 +74,91 @@ Each was seen, and each is as README.md or NOTES.md says.
 - **A Latin-1 comment garbles UTF-8 that Windows-1252 lacks.** `name = Şahin` is read as `Åžahin`, so it's reported
   as a deviation, fails `--expect`, and shows as changed against its own regenerated file.
 - **`--expect` on a password tells the reader who shares it.** That's the open question in NOTES.md.
+
+## 2027-01-08, at 3b5f709 (a second look at the same code)
+
+### What was tried
+- `--generate --current` on 1,500 random fleets with edited profiles and records, against a Python model. The
+  files, each printed change and the count of unchanged customers all agreed.
+- Rule 9 on 2,295 random fleets with secrets, references, indented headers, `--secret` and `--harmless`. Each
+  unedited result was accepted, and nobody had changed.
+- The report on 12 fleets of 600, each file copied from an earlier one. Every fix that just one customer had was
+  reported. Also small profiles beside large ones, accounts named like a section or a value, and `--rare`.
+- Passwords in keys and in commands, odd file names and characters, three runs into one output, and a run that's
+  killed while it saves. Large inputs: a value of 15 MB, files of 50,000 keys, and 900 files with certificates or
+  with lists of 2,000 lines. None took over 15 s.
+
+No setting was lost in any of them.
+
+### Bugs, worst first
+The numbers go on from the review above. Each file below also has ten other settings, which are its plan's.
+
+**6. A `mysql -p` password is shared and printed if the line's first `=` or `:` comes after it.** Put one of these
+in `[cron]`:
+
+    0 3 * * * mysqldump -u root -pSommer2020 --host=db shop
+    mysqldump -u root -pSommer2020 shop | ssh backup:/x
+
+It should be hidden: NOTES.md marks `-pSECRET` after `mysql` "on the same line of the file, which includes the key".
+If five like customers have the line, `Sommer2020` is in their profile. If one has it, it's in the report, and
+`--generate --current` prints it once the exception is removed. `--generate` also accepts a profile to which the
+first line was added. With `--host=db` before `-p`, it's hidden.
+
+**7. A quote, a tab or a line break lets a named password through.** These are other forms than bug 3's:
+
+    args = "--password Sommer2020"
+    args = tool<TAB>--password Sommer2020
+    conf = $cfg['password'] = 'Sommer2020';
+    conf = <password>
+      Sommer2020
+      </password>
+
+Each should be hidden: NOTES.md treats a marked setting inside a value as secret, and names `--password …` and
+`<password>…</password>`. Each of the four reaches the profile, the report and `--current` as in bug 6, and is
+accepted in an edited profile. Without its quotes, the first is refused there.
+
+**8. Another plan's files can give a customer a false deviation, and hide its real one.** k0 to k7 have one plan,
+and each has a section named after its account, such as `[k0]`, with `ssl = on`. Six others have a second plan with
+`[shop]` and `ssl = on`, but one of them is the account `shop`, and has `ssl = off`. The report should have
+`[shop] ssl is "off" (1 of 6)`, since the other five show that the name is there by chance. It only has this,
+though all six have that section:
+
+    shop (profile-2)
+      [{account}] is present (1 of 6), but usually absent (5)
+
+Values go wrong too. If k0 to k7 were left with `log = /log/anna`, and anna and four others on the second plan each
+have their own `/log/ACCOUNT`, then anna, who has no exceptions, is reported with
+`log is "/log/anna" (1 of 5), but usually "/log/{account}" (4)`. NOTES.md does let the template that fits the most
+customers win, but a customer with exactly its profile's settings doesn't deviate from it.
+
+**9. The report lists one deviation twice, and gives its customer the wrong profile.** 200 customers have `[php]` with
+`display_errors = Off`, `log_level = warn` and `cache = on`. dev0 to dev5 have `On`, `debug` and `off`. zora differs
+from the 200 only by `On`, and her record names profile-1. She should be listed once, with that profile. The report has:
+
+    zora (profile-1)
+      [php] display_errors is "On" (1 of 201), but usually "Off" (200)
+    …
+    dev0, dev1, dev2, dev3, dev4, dev5, zora (profile-2, compared with profile-1)
+      [php] display_errors is "On" (7 of 207), but usually "Off" (200)
+
+Whoever mends profile-2 for those seven leaves zora's `On` in place.
+
+### Named gaps, for the owner to decide
+Each was seen, and each follows from README.md or NOTES.md.
+- **Installing a generated file can unmark a secret.** Five customers' `[web]` has `port`, `note` with an indented
+  `[support]`, and then `pin`, but emil lacks `port`. His regenerated file has `pin` above that header. Change his
+  pin, and `--generate --current` on the regenerated files prints the old and the new one, despite
+  `--secret support:pin`.
+- **A result doesn't remember its `--secret` patterns.** If `--generate --current` is run without them, it prints
+  a changed `[support] pin`, with no warning.
+- **More copies of a known password get into profiles.** `login = root/Sommer2020` does, beside
+  `password = „Sommer2020“`, `password = {PLAIN}Sommer2020`, `x = $(mysql -pSommer2020)` or
+  `x = (Passwort:Sommer2020)`. So does JSON's `Fr\u00fchling20`, beside `password = Frühling20`.
+- **A line that's commented out with `//` isn't marked by `--secret`.** With `--secret support:pin`, the report has
+  `[support] //pin is "9988776"`.
+- **A higher `--rare` can report less.** Of 100 customers, 71 have `memory_limit = 128M`, four other values have 7
+  each, and one has `-1`. That one is reported by default, but `--rare 10` gives `There are no rare deviations.`
+- **A fix that 2 of 600 have can go unreported.** If 35 have a larger `memory_limit`, they're taken for a plan, and
+  two of them with `display_errors = On` aren't rare in it.
+- **A section that's there can be called absent.** If others were left with `password = mueller`, mueller is reported
+  with `[vhost {account}.de] is absent`, and the `ssl = off` in his `[vhost mueller.de]` isn't reported.
