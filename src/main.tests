@@ -845,3 +845,32 @@ test "--expect can't come with --generate" with scenarios {
     expect read_file("out/anna.ini") is none
   })
 }
+
+test "a cron line's password isn't shared, though it comes before the first = or :" with scenarios {
+  with_tool(() => {
+    found = outcome("", four[..3], _ => """
+      [cron]
+      0 3 * * * mysqldump -u root -pSommer2020 --host=db shop
+      mysqldump -u root -pHerbst2020 shop | ssh backup:/x
+      0 4 * * * mysqlcheck -p -P3306 --host=db2 blog
+      login = root/Sommer2020
+      """)
+    expect found == ["Profiles:   1, with 7 lines", "Exceptions: 9, including secrets"]
+  })
+}
+
+test "nor is it accepted in an edited profile" with scenarios {
+  with_tool(() => {
+    write_factored([
+      (
+        "profiles/basis",
+        `{"cron": {"0 3 * * * mysqldump -u root -pSommer2020 --host": "db shop"}}`,
+      ),
+      ("customers/anna", uses_basis),
+    ])
+    expect run_command("--generate fact out") == refusal(1, [
+      "profiles/basis.json:1: this is a secret or holds one, which belongs in a customer's exceptions",
+      "found 1 mistake, so nothing was written",
+    ])
+  })
+}
