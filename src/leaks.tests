@@ -1,0 +1,58 @@
+// Tries the ways to write a password inside a line on all that others may see.
+import ./audit { Audit, Line }
+import ./changes
+import ./customer { Customer }
+import ./factoring
+import ./samples { customers_with, marking, parsed }
+import ./secrets { Patterns }
+
+// Neither the setting nor a copy of its password is shared, reported, printed as a change, or
+// accepted in an edited profile.
+fn expect_hidden(setting: Str, password: Str, patterns: Patterns = Patterns {}) {
+  plain = parsed("[s]\na=1\nb=1")
+  leaky = parsed("[s]\na=1\nb=1\n{setting}\nlogin=root/{password}")
+
+  shared = factoring.factor(customers_with([leaky, leaky]), patterns).profiles
+  expect shared.map(profile => copy profile.templates) == [plain]
+  expect factoring.factor(customers_with([leaky, plain, plain]), patterns).report
+    .contains("There are no rare deviations.")
+  expect changes.compare(customers_with([leaky]), customers_with([plain]), patterns).write()
+    == "Secrets changed: c0\nUnchanged: 0\n"
+
+  // This account's name mustn't be taken for the reason why -p is a password.
+  member = Customer { account: "mysql01", settings: leaky }
+  known = Audit([member], [], patterns, _ => true)
+  for key, value in leaky["s"] {
+    line = Line { section: "s", key, value }
+    expect known.refuses(line, [member.account]) == not plain["s"].has(key)
+  }
+}
+
+table Argument | text: Str {
+  nothing      | ""
+  user         | "-u root"
+  host         | "--host=db"
+  spaced       | "--where id = 1"
+  remote       | "backup:/x"
+  remote_home  | "backup:"
+}
+
+table Password | text: Str {
+  plain        | "Sommer2020"
+  with_equals  | "Som=mer"
+  with_colon   | "Som:mer"
+  equals_first | "=Sommer"
+  colon_first  | ":Sommer"
+  equals_last  | "Somme="
+  colon_last   | "Somme:"
+}
+
+test "a command's password is hidden wherever its line's first = or : falls" {
+  (before, password, after) = (each(Argument.all), each(Password.all), each(Argument.all))
+  option = each("-pSECRET", "-p'SECRET'", "--pin SECRET").replace("SECRET", password.text)
+  command = "0 3 * * * mysqldump {before.text} {option} {after.text}"
+
+  // configparser refuses a line with neither.
+  line = if command.has('=') or command.has(':') { copy command } else { "{command} = daily" }
+  expect_hidden(line, password.text, marking(["pin"]))
+}
