@@ -43,6 +43,7 @@ Secrets
 - A value is treated as secret if a marked setting is written inside it: on an indented line, or as in `host=db;password=…`, `--password …`, `"password": "…"`, `password => …` or `<password>…</password>`. So is a URL that has a password.
 - So is one with `password:`, `passwort:` or `kennwort:`, in any case. The secret is what directly follows, up to the next space.
 - So is one with a word `-pSECRET` after `mysql` or `mariadb`, in lower case, on the same line of the file, which includes the key. A bare `-p`, `-P3306` and `--port` don't count.
+- That password, or an option such as `--password …`, counts wherever the line's first `=` or `:` falls. configparser doesn't say which of them it was, or if it had spaces around it. So a password that's cut there is searched for with each, and up to the cut, and a `-p` that ends the key counts too.
 - An indented `[header]` marks the settings below it as a real one would, though configparser keeps them in the section above.
 - A key or a value that contains any customer's secret is treated as secret too. The report counts every unmarked setting that's left out.
 - That includes a common word, as in `cache_key = domain`, unless its key is called harmless.

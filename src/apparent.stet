@@ -19,6 +19,10 @@ const separators = ascii_set(" \t;,&?#\"'(\{})")
 // Only these are taken for a key before a colon with no space after it.
 const labels: List<Text> = ["password", "passwort", "kennwort"]
 
+// configparser drops a line's first = or :, and the spaces around it. Each of these ends a
+// command's word in another way.
+const dropped_delimiters: List<Text> = ["=", ":", "= ", ": ", " "]
+
 // A password with more parts between @ signs is found by its beginning.
 const max_url_parts = 8
 
@@ -139,8 +143,8 @@ fn url_passwords_in(line: Str) -> List<Text> {
 pub fn names_mysql(text: Str) -> Bool { text.contains("mysql") or text.contains("mariadb") }
 
 // Finds `mysql -p1`. For other programs, -p is seldom a password.
-fn mysql_passwords_in(line: Str, key: Str) -> List<Text> {
-  var found = List<Text>(), rest = line, is_mysql = names_mysql(key)
+fn mysql_passwords_in(line: Str) -> List<Text> {
+  var found = List<Text>(), rest = line, is_mysql = false
   loop {
     word = first_word(rest)
     if is_mysql and word.starts_with("-p") and word != "-p" {
@@ -154,21 +158,37 @@ fn mysql_passwords_in(line: Str, key: Str) -> List<Text> {
   }
 }
 
-// `line_key` is what the file has before the text, on the same line.
-fn settings_within(line: Str, section: Str, source: Source, line_key: Str = "") -> List<Setting> {
-  pairs = assignments_in(line) + labeled_in(line) + options_in(line) + elements_in(line)
-  passwords = url_passwords_in(line) + mysql_passwords_in(line, line_key)
+fn as_settings(
+  pairs: [(Text, Text)],
+  passwords: [Text],
+  section: Str,
+  source: Source,
+) -> List<Setting> {
   pairs.map(((key, value)) => Setting { section, key, value, source })
     + passwords.map(value => Setting { section, key: "password", value, source, form: :keyless })
+}
+
+fn settings_within(line: Str, section: Str, source: Source) -> List<Setting> {
+  pairs = assignments_in(line) + labeled_in(line) + options_in(line) + elements_in(line)
+  as_settings(pairs, url_passwords_in(line) + mysql_passwords_in(line), section, source)
+}
+
+// If a command is a line of its own, as in a crontab, configparser takes its beginning for the key.
+fn in_command(key: Str, value: Str, section: Str, source: Source) -> List<Setting> {
+  if not names_mysql(key) and key.find_in(spaces) is none { return [] }
+  dropped_delimiters.flat_map(delimiter => {
+    line = "{key}{delimiter}{value.cut('\n').0}"
+    as_settings(options_in(line), mysql_passwords_in(line), section, source)
+  })
 }
 
 // `header` is the last one that a person has seen, which may have been indented into a value.
 fn inside_value(section: Text, key: Text, value: Str, edit header: Text) -> List<Setting> {
   source: Source = (section, key)
-  var found = List<Setting>()
+  var found = in_command(key, value, header, source)
   for number, line in value.lines() {
     if number > 0 and header_in(line) is some(name) { header = name }
-    var settings = settings_within(line, header, source, if number == 0 { key } else { "" })
+    var settings = settings_within(line, header, source)
     if number > 0
         and setting_in(line) is some(pair)
         and not settings.any(other => (other.key, other.value) == pair) {

@@ -47,9 +47,13 @@ fn without_account(name: Str, account: Str) -> Text {
 fn is_marked_for_anyone(setting: Setting, owner: Customer) -> Bool {
   (section, key) = setting.source
   if setting.form is :keyless and apparent.names_mysql(owner.account) {
-    text = if key is some(name) { "{name} = {owner.settings[section][name]}" } else { copy section }
-    return apparent.settings_at(text.replace(owner.account, anyone), none, "")
-      .any(other => other.form is :keyless)
+    value = key.map(name => copy owner.settings[section][name]) else ""
+    others = apparent.settings_at(
+      section.replace(owner.account, anyone),
+      key.map(name => name.replace(owner.account, anyone)),
+      value.replace(owner.account, anyone),
+    )
+    return others.any(other => other.form is :keyless)
   }
 
   secrets.marks_setting(

@@ -393,7 +393,8 @@ pub fn Secrets.hides_section(self, account: Text, name: Text) -> Bool {
     or reveals(name, @giveaways, account)
 }
 
-// Nothing is shown of a secret setting. A withheld one has a key that may be shown.
+// A secret setting's key is marked, or has a copy of a secret. A withheld one is left out for any
+// other reason.
 pub type Verdict = public | withheld | secret
 
 pub fn Secrets.verdict(self, account: Text, section: Text, key: Text, value: Text) -> Verdict {
