@@ -142,7 +142,7 @@ fn outcome(options: Str, accounts: [Str], rest_of: fn(Str) -> Text) -> List<Text
 
   report = read_file("out/report.txt") else panic("there's no report")
   profile = read_file("out/profiles/profile-1.json") else panic("there's no profile")
-  for secret in ["Sommer2020", "Herbst2020", "Winter2021"] {
+  for secret in ["Sommer2020", "Herbst2020", "Winter2021", "Ostern2022"] {
     expect not report.contains(secret) and not profile.contains(secret)
   }
 
@@ -872,5 +872,54 @@ test "nor is it accepted in an edited profile" with scenarios {
       "profiles/basis.json:1: this is a secret or holds one, which belongs in a customer's exceptions",
       "found 1 mistake, so nothing was written",
     ])
+  })
+}
+
+test "a named password isn't shared for a quote, a tab, an index or a line break" with scenarios {
+  with_tool(() => {
+    found = outcome("", four[..3], _ => """
+      [app]
+      args = "--password Sommer2020"
+      run = tool\t--token\tHerbst2020
+      php = $cfg['password'] = 'Winter2021';
+      xml = <password>
+        Ostern2022
+        </password>
+      opts = "--user root"
+      login = root/Sommer2020
+      """)
+    expect found == ["Profiles:   1, with 7 lines", "Exceptions: 15, including secrets"]
+  })
+}
+
+// Takes each account, and a line that only its current file has.
+fn generate_without(lines: [(Str, Str)]) -> CommandResult {
+  write_factored([("profiles/basis", `{"app": {"user": "root"}}`)])
+  for (account, line) in lines {
+    write_file("fact/customers/{account}.json", uses_basis)
+    write_file("in/{account}.ini", "[app]\nuser = root\n{line}\n")
+  }
+
+  run_command("--generate fact out --current in")
+}
+
+test "nor is it printed as a change" with scenarios {
+  with_tool(() => {
+    ran = generate_without([
+      ("anna", "mariadb-dump -pSommer2020 shop | ssh backup:/x"),
+      ("bert", "b = '--password Herbst2020'"),
+      ("carl", `c = $cfg["api_key"] = "Winter2021";`),
+      ("dora", "php = $cfg['host'] = 'db1';"),
+    ])
+    expect ran == CommandResult {
+      stdout: """
+        Generated and reread: 4
+          dora
+            [app] php was "$cfg['host'] = 'db1';", and is now absent
+        Secrets changed: anna, bert, carl
+        Unchanged: 0
+
+        """,
+    }
   })
 }
