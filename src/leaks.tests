@@ -56,3 +56,29 @@ test "a command's password is hidden wherever its line's first = or : falls" {
   line = if command.has('=') or command.has(':') { copy command } else { "{command} = daily" }
   expect_hidden(line, password.text, marking(["pin"]))
 }
+
+// Each ' stands for either quote, and each _ for spaces and tabs.
+table Naming  | text: Str {
+  option      | "tool_--NAME_SECRET_shop"
+  in_quotes   | "'--NAME_SECRET'"
+  in_call     | "run('--NAME_SECRET','--quick');"
+  in_option   | "--args='-NAME_SECRET'"
+  in_list     | "['--NAME',_'SECRET']"
+  escaped     | `'--NAME_\'SECRET\''`
+  index       | "$cfg['NAME']='SECRET';"
+  last_index  | "$cfg['db']['NAME']_=_'SECRET';_$cfg['host']_=_'db';"
+  first_index | "$cfg[_'NAME'_]['ftp'][]_=_'SECRET';"
+  element     | "<NAME>\n_SECRET\n_</NAME>"
+  late_start  | "<db><NAME_type='plain'>\n\n_SECRET</NAME></db>"
+  late_end    | "<user>u</user><NAME>SECRET\n_</NAME>"
+  broken_tags | "<NAME\n_type='plain'>SECRET</NAME\n_>"
+}
+
+test "a password is hidden under any marked name, however it's quoted and spaced" {
+  value = each(Naming.all).text
+    .replace("'", each("'", `"`))
+    .replace("_", each(" ", "\t", " \t "))
+    .replace("NAME", each("Passwort", "api_key", "pin"))
+    .replace("SECRET", "Sommer2020")
+  expect_hidden("x={each("", "u\n  ")}{value}", "Sommer2020", marking(["pin"]))
+}
