@@ -15,6 +15,9 @@ pub data Setting { section: Text, key: Text, value: Text, source: Source, form: 
 const delimiters = ascii_set("=:")
 const spaces = ascii_set(" \t")
 const separators = ascii_set(" \t;,&?#\"'(\{})")
+const quotes = ascii_set("\"'")
+const around_option = ascii_set("-\"',")
+const after_tag_name = ascii_set(" \t\n>")
 
 // Only these are taken for a key before a colon with no space after it.
 const labels: List<Text> = ["password", "passwort", "kennwort"]
@@ -49,9 +52,27 @@ pub fn quoted_start(text: Str) -> Str? {
 
 fn first_word(text: Str) -> Str { text[..text.find_in(spaces) else text.size] }
 
+fn ends_with_quote(text: Str) -> Bool {
+  text.trim_end().bytes.last() is some(byte) and quotes.has(byte)
+}
+
+// The key may be an index, as in `$cfg['a']`.
 pub fn key_at_end(text: Str) -> Str {
-  words = text.trim_chars(separators).split_in(separators)
+  unbracketed = text.trim_end().trim_suffix("]")
+  named = if ends_with_quote(unbracketed) { unbracketed } else { text }
+  words = named.trim_chars(separators).split_in(separators)
   words[words.size - 1].trim_chars("-")
+}
+
+// Each name in `$cfg['a']['b']` is a key.
+fn keys_at_end(text: Str) -> Set<Text> {
+  var keys = Set.of([copy key_at_end(text)]), rest = text.trim_end()
+  while rest.ends_with("]") and rest.cut_last('[') is (before, some(index)) {
+    if quoted_start(index.trim()) is some(name) { keys.add(name) }
+    rest = before
+  }
+
+  keys
 }
 
 // Finds `a=1;b=2`, `--a=1`, `a => 1`, `a: 1` and `"a":1`. Most other colons are those of URLs,
@@ -61,9 +82,9 @@ fn assignments_in(line: Str) -> List<(Text, Text)> {
   pieces = uniform.split('=').list()
   var found = List<(Text, Text)>()
   for i in 1..pieces.size {
-    key = key_at_end(pieces[i - 1])
+    keys = keys_at_end(pieces[i - 1])
     for value in values_at(pieces[i].trim(), ends_with_key: i + 1 < pieces.size) {
-      found.push((key, value))
+      for key in keys { found.push((key, value)) }
     }
   }
 
@@ -94,14 +115,21 @@ fn labeled_in(line: Str) -> List<(Text, Text)> {
   found
 }
 
-// Finds `--a 1`.
+// Finds `--a 1` and `"--a 1"`. A quote may also be part of a value, so this tries both readings.
 fn options_in(line: Str) -> List<(Text, Text)> {
+  spaced = " {line}".replace("\t-", " -")
+  unquoted = spaced.replace("\"-", " -").replace("'-", " -")
+  var options = copy spaced.split_text(" -")[1..]
+  if unquoted != spaced { options.extend(unquoted.split_text(" -")[1..]) }
+
   var found = List<(Text, Text)>()
-  for option in " {line}".split_text(" -")[1..] {
-    (name, some(rest)) = option.cut(' ') else continue
-    if name.has('=') or rest.is_blank() { continue }
-    value = quoted_start(rest.trim()) else rest.trim().split_in(spaces)[0]
-    found.push((name.trim_chars("-"), value))
+  for option in options {
+    word = first_word(option)
+    (name, rest) = (word.trim_chars(around_option), option[word.size..].trim())
+    if name.has('=') or rest.is_empty() { continue }
+    value = quoted_start(rest.trim_prefix("\\")) else first_word(rest).trim_chars(quotes)
+    found.push((name, value))
+    if value.find_in(quotes) is some(end) { found.push((name, value[..end])) }
   }
 
   found
@@ -115,6 +143,28 @@ fn elements_in(line: Str) -> List<(Text, Text)> {
     (name, some(_)) = pieces[i].cut('>') else continue
     (_, some(value)) = pieces[i - 1].cut_last('>') else continue
     found.push((name, value))
+  }
+
+  found
+}
+
+// Returns the elements that span a value's lines, by the number of the line on which each ends.
+fn long_elements_in(value: Str) -> Map<Int, (Text, Text)> {
+  var found = Map<Int, (Text, Text)>()
+  if not value.contains("</") { return found }
+
+  // A name has to be opened first, or a script's `</srv/token >log` would pass for a closing tag.
+  var opened = Set<Text>(), number = 0
+  for piece in value.split('>') {
+    number += piece.count("\n")
+    (content, some(tag)) = piece.cut_last('<') else continue
+    name = tag[..tag.find_in(after_tag_name) else tag.size]
+    key = name.strip_prefix("/") else {
+      opened.add(name.lower_ascii())
+      continue
+    }
+
+    if piece.has('\n') and opened.has(key.lower_ascii()) { found[number] = (key, content.trim()) }
   }
 
   found
@@ -185,6 +235,7 @@ fn in_command(key: Str, value: Str, section: Str, source: Source) -> List<Settin
 // `header` is the last one that a person has seen, which may have been indented into a value.
 fn inside_value(section: Text, key: Text, value: Str, edit header: Text) -> List<Setting> {
   source: Source = (section, key)
+  elements = long_elements_in(value)
   var found = in_command(key, value, header, source)
   for number, line in value.lines() {
     if number > 0 and header_in(line) is some(name) { header = name }
@@ -202,6 +253,9 @@ fn inside_value(section: Text, key: Text, value: Str, edit header: Text) -> List
     }
 
     found.append(settings)
+    if elements.get(number) is some((name, content)) {
+      found.push(Setting { section: header, key: name, value: content, source })
+    }
   }
 
   found

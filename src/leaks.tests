@@ -82,3 +82,8 @@ test "a password is hidden under any marked name, however it's quoted and spaced
     .replace("SECRET", "Sommer2020")
   expect_hidden("x={each("", "u\n  ")}{value}", "Sommer2020", marking(["pin"]))
 }
+
+test "an option's password may itself have a quote before a dash, or a tab" {
+  password = each("-Sommer20", "So'-mmer20", "So\tmmer20")
+  expect_hidden("x=tool --password \"{password}\"", password)
+}

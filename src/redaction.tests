@@ -39,6 +39,11 @@ test "a password that's the account name in another case doesn't hide the accoun
   expect redact(customers)[0].settings == parsed("[db]\nroot=/srv/mueller")
 }
 
+test "nor does the quote after an option make the account name a secret" {
+  customers = [Customer.parse("mueller", "[db]\nx='--password mueller'\nroot='/srv/mueller'")]
+  expect redact(customers)[0].settings == parsed("[db]\nroot='/srv/mueller'")
+}
+
 test "a value with a marked setting inside it is withheld, however short that is" {
   value = each(
     "u\n  password=x",
@@ -118,6 +123,11 @@ test "a URL, a command or a tag with no password stays" {
     "ssh://git@db:22",
     "ftp://u:@db",
     "dump --user u --ask-pass --quick",
+    `["--ask-pass", "--key_file", "/etc/a"]`,
+    "dump\t--ask-pass\t--quick shop",
+    "$cfg['host'] = $env['password'];",
+    "<db>\n  <host>\n  db\n  </host>\n  </db>",
+    "date >/dev/null\n  mysql </srv/token.sql >/dev/null",
     "Jockey <jockey@a.example>",
     "mysql -P3306 --port 3306 -p shop",
     "ssh -p2222 backup mysqldump",
@@ -222,6 +232,10 @@ test "a harmless setting and its copies stay, wherever it's written, unless --se
     "x=a=1;cache_key=domain",
     "x=run --cache_key domain",
     "x=<cache_key>domain</cache_key>",
+    "x=<cache_key>\n  domain\n  </cache_key>",
+    "x='--cache_key\tdomain'",
+    "x=$cfg['cache_key'] = 'domain';",
+    "x=u\n  $cfg['cache_key'] = 'domain';",
     "x=u\n  cache_key:domain",
     "x=u\n  SET cache_key=domain",
     "x=u\n  'cache_key': 'domain'",
