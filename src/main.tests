@@ -923,3 +923,25 @@ test "nor is it printed as a change" with scenarios {
     }
   })
 }
+
+test "a password isn't printed for how its URL or its JSON is written" with scenarios {
+  with_tool(() => {
+    ran = generate_without([
+      ("anna", `a = {"dsn":"mysql:\/\/app:Sommer2020@db\/x"}`),
+      ("bert", `b = {"password" :"Herbst2020"}`),
+      ("carl", "c = mysql://app:[REDACTED]@db/x"),
+      ("dora", "url = https://db:8443/?mail=info@a.example"),
+      ("emil", ""),
+    ])
+    expect ran == CommandResult {
+      stdout: """
+        Generated and reread: 5
+          dora
+            [app] url was "https://db:8443/?mail=info@a.example", and is now absent
+        Secrets changed: anna, bert, carl
+        Unchanged: 1
+
+        """,
+    }
+  })
+}
