@@ -87,3 +87,26 @@ test "an option's password may itself have a quote before a dash, or a tab" {
   password = each("-Sommer20", "So'-mmer20", "So\tmmer20")
   expect_hidden("x=tool --password \"{password}\"", password)
 }
+
+table Syllable | text: Str {
+  digits       | "7"
+  slash        | "/"
+  letters      | "Som"
+  at_sign      | "@"
+  colon        | ":"
+  plus         | "+"
+}
+
+test "a URL's password is hidden however it begins, and whichever slashes are escaped" {
+  password = "{each(Syllable.all).text}{each(Syllable.all).text}mer2020"
+  slashes = "{each("/", `\/`)}{each("/", `\/`)}"
+  url = "mysql:{slashes}" + "app:{password}@db/x?ssl".replace("/", each("/", `\/`))
+  expect_hidden(each("URL", `x={"dsn":"URL"}`).replace("URL", url), password)
+}
+
+test "a quoted name's password is hidden, whatever spaces are around its colon" {
+  colon = "{each("", " ", "\t", " \t ")}:{each("", " ", "\t")}"
+  member = "'{each("Passwort", "pin")}'{colon}'Sommer2020'"
+  setting = "x=\{'host'{colon}'db',{member}}".replace("'", each("'", `"`))
+  expect_hidden(setting, "Sommer2020", marking(["pin"]))
+}
