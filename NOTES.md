@@ -42,6 +42,7 @@ Secrets
 - A `%(name)s` in a marked value marks that key, in any case, in that file's same section and its `[DEFAULT]`, and so on along a chain. One in `[DEFAULT]` also reaches each section that inherits it. A chain that passes through `[DEFAULT]` can return to the section where it began. A loop or a missing key is no error.
 - A value is treated as secret if a marked setting is written inside it: on an indented line, or as in `host=db;password=…`, `--password …`, `"password": "…"`, `password => …` or `<password>…</password>`. So is a URL that has a password.
 - An option may follow either quote, and a tab counts as a space. The name may be in `['…']` or `["…"]`, and in any one of several. An element may span a value's lines, if it's opened in that value.
+- Spaces or tabs may come between a quoted name and its colon. In a URL, `\/` counts as `/`.
 - So is one with `password:`, `passwort:` or `kennwort:`, in any case. The secret is what directly follows, up to the next space.
 - So is one with a word `-pSECRET` after `mysql` or `mariadb`, in lower case, on the same line of the file, which includes the key. A bare `-p`, `-P3306` and `--port` don't count.
 - That password, or an option such as `--password …`, counts wherever the line's first `=` or `:` falls. configparser doesn't say which of them it was, or if it had spaces around it. So a password that's cut there is searched for with each, and up to the cut, and a `-p` that ends the key counts too.

@@ -182,6 +182,9 @@ It's also checked that no two files of the output have the same path.
   with only a space or a colon, as in `note = Passwort SECRET` or `note = token:SECRET`. A bare colon
   counts only in `password:`, `passwort:` and `kennwort:`, and the password then ends at the next space.
 - `-pSECRET`, unless `mysql` or `mariadb`, in lower case, comes before it on the same line.
+- A URL's password that begins with digits and a slash, if a `?` comes before the first `@`. That's taken for
+  a port, a path and a query, as in `https://db:8443/?mail=info@a.example`. With no such `?`, it's taken for a
+  password, so `https://db:8443/@anna` is hidden too.
 - A copy in hex or with HTML's escapes, or a part of a secret.
 - A copy of a password that's itself inside a value, if it has an `=` in it or goes on to another line.
 - In an edited profile, a copy of a secret whose only built-in word is its own account's name, such as

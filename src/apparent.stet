@@ -75,10 +75,12 @@ fn keys_at_end(text: Str) -> Set<Text> {
   keys
 }
 
-// Finds `a=1;b=2`, `--a=1`, `a => 1`, `a: 1` and `"a":1`. Most other colons are those of URLs,
-// ports and times.
+// Finds `a=1;b=2`, `--a=1`, `a => 1`, `a: 1`, `"a":1` and `"a" :1`. Most other colons are those of
+// URLs, ports and times.
 fn assignments_in(line: Str) -> List<(Text, Text)> {
-  uniform = line.replace("=>", "=").replace(": ", "=").replace("\":", "=").replace("':", "=")
+  tight = line.split(':').map(part => if ends_with_quote(part) { part.trim_end() } else { part })
+  uniform =
+    tight.join(":").replace("=>", "=").replace(": ", "=").replace("\":", "=").replace("':", "=")
   pieces = uniform.split('=').list()
   var found = List<(Text, Text)>()
   for i in 1..pieces.size {
@@ -174,9 +176,18 @@ fn long_elements_in(value: Str) -> Map<Int, (Text, Text)> {
 // the key, so a value may begin with the slashes.
 fn url_passwords_in(line: Str) -> List<Text> {
   var found = List<Text>()
-  for url in ":{line}".split_text("://")[1..] {
+  unescaped = ":{line}".replace(`\/`, "/")
+  pieces = unescaped.split_text("://")
+  for i in 1..pieces.size {
+    // After just a user's name, :// begins a password and not another URL.
+    is_user = pieces[i].find_in(separators) is none and not pieces[i].has(':')
+    url = pieces[i..].first_items(if is_user { 2 } else { 1 }).join("://")
     (user, some(rest)) = url.split_in(spaces)[0].cut(':') else continue
-    is_port = rest.cut('/') is (number, some(_)) and number.parse_digits(10) is not none
+
+    // Digits and a slash may also begin a password, so they're a port only if the @ is in a query.
+    is_port = rest.cut('/') is (number, some(_))
+      and number.parse_digits(10) is not none
+      and (user.has('?') or rest.cut('@').0.has('?'))
     if user.has('/') or is_port { continue }
 
     // An @ may also be in the password, or after the host, so any of them may end the password.

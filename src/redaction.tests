@@ -119,8 +119,14 @@ test "a URL's password is found although there's an @ in it and another after th
 test "a URL, a command or a tag with no password stays" {
   value = each(
     "https://db:8443/?mail=info@a.example",
+    `https:\/\/db:8443\/a?mail=info@a.example`,
+    "https://db?at=10:30/info@a.example",
+    "https://db:8443/a info@a.example",
+    `https:\/\/db\/a:b@c`,
+    `{"host" :"db"}`,
     "https://db/a:b@c",
     "ssh://git@db:22",
+    "https://a.example,ssh://git@db",
     "ftp://u:@db",
     "dump --user u --ask-pass --quick",
     `["--ask-pass", "--key_file", "/etc/a"]`,
