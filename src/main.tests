@@ -945,3 +945,23 @@ test "a password isn't printed for how its URL or its JSON is written" with scen
     }
   })
 }
+
+test "--expect doesn't show a new password to those who lack its key" with scenarios {
+  with_tool(() => {
+    common = "[web]\ngzip = on\nindex = index.php\ntimeout = 60\nlisting = off\n[db]\npassword = %(master)s"
+    write_customers([
+      "{common}\nmaster = AltesPw123\n[mail]\nnote = x\n  [support]\npin = AltePin321",
+      "{common}\n[mail]",
+    ])
+    expect run_command(
+      "in out --secret support:pin --expect db:master=NeuesPw456 --expect mail:pin=NeuePin789"
+    ) == summary_with(customers: 2, lines: 19, shared: 7, own: 5, named: 2)
+    expect report_parts("out")[2] == """
+      Unexpected settings
+        anna, bert
+          --expect number 1 isn't met, and involves a secret
+        anna, bert
+          --expect number 2 isn't met, and involves a secret
+      """
+  })
+}
