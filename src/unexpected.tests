@@ -128,3 +128,34 @@ test "the report names exactly those who differ, and nothing else changes" (
   _ = parts.remove(2)
   expect Factoring { ..factored, report: parts.join("\n\n") } == factoring.factor(customers)
 }
+
+// Each is a pattern, and the lines of anna's section, in which k is marked. OLD stands for its
+// value.
+const ways_to_mark: List<(Text, Text)> = [
+  ("anna:k", "k=OLD"),
+  ("anna:*", "user=u"),
+  ("support:k", "user=u\n  [support]\nk=OLD"),
+  ("pin", "user=u\n  [Zugangsdaten]\nk=OLD"),
+  ("pin", "k=OLD\npin=%(K)s"),
+  ("pin", "k=OLD\nbase=%(k)s\n[DEFAULT]\nurl=db://u:%(base)s@db"),
+  ("pin", "password=%(k)s\n[DEFAULT]\nk=OLD"),
+  ("pin", "password=%(k)s"),
+]
+
+test "what's marked in any file is expected in secret of everyone, whatever they have now" {
+  (pattern, lines) = ways_to_mark[each(0..ways_to_mark.size)]
+  customers = named([
+    ("anna", "[ACCOUNT]\n{lines}".replace("OLD", each("", "AltesPw123", "db://u:1@db"))),
+    ("bert", each("", "[ACCOUNT]", "[ACCOUNT]\nk=", "[ACCOUNT]\nk=on", "[ACCOUNT]\nk=pw=1")),
+  ])
+  option = "\{account}:k={each("4711", "NeuesPw456")}"
+  expect entries([option], each(customers, customers.reversed()), marking([pattern]))
+    == ["anna, bert: {hidden}"]
+}
+
+test "so is a value with a setting inside it that one file would mark" {
+  lines = each("user=u\n  [support]\nk=on", "password=%(pin)s")
+  customers = named([("anna", "[db]\n{lines}"), ("bert", "[db]\nk=on")])
+  expect entries(["db:k=host=db;pin=4711"], customers, marking(["support:pin"]))
+    == ["anna, bert: {hidden}"]
+}
