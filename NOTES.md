@@ -1,10 +1,7 @@
 # Notes
 
 ## Open questions
-- **What should `--expect` say about a secret?** Everyone who differs has to be named, but no secret may be
-  in the report. Here a secret is compared like any setting, and those who differ are named and counted, but
-  their entry leaves the secret out (see "Expectations"). So a reader can tell that those who aren't named
-  share the expected secret, though not what it is.
+None.
 
 ## Rules that must always hold
 1. Every customer's regenerated file has exactly the original's sections, keys and values, whatever names have blanks.
@@ -81,10 +78,11 @@ The report
 
 Expectations
 - Real names and values are compared, once the customer's account name is filled in. Two expectations for one key are both checked.
+- A secret is compared like any setting, and those who differ are named and counted. So a reader can tell that those who aren't named share the expected secret, though not what it is.
 - An error quotes nothing of an expectation, which may hold a secret. It says `--expect number 2`, counting every `--expect` on the command line.
 - A customer's value that contains a secret isn't shown: `[db] url holds a secret, but should be "none"`. All such customers share one entry.
 - If the setting is marked for a customer, or the expectation would hold a secret in its file, its entry only says `--expect number 2 isn't met, and involves a secret`. That's the same for absent, empty and any value.
-- Everyone who differs gets that entry if the expectation holds a secret whatever the account's name. So they do if someone meets it with a setting that `--secret`, a reference or an indented header marks, whose value it would give away.
+- Everyone who differs gets that entry if the expectation holds a secret whatever the account's name. So they do if `--secret`, a reference or an indented header marks the expected setting in any file, even if nobody meets it. `--secret` and a reference count even where that file lacks the key.
 - The report still ends with `Secret settings weren't compared.` and its count, which are about the deviations.
 
 Generating

@@ -272,13 +272,17 @@ fn inside_value(section: Text, key: Text, value: Str, edit header: Text) -> List
   found
 }
 
+pub fn settings_under(header: Text, section: Text, key: Text, value: Text) -> List<Setting> {
+  var latest = copy header
+  [Setting { section: header, key, value, source: (section, key) }]
+    + inside_value(section, key, value, edit latest)
+}
+
 // Returns the settings in one of configparser's, or in a section's name if there's no key, whatever
 // stands above it in a file.
 pub fn settings_at(section: Text, key: Text?, value: Text) -> List<Setting> {
   name = key else return settings_within(section, section, (section, none))
-  var header = copy section
-  [Setting { section, key: name, value, source: (section, name) }]
-    + inside_value(section, name, value, edit header)
+  settings_under(section, section, name, value)
 }
 
 pub spec fn lists(settings: [Setting], section: Str, key: Str, value: Str) -> Bool {

@@ -2,6 +2,8 @@
 import unicode
 import ./apparent { Setting }
 
+pub fn has_any(setting: Setting) -> Bool { setting.value.contains("%(") }
+
 fn names_in(value: Str) -> List<Text> {
   value.split_text("%(")[1..].filter_map(piece => {
     (name, some(_)) = piece.cut_text(")s") else return none
@@ -27,7 +29,7 @@ fn index_of(settings: [Setting]) -> Index {
 
 // Returns those of a file's settings that the marked ones refer to, directly or along a chain.
 pub fn follow(marked: [Setting], settings: [Setting]) -> List<Setting> {
-  starts = index_of(marked.filter(setting => setting.value.contains("%(")))
+  starts = index_of(marked.filter(setting => has_any(setting)))
   if starts.is_empty() { return [] }
 
   index = index_of(settings)

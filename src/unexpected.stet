@@ -7,6 +7,7 @@ import ./config { Config }
 import ./customer { Customer }
 import ./deviations { State }
 import ./expectation { Expectation, has_setting }
+import ./expected_secrets { ExpectedSecrets }
 import ./factoring { shares_no_secret }
 import ./redaction
 import ./secrets { Patterns, Secrets, quotes_no_secret }
@@ -57,31 +58,11 @@ fn holds_secret(expected: Expectation, account: Text, known: Secrets) -> Bool {
   )
 }
 
-// Whether --secret marks the setting for this customer, or a reference or an indented header in its
-// file does. Unlike a built-in word in an account's name, none of those happens by chance.
-fn is_marked_for(expected: Expectation, customer: Customer, known: Secrets) -> Bool {
-  line = line_of(expected).filled(customer.account)
-  if secrets.holds_requested(known.patterns, line.section, line.key, line.value) { return true }
-  value = expected.found_in(customer) else return false
-  known.sources.has((customer.account, (line.section, line.key)))
-    and not Line { ..line, value }.is_marked(known.patterns)
-}
-
 // A secret with two braces in a row may have been pasted in without doubling them.
 fn has_copy_as_written(expected: Expectation, known: Secrets) -> Bool {
   [expected.section, expected.key, expected.value].any(
     template => secrets.reveals(template.replace(blanks.blank, anyone), known.giveaways, anyone)
   )
-}
-
-// Whoever isn't named has the expected value, so that may give away even a secret that's too short
-// to be searched for.
-fn gives_away_secret(expected: Expectation, customers: [Customer], known: Secrets) -> Bool {
-  holds_secret(expected, anyone, known)
-    or has_copy_as_written(expected, known)
-    or customers.any(
-      customer => expected.is_met_by(customer) and is_marked_for(expected, customer, known)
-    )
 }
 
 // With that account's name filled in, it isn't marked and has no copy of anyone's secret.
@@ -134,9 +115,7 @@ fn finding_for(
     }
   }
 
-  if holds_secret(expected, customer.account, known) or is_marked_for(expected, customer, known) {
-    return :secret(expected.number)
-  }
+  if holds_secret(expected, customer.account, known) { return :secret(expected.number) }
 
   line = line_of(expected).filled(customer.account)
   match Side { settings: customer.settings, outline }.shown_at((line.section, line.key)) {
@@ -150,6 +129,7 @@ fn Outcome.new(
   customers: [Customer],
   outlines: [Outline],
   known: Secrets,
+  planned: ExpectedSecrets,
 ) -> Outcome {
   proved require known.cover(customers)
   proved require every outline in outlines {
@@ -161,7 +141,9 @@ fn Outcome.new(
     result.names(account) == differs(account, expected, customers)
   }
 
-  is_secret = gives_away_secret(expected, customers, known)
+  is_secret = planned.marked.has(expected.number)
+    or holds_secret(expected, anyone, known)
+    or has_copy_as_written(expected, known)
   var outcome = Outcome {}
   for i, customer in customers {
     invariant every account: Text {
@@ -205,7 +187,8 @@ pub fn find(
   }
 
   outlines = blanks.recognize(redacted)
-  expectations.map(expected => Outcome(expected, customers, outlines, known))
+  planned = ExpectedSecrets(expectations, customers, patterns)
+  expectations.map(expected => Outcome(expected, customers, outlines, known, planned))
 }
 
 pub fn accounts_in(outcomes: [Outcome]) -> Set<Text> {

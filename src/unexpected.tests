@@ -76,10 +76,10 @@ test "a copy of a secret isn't shown even if nobody meets the expectation" {
   expect entries(["s:k={value}"], fleet([(1, "[s] k=1 token={secret}")])) == ["c0: {hidden}"]
 }
 
-test "a setting that's marked for one customer is shown for the others, unless that gives it away" {
+test "a setting that's marked for one customer is hidden for the others too" {
   customers = named([("anna", "[ACCOUNT]\npin=4711"), ("bert", "[ACCOUNT]\npin=on")])
   expect entries([`{account}:pin=off`], customers, marking(["anna:pin"]))
-    == ["anna: {hidden}", `bert: [{account}] pin is "on", but should be "off"`]
+    == ["anna, bert: {hidden}"]
   expect entries([`{account}:pin=4711`], customers, marking(["anna:pin"])) == ["bert: {hidden}"]
 }
 

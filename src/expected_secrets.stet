@@ -1,0 +1,71 @@
+// Finds the secrets in expectations, by putting them into each customer's file. They may be new
+// passwords, which no file has yet.
+import ./apparent { Setting, Source }
+import ./audit { anyone }
+import ./blanks { fill_text }
+import ./customer { Customer }
+import ./expectation { Expectation }
+import ./references
+import ./secrets { Patterns, marks_setting }
+
+fn place_of(expected: Expectation, account: Str) -> Source {
+  (fill_text(expected.section, account), fill_text(expected.key, account))
+}
+
+// `header` is an indented one above the setting.
+fn settings_in(expected: Expectation, account: Str, header: Text?) -> List<Setting> {
+  (section, key) = (fill_text(expected.section, account), fill_text(expected.key, account))
+  apparent.settings_under(header else section, section, key, fill_text(expected.value, account))
+}
+
+// Returns the settings in an expectation that their names would mark in that account's file.
+fn marked_by_name(
+  expected: Expectation,
+  account: Text,
+  file: [Setting],
+  patterns: Patterns,
+) -> List<Setting> {
+  place = place_of(expected, account)
+  header: Text? = match file.first_where(setting => setting.source == place) {
+    some(found) if found.section != place.0 => found.section
+    else => none
+  }
+
+  // A built-in word that's only in the account's name is there by chance.
+  is_marked_for_anyone =
+    settings_in(expected, anyone, header).any(setting => marks_setting(patterns, setting))
+  settings_in(expected, account, header).filter(setting => {
+    secrets.is_requested(setting, patterns)
+      or (is_marked_for_anyone and marks_setting(patterns, setting))
+  })
+}
+
+pub type ExpectedSecrets {
+  // The numbers of the expectations that any file marks, or would mark if it met them.
+  pub readonly marked: Set<Int>,
+}
+
+pub fn ExpectedSecrets.new(
+  expectations: [Expectation],
+  customers: [Customer],
+  patterns: Patterns,
+) -> ExpectedSecrets {
+  var marked = Set<Int>()
+  for customer in customers {
+    (account, file) = (customer.account, apparent.settings_of(customer.settings))
+    by_name = expectations.map(expected => marked_by_name(expected, account, file, patterns))
+    by_reference = references.follow(
+      file.filter(setting => references.has_any(setting) and marks_setting(patterns, setting)),
+      file + expectations.flat_map(expected => settings_in(expected, account, none)),
+    )
+
+    for i, expected in expectations {
+      place = place_of(expected, account)
+      if not by_name[i].is_empty() or by_reference.any(setting => setting.source == place) {
+        marked.add(expected.number)
+      }
+    }
+  }
+
+  ExpectedSecrets { marked }
+}
