@@ -965,3 +965,37 @@ test "--expect doesn't show a new password to those who lack its key" with scena
       """
   })
 }
+
+test "nor does it show one that another expectation or a customer repeats" with scenarios {
+  with_tool(() => {
+    write_file(
+      "one/anna.ini",
+      "[db]\npassword = AltesPw123\nlogin = root/AltesPw123\nnote = bald NeuesPw456\n",
+    )
+    expect run_command(
+      "one out --expect db:login=root/NeuesPw456 --expect db:password=NeuesPw456"
+        + " --expect db:note=none"
+    )
+      == CommandResult {
+        stdout: """
+          Customers:  1, with 4 lines
+          Profiles:   0, with 0 lines
+          Exceptions: 3, including secrets
+          Unexpected: 1
+          Every file was regenerated and reread, and has its original settings.
+          The report is in out/report.txt.
+
+          """,
+      }
+
+    expect report_parts("out")[2] == """
+      Unexpected settings
+        anna
+          --expect number 1 isn't met, and involves a secret
+        anna
+          --expect number 2 isn't met, and involves a secret
+        anna
+          [db] note holds a secret, but should be "none"
+      """
+  })
+}
