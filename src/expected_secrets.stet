@@ -40,6 +40,34 @@ fn marked_by_name(
   })
 }
 
+spec fn has_marked_name(expected: Expectation, account: Str, patterns: Patterns) -> Bool {
+  secrets.is_marked(patterns, fill_text(expected.section, account), fill_text(expected.key, account))
+}
+
+// Its name is marked, and not just through the account's, and its value can't be anywhere by chance.
+spec fn expects_secret(expected: Expectation, account: Text, patterns: Patterns) -> Bool {
+  has_marked_name(expected, anyone, patterns)
+    and has_marked_name(expected, account, patterns)
+    and secrets.is_distinctive(fill_text(expected.value, account), account)
+}
+
+// The text doesn't contain a secret that's expected of any customer.
+pub spec fn quotes_no_expected_secret(
+  text: Str,
+  expectations: [Expectation],
+  customers: [Customer],
+  patterns: Patterns,
+) -> Bool {
+  opaque
+  every owner in customers {
+    every expected in expectations {
+      if expects_secret(expected, owner.account, patterns) {
+        not text.contains(fill_text(expected.value, owner.account))
+      }
+    }
+  }
+}
+
 pub type ExpectedSecrets {
   // The numbers of the expectations that any file marks, or would mark if it met them.
   pub readonly marked: Set<Int>,

@@ -7,7 +7,7 @@ import ./config { Config }
 import ./customer { Customer }
 import ./deviations { State }
 import ./expectation { Expectation, has_setting }
-import ./expected_secrets { ExpectedSecrets }
+import ./expected_secrets { ExpectedSecrets, quotes_no_expected_secret }
 import ./factoring { shares_no_secret }
 import ./redaction
 import ./secrets { Patterns, Secrets, quotes_no_secret }
@@ -103,6 +103,53 @@ spec fn Outcome.shows_no_secret(self, customers: [Customer], patterns: Patterns)
   }
 }
 
+// Whether the finding lets the report show that text of the customer's, or of what it should have.
+spec fn Finding.shows(self, text: Text, customer: Customer) -> Bool {
+  opaque
+  match self {
+    :shown(expected, _) =>
+      has_text(expected, text, customer.account) or expected.found_in(customer) == text
+    :withheld(expected) => has_text(expected, text, customer.account)
+    :secret(_) => false
+  }
+}
+
+spec fn has_text(expected: Expectation, text: Text, account: Text) -> Bool {
+  text == fill_text(expected.section, account)
+    or text == fill_text(expected.key, account)
+    or text == fill_text(expected.value, account)
+}
+
+spec fn Finding.shows_no_expected_secret(
+  self,
+  account: Text,
+  expectations: [Expectation],
+  customers: [Customer],
+  patterns: Patterns,
+) -> Bool {
+  opaque
+  any customer in customers {
+    customer.account == account and every text: Text {
+      if @shows(text, customer) {
+        quotes_no_expected_secret(text, expectations, customers, patterns)
+      }
+    }
+  }
+}
+
+spec fn Outcome.shows_no_expected_secret(
+  self,
+  expectations: [Expectation],
+  customers: [Customer],
+  patterns: Patterns,
+) -> Bool {
+  every finding, accounts in @entries {
+    every account in accounts {
+      finding.shows_no_expected_secret(account, expectations, customers, patterns)
+    }
+  }
+}
+
 fn finding_for(
   expected: Expectation,
   customer: Customer,
@@ -178,6 +225,9 @@ pub fn find(
   }
 
   claim every outcome in result { outcome.shows_no_secret(customers, patterns) }
+  claim every outcome in result {
+    outcome.shows_no_expected_secret(expectations, customers, patterns)
+  }
 
   if expectations.is_empty() { return [] }
   known = Secrets(customers, patterns)

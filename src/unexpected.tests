@@ -159,3 +159,46 @@ test "so is a value with a setting inside it that one file would mark" {
   expect entries(["db:k=host=db;pin=4711"], customers, marking(["support:pin"]))
     == ["anna, bert: {hidden}"]
 }
+
+// Each has a new password, which only the expectations mark.
+const new_passwords: List<List<Text>> = [
+  ["db:password=NeuesPw456"],
+  ["db:pin='NeuesPw456' ; neu"],
+  [`{account}:k=NeuesPw456`],
+  ["db:url=db://u:NeuesPw456@db"],
+  ["db:dump=mysqldump -pNeuesPw456"],
+  ["db:master=NeuesPw456"],
+  ["mail:ftp=NeuesPw456"],
+  ["db:token=%(base)s", "db:base=NeuesPw456"],
+  ["db:token=%(next)s"],
+  ["db:password=NeuesPw456", "db:password=AnderesPw789"],
+]
+
+test "an expectation's secret isn't shown in another or in a customer's value, in any order" {
+  marking_options = new_passwords[each(0..new_passwords.size)]
+  copied = each("root/NeuesPw456", "NEUESPW456", "Basic dTpOZXVlc1B3NDU2", "Neues%50w456")
+  customers = named([
+    ("anna", "[db]\npassword=%(master)s\nnext=NeuesPw456\n[mail]\nuser=u\n  [Zugangsdaten]\nftp=1"),
+    ("bert", "[s]\nnote={copied}"),
+    ("carl", "[s]\nnote=other"),
+  ])
+  forward = marking_options + ["s:login={copied}", "s:{copied}=1", "{copied}:k=1", "s:note=none"]
+  found = entries(each(forward, forward.reversed()), customers, marking(["pin", "anna:k"]))
+  expect found.filter(entry => not entry.ends_with("involves a secret")) == [
+    `bert: [s] note holds a secret, but should be "none"`,
+    `carl: [s] note is "other", but should be "none"`,
+    `anna: [s] note is absent, but should be "none"`,
+  ]
+  expect found.count(entry => entry.starts_with("anna, bert, carl: ")) == forward.size - 1
+}
+
+test "an expectation hides no copies if it's short, harmless or marked by an account's name" {
+  (option, value) = each(
+    ("db:password=4711", "4711"),
+    ("db:cache_key=domain", "domain"),
+    (`{account}:backend=localhost`, "localhost"),
+  )
+  customers = named([("geheimtipp", "[s]\nk=none"), ("bert", "[s]\nk={value}")])
+  expect entries([option, "s:k=none"], customers, Patterns { harmless: ["cache_key"] }).last()
+    == "bert: [s] k is \"{value}\", but should be \"none\""
+}
