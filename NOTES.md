@@ -83,6 +83,7 @@ Expectations
 - A customer's value that contains a secret isn't shown: `[db] url holds a secret, but should be "none"`. All such customers share one entry.
 - If the setting is marked for a customer, or the expectation would hold a secret in its file, its entry only says `--expect number 2 isn't met, and involves a secret`. That's the same for absent, empty and any value.
 - Everyone who differs gets that entry if the expectation holds a secret whatever the account's name. So they do if `--secret`, a reference or an indented header marks the expected setting in any file, even if nobody meets it. `--secret` and a reference count even where that file lacks the key.
+- Under `Unexpected settings`, a secret in any expectation counts like one in a file, whatever the options' order. Its copies are hidden in the other expectations and in customers' values, and its references mark keys. An expectation that's marked only by a built-in word in an account's name isn't searched for.
 - The report still ends with `Secret settings weren't compared.` and its count, which are about the deviations.
 
 Generating

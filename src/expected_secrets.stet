@@ -6,6 +6,7 @@ import ./blanks { fill_text }
 import ./customer { Customer }
 import ./expectation { Expectation }
 import ./references
+import ./search { Search }
 import ./secrets { Patterns, marks_setting }
 
 fn place_of(expected: Expectation, account: Str) -> Source {
@@ -25,6 +26,10 @@ fn marked_by_name(
   file: [Setting],
   patterns: Patterns,
 ) -> List<Setting> {
+  claim if expects_secret(expected, account, patterns) {
+    any setting in result { setting.value == fill_text(expected.value, account) }
+  }
+
   place = place_of(expected, account)
   header: Text? = match file.first_where(setting => setting.source == place) {
     some(found) if found.section != place.0 => found.section
@@ -41,10 +46,15 @@ fn marked_by_name(
 }
 
 spec fn has_marked_name(expected: Expectation, account: Str, patterns: Patterns) -> Bool {
-  secrets.is_marked(patterns, fill_text(expected.section, account), fill_text(expected.key, account))
+  secrets.is_marked(
+    patterns,
+    fill_text(expected.section, account),
+    fill_text(expected.key, account),
+  )
 }
 
-// Its name is marked, and not just through the account's, and its value can't be anywhere by chance.
+// Its name is marked, and not just through the account's, and its value can't be anywhere by
+// chance.
 spec fn expects_secret(expected: Expectation, account: Text, patterns: Patterns) -> Bool {
   has_marked_name(expected, anyone, patterns)
     and has_marked_name(expected, account, patterns)
@@ -68,9 +78,53 @@ pub spec fn quotes_no_expected_secret(
   }
 }
 
+spec fn lists_secrets_of(
+  texts: [Text],
+  expectations: [Expectation],
+  account: Text,
+  patterns: Patterns,
+) -> Bool {
+  every expected in expectations {
+    if expects_secret(expected, account, patterns) { texts.has(fill_text(expected.value, account)) }
+  }
+}
+
+// Returns the expected settings that their names mark in that customer's file, and all that those
+// or the file's own secrets refer to.
+fn marks_in(customer: Customer, expectations: [Expectation], patterns: Patterns) -> List<Setting> {
+  claim every expected in expectations {
+    if expects_secret(expected, customer.account, patterns) {
+      any setting in result { setting.value == fill_text(expected.value, customer.account) }
+    }
+  }
+
+  (account, file) = (customer.account, apparent.settings_of(customer.settings))
+  by_name = expectations.flat_map(expected => marked_by_name(expected, account, file, patterns))
+  referring =
+    file.filter(setting => references.has_any(setting) and marks_setting(patterns, setting))
+  added = expectations.flat_map(expected => settings_in(expected, account, none))
+  by_name + references.follow(by_name + referring, file + added)
+}
+
 pub type ExpectedSecrets {
   // The numbers of the expectations that any file marks, or would mark if it met them.
   pub readonly marked: Set<Int>,
+  giveaways: Search,
+}
+
+pub spec fn ExpectedSecrets.occur_in(self, text: Text) -> Bool {
+  any giveaway in @giveaways.texts { text.contains(giveaway) }
+}
+
+pub spec fn ExpectedSecrets.cover(
+  self,
+  expectations: [Expectation],
+  customers: [Customer],
+  patterns: Patterns,
+) -> Bool {
+  every text: Text {
+    @occur_in(text) or quotes_no_expected_secret(text, expectations, customers, patterns)
+  }
 }
 
 pub fn ExpectedSecrets.new(
@@ -78,22 +132,27 @@ pub fn ExpectedSecrets.new(
   customers: [Customer],
   patterns: Patterns,
 ) -> ExpectedSecrets {
-  var marked = Set<Int>()
-  for customer in customers {
-    (account, file) = (customer.account, apparent.settings_of(customer.settings))
-    by_name = expectations.map(expected => marked_by_name(expected, account, file, patterns))
-    by_reference = references.follow(
-      file.filter(setting => references.has_any(setting) and marks_setting(patterns, setting)),
-      file + expectations.flat_map(expected => settings_in(expected, account, none)),
-    )
+  claim result.cover(expectations, customers, patterns)
 
-    for i, expected in expectations {
-      place = place_of(expected, account)
-      if not by_name[i].is_empty() or by_reference.any(setting => setting.source == place) {
-        marked.add(expected.number)
-      }
+  var marked = Set<Int>(), giveaways = List<Text>()
+  for done, customer in customers {
+    invariant every i in 0..done {
+      lists_secrets_of(giveaways, expectations, customers[i].account, patterns)
+    }
+
+    settings = marks_in(customer, expectations, patterns)
+    giveaways.append(secrets.giveaways_among(settings, customer.account))
+    for expected in expectations {
+      place = place_of(expected, customer.account)
+      if settings.any(setting => setting.source == place) { marked.add(expected.number) }
     }
   }
 
-  ExpectedSecrets { marked }
+  ExpectedSecrets { marked, giveaways: Search(giveaways) }
+}
+
+pub fn ExpectedSecrets.are_revealed_by(self, text: Text, account: Str) -> Bool {
+  claim result or not @occur_in(text)
+
+  secrets.reveals(text, @giveaways, account)
 }

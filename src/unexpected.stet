@@ -59,10 +59,11 @@ fn holds_secret(expected: Expectation, account: Text, known: Secrets) -> Bool {
 }
 
 // A secret with two braces in a row may have been pasted in without doubling them.
-fn has_copy_as_written(expected: Expectation, known: Secrets) -> Bool {
-  [expected.section, expected.key, expected.value].any(
-    template => secrets.reveals(template.replace(blanks.blank, anyone), known.giveaways, anyone)
-  )
+fn has_copy_as_written(expected: Expectation, known: Secrets, planned: ExpectedSecrets) -> Bool {
+  [expected.section, expected.key, expected.value].any(template => {
+    text = template.replace(blanks.blank, anyone)
+    secrets.reveals(text, known.giveaways, anyone) or planned.are_revealed_by(text, anyone)
+  })
 }
 
 // With that account's name filled in, it isn't marked and has no copy of anyone's secret.
@@ -155,6 +156,7 @@ fn finding_for(
   customer: Customer,
   outline: Outline,
   known: Secrets,
+  planned: ExpectedSecrets,
 ) -> Finding {
   claim every customers: [Customer] {
     if known.cover(customers) and shares_no_secret(outline.templates, customers, known.patterns) {
@@ -162,9 +164,23 @@ fn finding_for(
     }
   }
 
-  if holds_secret(expected, customer.account, known) { return :secret(expected.number) }
+  claim every text: Text {
+    not result.shows(text, customer) or not planned.occur_in(text)
+  }
 
   line = line_of(expected).filled(customer.account)
+  if holds_secret(expected, customer.account, known)
+      or [expected.section, expected.key, expected.value].any(template => {
+        planned.are_revealed_by(fill_text(template, customer.account), customer.account)
+      }) {
+    return :secret(expected.number)
+  }
+
+  if expected.found_in(customer) is some(value)
+      and planned.are_revealed_by(value, customer.account) {
+    return :withheld(expected)
+  }
+
   match Side { settings: customer.settings, outline }.shown_at((line.section, line.key)) {
     some(state) => :shown(expected, state)
     none => :withheld(expected)
@@ -184,24 +200,42 @@ fn Outcome.new(
   }
 
   claim result.shows_no_secret(customers, known.patterns)
+  claim every expectations: [Expectation] {
+    if planned.cover(expectations, customers, known.patterns) {
+      result.shows_no_expected_secret(expectations, customers, known.patterns)
+    }
+  }
+
   claim every account: Text {
     result.names(account) == differs(account, expected, customers)
   }
 
   is_secret = planned.marked.has(expected.number)
     or holds_secret(expected, anyone, known)
-    or has_copy_as_written(expected, known)
+    or has_copy_as_written(expected, known, planned)
   var outcome = Outcome {}
   for i, customer in customers {
     invariant every account: Text {
       outcome.names(account) == differs(account, expected, customers[..i])
     }
 
+    invariant every expectations: [Expectation] {
+      if planned.cover(expectations, customers, known.patterns) {
+        outcome.shows_no_expected_secret(expectations, customers, known.patterns)
+      }
+    }
+
     if expected.is_met_by(customer) { continue }
     finding: Finding = if is_secret {
       :secret(expected.number)
     } else {
-      finding_for(expected, customer, outlines[i], known)
+      finding_for(expected, customer, outlines[i], known, planned)
+    }
+
+    prove every expectations: [Expectation] {
+      if planned.cover(expectations, customers, known.patterns) {
+        finding.shows_no_expected_secret(customer.account, expectations, customers, known.patterns)
+      }
     }
 
     outcome.add(finding, customer.account)
