@@ -999,3 +999,19 @@ test "nor does it show one that another expectation or a customer repeats" with 
       """
   })
 }
+
+test "a section isn't called absent because its name has someone's password" with scenarios {
+  with_tool(() => {
+    found = outcome("", four + ["emil", "fred", "mueller"], account => {
+      vhost = if account == "fred" { "" } else { "[vhost {account}.de]\nssl = on\n" }
+      "{vhost}[db]\npassword = mueller"
+    })
+
+    expect found == [
+      "Profiles:   1, with 8 lines",
+      "Exceptions: 8, including secrets",
+      "fred (profile-1)",
+      `[vhost {account}.de] is absent (1 of 6), but usually present (5)`,
+    ]
+  })
+}
