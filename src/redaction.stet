@@ -98,6 +98,19 @@ pub spec fn Redacted.is_public_part(self, customer: Customer, known: Secrets) ->
     }
 }
 
+// Each of the customer's names is shown, or else isn't compared. No customer shows a marked key.
+spec fn Redacted.accounts_for(self, customer: Customer) -> Bool {
+  opaque
+  every name, section in customer.settings {
+    match @settings.get(name) {
+      some(kept) => every key, _ in section {
+        kept.has(key) or @may_hide(name, key) or secrets.is_marked(@patterns, name, key)
+      }
+      none => @may_hide(name, none)
+    }
+  }
+}
+
 spec fn is_public_section(
   kept: Section,
   account: Text,
@@ -187,6 +200,9 @@ pub fn redact(customers: [Customer], patterns: Patterns = Patterns {}) -> List<R
   }
 
   claim every i, customer in customers { result[i].is_part_of(customer) }
+
+  // Nothing that a file has can pass for absent.
+  claim every i, customer in customers { result[i].accounts_for(customer) }
 
   // The count can tell the report nothing else about a secret.
   claim every i, customer in customers {

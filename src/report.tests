@@ -190,3 +190,32 @@ test "a rare fix is reported with all of its copies, however they're grouped" (
 
   expect found.sorted() == expected.sorted()
 }
+
+test "a name is called absent exactly for those who lack it, whatever hides it for one of them" {
+  (account, password) = each(
+    ("mueller", "mueller"),
+    ("mueller", "MUELLER"),
+    ("mueller-gmbh", "eller-g"),
+    ("geheimtipp", "1"),
+    ("monkey", "1"),
+    ("mysql01", "1"),
+  )
+  line =
+    each("[vhost NAME.de]\nssl=on", "info@NAME.de=on", "[NAME=1]", "[NAME -ptg]", "NAME -ptg=1")
+  lacking = each("nobody", "anna", account)
+  customers = ["anna", "bert", "carl", "dora", account].map(name => {
+    own = if name == lacking { "" } else { line.replace("NAME", name) }
+    Customer.parse(name, "[s]\na=1\nb=1\nc=1\npassword={password}\n{own}")
+  })
+
+  lines = report_on(customers).lines().map(text => copy text)
+  var called_absent = List<Text>()
+  for i, text in lines {
+    if text.contains(" is absent") { called_absent.push(lines[i - 1].cut('(').0.trim()) }
+  }
+
+  // A name that would be marked isn't compared even if it's missing, or that would tell who has it.
+  would_be_marked = account == "geheimtipp" or (account == "monkey" and not line.starts_with("["))
+  is_reported = lacking == "anna" or (lacking == account and not would_be_marked)
+  expect called_absent.join("; ") == if is_reported { lacking } else { "" }
+}
