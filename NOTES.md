@@ -72,7 +72,7 @@ The report
 - A group that isn't rare is taken for a plan, and its differences aren't reported.
 - The members of a profile of five or fewer are named, since it may itself be a copied fix.
 - A setting isn't reported if over a quarter of the group (rounded up) has rare values for it, as with a customer number. Nor is it then reported where it's absent or empty.
-- A customer isn't reported for lacking a name that fills in as one that it has, or that would be marked once its account name is filled in. A name that's left out for holding a copy of a secret counts as absent.
+- A customer isn't reported for lacking a name that fills in as one that it has, or that would be marked once its account name is filled in. A section or key whose name is left out for a secret isn't compared for the customer that has it.
 - Names and values are compared and quoted as in a profile, with `{account}` for the account name and other braces doubled.
 - An added or missing section is one deviation. Keys are compared only among those who have the section.
 

@@ -29,6 +29,24 @@ const dropped_delimiters: List<Text> = ["=", ":", "= ", ": ", " "]
 // A password with more parts between @ signs is found by its beginning.
 const max_url_parts = 8
 
+pub fn places_in(settings: Config) -> List<Source> {
+  claim every place in result {
+    settings.get(place.0) is some(section) and if place.1 is some(key) { section.has(key) }
+  }
+
+  claim every name, section in settings {
+    result.has((name, none)) and every key, _ in section { result.has((name, key)) }
+  }
+
+  var places = List<Source>()
+  for name, section in settings {
+    places.push((name, none))
+    for key, _ in section { places.push((name, key)) }
+  }
+
+  places
+}
+
 fn header_in(line: Str) -> Str? {
   (name, some(_)) = (try line.strip_prefix("[")).cut_last(']') else return none
   name

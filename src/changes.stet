@@ -1,7 +1,7 @@
 // Compares the generated files with the current ones. Real names and values decide what changed,
 // and all that's shown of a change comes from outlines, which hold no secrets.
 import printf
-import ./apparent { Source }
+import ./apparent { Source, places_in }
 import ./blanks { Outline }
 import ./config { Config }
 import ./customer { Customer }
@@ -27,21 +27,6 @@ fn state_at(settings: Config, place: Source) -> State {
   section = settings.get(place.0) else return :absent
   key = place.1 else return :present
   if section.get(key) is some(value) { :value(value) } else { :absent }
-}
-
-fn places_in(settings: Config) -> List<Source> {
-  claim every place in result { state_at(settings, place) is not :absent }
-  claim every name, section in settings {
-    result.has((name, none)) and every key, _ in section { result.has((name, key)) }
-  }
-
-  var places = List<Source>()
-  for name, section in settings {
-    places.push((name, none))
-    for key, _ in section { places.push((name, key)) }
-  }
-
-  places
 }
 
 proof fn same_states(before: Config, after: Config) {

@@ -1,4 +1,5 @@
 // Takes the secrets out. Profiles and the report are made from what's left.
+import ./apparent { Source }
 import ./config { Config, Section }
 import ./customer { Customer }
 import ./secrets { Patterns, Secrets, is_secret, quotes_no_secret }
@@ -15,18 +16,23 @@ pub type Redacted {
   // Those of them that --secret marks, through an indented header.
   requested: List<(Text, Text)>,
 
+  // The unmarked sections and keys that were left out. Their names may hold secrets, so only
+  // `may_hide` reads them.
+  hidden_names: Set<Source>,
+
   // This also counts those whose key or section can't be shown.
   pub readonly left_out: Int,
   patterns: Patterns,
 }
 
-// Takes a name that another customer shows, which may be marked once it has this account in it.
-// That doesn't depend on whether the file has it, so it doesn't tell who has a secret.
+// Takes a name that another customer shows, which may be marked or have a copy of a secret once it
+// has this account in it. A marked one counts even if the file lacks it, so that this doesn't tell
+// who has a secret.
 pub fn Redacted.may_hide(self, section: Str, key: Text?) -> Bool {
+  if @hidden_names.has((section, key)) { return true }
   name = key else return secrets.has_secret_word(section)
-  @withheld.has((section, name))
-    or ((section.contains(@account) or name.contains(@account))
-      and secrets.is_marked(@patterns, section, name))
+  (section.contains(@account) or name.contains(@account))
+    and secrets.is_marked(@patterns, section, name)
 }
 
 // Takes a setting that some customer shows, and says whether --secret marks it for this one, or
@@ -44,6 +50,17 @@ fn requested_among(
   known: Secrets,
 ) -> List<(Text, Text)> {
   withheld.keys().filter(((section, key)) => known.requested.has((account, section, key)))
+}
+
+fn hidden_names_in(whole: Config, kept: Config, patterns: Patterns) -> Set<Source> {
+  Set.of(apparent.places_in(whole).filter(place => is_hidden_name(place, kept, patterns)))
+}
+
+fn is_hidden_name(place: Source, kept: Config, patterns: Patterns) -> Bool {
+  key = place.1 else return not kept.has(place.0) and not secrets.has_secret_word(place.0)
+  kept.get(place.0) is some(shown)
+    and not shown.has(key)
+    and not secrets.is_marked(patterns, place.0, key)
 }
 
 fn count_left_out(customer: Customer, kept: Config, known: Secrets) -> Int {
@@ -80,11 +97,13 @@ pub spec fn Redacted.is_part_of(self, customer: Customer) -> Bool {
   }
 }
 
-// It has exactly the customer's public sections and settings, and only the keys of withheld ones.
+// It has exactly the customer's public sections and settings, and only the names of unmarked
+// others.
 pub spec fn Redacted.is_public_part(self, customer: Customer, known: Secrets) -> Bool {
   @account == customer.account
     and @patterns == known.patterns
     and @requested == requested_among(@withheld, @account, known)
+    and @hidden_names == hidden_names_in(customer.settings, @settings, @patterns)
     and (every name, _ in @settings { customer.settings.has(name) })
     and (every name, section in customer.settings {
       @settings.has(name) != known.hides_section(@account, name)
@@ -160,6 +179,7 @@ fn redact_section(
 
 fn redact_one(customer: Customer, known: Secrets) -> Redacted {
   claim result.is_public_part(customer, known)
+  claim result.accounts_for(customer)
   claim result.left_out == count_left_out(customer, result.settings, known)
   claim every name, section in result.settings {
     not known.occur_in(name)
@@ -179,6 +199,7 @@ fn redact_one(customer: Customer, known: Secrets) -> Redacted {
     settings,
     withheld,
     requested,
+    hidden_names: hidden_names_in(customer.settings, settings, known.patterns),
     left_out,
     patterns: known.patterns,
   }

@@ -205,7 +205,7 @@ test "a name is called absent exactly for those who lack it, whatever hides it f
   lacking = each("nobody", "anna", account)
   customers = ["anna", "bert", "carl", "dora", account].map(name => {
     own = if name == lacking { "" } else { line.replace("NAME", name) }
-    Customer.parse(name, "[s]\na=1\nb=1\nc=1\npassword={password}\n{own}")
+    Customer.parse(name, "[s]\na=1\nb=1\nc=1\nd=1\ne=1\npassword={password}\n{own}")
   })
 
   lines = report_on(customers).lines().map(text => copy text)
