@@ -254,7 +254,8 @@ fn settings_within(line: Str, section: Str, source: Source) -> List<Setting> {
 
 // If a command is a line of its own, as in a crontab, configparser takes its beginning for the key.
 fn in_command(key: Str, value: Str, section: Str, source: Source) -> List<Setting> {
-  if not names_mysql(key) and key.find_in(spaces) is none { return [] }
+  may_have_option = key.has('-') and key.find_in(spaces) is not none
+  if not names_mysql(key) and not may_have_option { return [] }
   dropped_delimiters.flat_map(delimiter => {
     line = "{key}{delimiter}{value.cut('\n').0}"
     as_settings(options_in(line), mysql_passwords_in(line), section, source)
