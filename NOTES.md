@@ -61,6 +61,7 @@ Harmless keys
 
 Profiles
 - Two groups are merged if that saves lines, and they have at least half of their usual settings in common.
+- Customers are grouped by what may be shown of them, so there a name that's left out counts like a missing one.
 - A profile has at least two members, and holds what more than half of them have.
 - It leaves out a setting that `--secret` marks for any member, or would mark if that member had it. That changes neither the groups nor the report.
 - A customer that's like no other has no profile, and all of its settings are exceptions.

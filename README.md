@@ -72,7 +72,8 @@ deviations, the report has `Every setting is as expected.` or:
 
 Entries go in the order of the options, and then fewest customers first. Those who differ in a secret are
 named too, but their entry only says that the setting `holds a secret`, or that `--expect number 2 isn't met,
-and involves a secret`.
+and involves a secret`. Everyone who differs gets the latter if `--secret`, a reference or an indented header
+marks the setting in any file. In this part of the report, a secret in an expectation counts like one in a file.
 
 The summary's `Unexpected: 1` counts each named customer once, and the run still exits with 0. It exits with
 2, and writes nothing, if an expectation is malformed, if no customer has its key in that section, or with
@@ -127,12 +128,16 @@ With `--current`, 900 files take about 3 seconds, and 4,000 about 15.
 - **`--harmless` never overrules `--secret`.** A setting that a `--secret` pattern matches is marked.
 - **The report is made without the secrets,** apart from what `--expect` finds. Marked settings and exact
   copies are taken out first. Of those, the report can only know how many unmarked ones there were, and which
-  keys held a copy, or were marked through a reference or an indented header.
+  keys held a copy, or were marked through a reference or an indented header. It can also know whether a customer
+  has a section or key whose name was left out for holding a secret. That it never prints such a name is only tested.
+- **A name that's left out is known not to be absent.** Each of a customer's sections, and each unmarked key in those
+  that are shown, is either public or noted as hidden. That the report then doesn't compare it is only tested.
 - **`--expect` finds exactly those who differ** from each expectation, even in a secret, and no expectation
   is dropped.
 - **`--expect` shows only public values from the files.** It shows the expectation itself only if no built-in
   word or `--secret` pattern marks its name, and it has no exact copy of a secret that's in the files.
-  A new password that no file has yet can still reach the report (REVIEWS.md).
+- **`--expect` shows no new password** that's expected under a name which a built-in word or `--secret` marks
+  whatever the account. An exact copy of it is hidden in every expectation, and in the customers' values there.
 - **`--expect` changes no profile or record.** That it changes no regenerated file or rare deviation is only
   tested.
 - **A generated customer is its profile with its exceptions applied.** What's saved has one file for each
@@ -173,7 +178,8 @@ It's also checked that no two files of the output have the same path.
   "Generating" in NOTES.md has the one exception.
 - Passing the files and patterns to the comparison, and printing it.
 - Where an expectation is split, which are refused, and the order and wording of its entries. That one is
-  hidden for a secret inside it, or for one that a reference or an indented header marks.
+  hidden, with its copies, for a secret inside it, or for one that's marked in just some files: by a reference,
+  an indented header or a `--secret` that names an account.
 - That the groups, blanks and deviations are the useful ones, and the exception lists short.
 - That the output never replaces a folder, and is whole or missing after a crash or a disk error.
 
@@ -185,8 +191,11 @@ It's also checked that no two files of the output have the same path.
 - A URL's password that begins with digits and a slash, if a `?` comes before the first `@`. That's taken for
   a port, a path and a query, as in `https://db:8443/?mail=info@a.example`. With no such `?`, it's taken for a
   password, so `https://db:8443/@anna` is hidden too.
+- A key of `[DEFAULT]` that's secret only because a section with a built-in word inherits it. So
+  `[DEFAULT] ftp = Sommer2020` is shared, though `[Passwörter]` inherits it.
 - A copy in hex or with HTML's escapes, or a part of a secret.
-- A copy of a password that's itself inside a value, if it has an `=` in it or goes on to another line.
+- A copy of a password that's itself inside a value, as in `host=db;password=…`, if it has an `=` in it or goes
+  on to another line.
 - In an edited profile, a copy of a secret whose only built-in word is its own account's name, such as
   the `api_token` of the account `token`.
 

@@ -1,5 +1,8 @@
 # Reviews
 
+Bugs 4, 5, 8 and 9 are open. Bugs 1, 2, 3, 6 and 7 are fixed, and so is the gap "A section that's there can be
+called absent". The owner has accepted that `--expect` on a password tells the reader who shares it.
+
 ## 2027-01-08, at e8f7bbb (after `--expect`)
 
 ### What was tried
