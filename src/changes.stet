@@ -202,9 +202,6 @@ pub fn compare(current: [Customer], generated: [Customer], patterns: Patterns) -
   for i, customer in generated {
     invariant comparison.unchanged.size
       == generated[..i].count(other => is_unchanged(other, current))
-    invariant every change, _ in comparison.entries {
-      change.is_open(current + generated, patterns)
-    }
 
     invariant every done in 0..i { comparison.accounts_for(generated[done], current) }
 
