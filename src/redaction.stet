@@ -53,6 +53,14 @@ fn requested_among(
 }
 
 fn hidden_names_in(whole: Config, kept: Config, patterns: Patterns) -> Set<Source> {
+  // These don't tell the report who has a marked section or key.
+  claim every place in result {
+    match place.1 {
+      some(key) => not secrets.is_marked(patterns, place.0, key)
+      none => not secrets.has_secret_word(place.0)
+    }
+  }
+
   Set.of(apparent.places_in(whole).filter(place => is_hidden_name(place, kept, patterns)))
 }
 
@@ -190,6 +198,13 @@ fn redact_one(customer: Customer, known: Secrets) -> Redacted {
   for name, section in customer.settings {
     if known.hides_section(customer.account, name) { continue }
     settings[name] = redact_section(customer.account, name, section, known, edit withheld)
+  }
+
+  // Without this step, `is_public_part` takes a long search.
+  prove every name, section in customer.settings {
+    if settings.has(name) {
+      is_public_section(settings[name], customer.account, name, section, known)
+    }
   }
 
   left_out = count_left_out(customer, settings, known)
