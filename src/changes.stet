@@ -200,6 +200,7 @@ pub fn compare(current: [Customer], generated: [Customer], patterns: Patterns) -
   (old_outlines, new_outlines) = outlines_of(current, generated, patterns)
   var comparison = Comparison {}
   for i, customer in generated {
+    // Each customer so far is counted if it's unchanged, and otherwise named.
     invariant comparison.unchanged.size
       == generated[..i].count(other => is_unchanged(other, current))
 

@@ -105,13 +105,11 @@ pub spec fn Redacted.is_part_of(self, customer: Customer) -> Bool {
   }
 }
 
-// It has exactly the customer's public sections and settings, and only the names of unmarked
-// others.
+// It has exactly the customer's public sections and settings, and only the keys of withheld ones.
 pub spec fn Redacted.is_public_part(self, customer: Customer, known: Secrets) -> Bool {
   @account == customer.account
     and @patterns == known.patterns
     and @requested == requested_among(@withheld, @account, known)
-    and @hidden_names == hidden_names_in(customer.settings, @settings, @patterns)
     and (every name, _ in @settings { customer.settings.has(name) })
     and (every name, section in customer.settings {
       @settings.has(name) != known.hides_section(@account, name)
@@ -188,6 +186,7 @@ fn redact_section(
 fn redact_one(customer: Customer, known: Secrets) -> Redacted {
   claim result.is_public_part(customer, known)
   claim result.accounts_for(customer)
+  claim result.hidden_names == hidden_names_in(customer.settings, result.settings, known.patterns)
   claim result.left_out == count_left_out(customer, result.settings, known)
   claim every name, section in result.settings {
     not known.occur_in(name)
@@ -198,13 +197,6 @@ fn redact_one(customer: Customer, known: Secrets) -> Redacted {
   for name, section in customer.settings {
     if known.hides_section(customer.account, name) { continue }
     settings[name] = redact_section(customer.account, name, section, known, edit withheld)
-  }
-
-  // Without this step, `is_public_part` takes a long search.
-  prove every name, section in customer.settings {
-    if settings.has(name) {
-      is_public_section(settings[name], customer.account, name, section, known)
-    }
   }
 
   left_out = count_left_out(customer, settings, known)
@@ -243,6 +235,11 @@ pub fn redact(customers: [Customer], patterns: Patterns = Patterns {}) -> List<R
   // The count can tell the report nothing else about a secret.
   claim every i, customer in customers {
     result[i].left_out == count_left_out(customer, result[i].settings, Secrets(customers, patterns))
+  }
+
+  // Nor can the hidden names.
+  claim every i, customer in customers {
+    result[i].hidden_names == hidden_names_in(customer.settings, result[i].settings, patterns)
   }
 
   // What's left has no marked setting, and no copy of anyone's.
