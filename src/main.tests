@@ -7,14 +7,35 @@ import ./ini { Ini }
 const anna = "[web]\nroot = /srv/anna\nindex =\npin = 1234\n"
 const bert = "[web]\nroot = /srv/bert\npin = 1234\n"
 
-const summary = """
-  Customers:  2, with 7 lines
-  Profiles:   1, with 2 lines
-  Exceptions: 3, including secrets
-  Every file was regenerated and reread, and has its original settings.
-  The report is in out/report.txt.
+// What factoring into out prints. `shared` counts the profiles' lines, `own` the exceptions, and
+// `named` those who differ from an expectation.
+fn summary(
+  customers: Int,
+  lines: Int,
+  shared: Int,
+  own: Int,
+  profiles: Int = 1,
+  named: Int? = none,
+) -> CommandResult {
+  last_count = if named is some(count) { "\nUnexpected: {count}" } else { "" }
+  CommandResult {
+    stdout: """
+      Customers:  {customers}, with {lines} lines
+      Profiles:   {profiles}, with {shared} lines
+      Exceptions: {own}, including secrets{last_count}
+      Every file was regenerated and reread, and has its original settings.
+      The report is in out/report.txt.
 
-  """
+      """,
+  }
+}
+
+// Takes each account, and what follows `common` in its file. ACCOUNT stands for its name.
+fn write_customers(files: [(Str, Text)], common: Str = "", folder: Str = "in") {
+  for (account, rest) in files {
+    write_file("{folder}/{account}.ini", "{common}{rest}".replace("ACCOUNT", account))
+  }
+}
 
 fn with_tool(scene: fn()) {
   scenarios.run(
@@ -33,7 +54,8 @@ fn without_spaces(path: Str) -> Text? { (try read_file(path)).words().list().joi
 
 test "it writes profiles, exceptions and regenerated files" with scenarios {
   with_tool(() => {
-    expect run_command("--secret web:pin in out") == CommandResult { stdout: summary }
+    expect run_command("--secret web:pin in out")
+      == summary(customers: 2, lines: 7, shared: 2, own: 3)
     expect without_spaces("out/profiles/profile-1.json") == `{"web":{"root":"/srv/{account}"}}`
     expect without_spaces("out/customers/anna.json")
       == `{"profile":"profile-1","encoding":"utf8","exceptions":{"web":{"index":"","pin":"1234"}}}`
@@ -47,7 +69,7 @@ test "every ACCOUNT.ini is saved, however it's named" with scenarios {
       "Anna", "anna.ini", "anna.json", ".", "..", "a b", "ü", "profile-1", "c:", ".git", "a\\b",
       "-a", "~",
     ]
-    for account in accounts { write_file("in/{account}.ini", "[s]\nowner = {account}\n") }
+    write_customers(accounts.map(account => (account, "[s]\nowner = {account}\n")))
     expect run_command("in out").exit_code == 0
     expect run_command("--generate out again").exit_code == 0
     for account in accounts {
@@ -79,7 +101,7 @@ table Spelling | text: Str {
 data SecretUse { place: Place, spelling: Spelling, has_copy: Bool }
 
 // Returns all that others may see of a run on four like files that share one secret.
-fn public_part(
+fn visible_output(
   files: [SecretUse],
   secret: Str,
   folder: Str,
@@ -106,7 +128,8 @@ test "another secret changes nothing in the profiles, the report or what's print
   files: [SecretUse; 4],
 ) with scenarios {
   with_tool(() => {
-    expect public_part(files, "Sommer2020", "first") == public_part(files, "Xy/9921@äbc", "second")
+    expect visible_output(files, "Sommer2020", "first")
+      == visible_output(files, "Xy/9921@äbc", "second")
   })
 }
 
@@ -114,8 +137,8 @@ test "nor does it with --expect, even if that quotes the secret" (files: [Secret
     with scenarios {
   expectations: List<Str> = ["db:url=db://db", "db:url=/SECRET", "db:pin=SECRET"]
   with_tool(() => {
-    expect public_part(files, "Sommer2020", "first", expectations)
-      == public_part(files, "Xy/9921@äbc", "second", expectations)
+    expect visible_output(files, "Sommer2020", "first", expectations)
+      == visible_output(files, "Xy/9921@äbc", "second", expectations)
   })
 }
 
@@ -134,9 +157,13 @@ test "--rare sets what's reported" with scenarios {
 
 // Runs the tool on files that all begin with the same [web]. Returns the summary's counts of lines
 // and exceptions, and then the report's deviations.
-fn outcome(options: Str, accounts: [Str], rest_of: fn(Str) -> Text) -> List<Text> {
+fn factor_fleet(options: Str, accounts: [Str], rest_of: fn(Str) -> Text) -> List<Text> {
   web = "[web]\ngzip = on\nindex = index.php\ntimeout = 60\nlisting = off\n"
-  for account in accounts { write_file("fleet/{account}.ini", web + rest_of(account)) }
+  write_customers(
+    accounts.map(account => (account, rest_of(account))),
+    common: web,
+    folder: "fleet",
+  )
   ran = run_command("fleet out {options}".trim())
   expect ran.exit_code == 0
 
@@ -154,7 +181,7 @@ const four: List<Str> = ["anna", "bert", "carl", "dora"]
 
 test "sections and keys with the account in their names are compared" with scenarios {
   with_tool(() => {
-    found = outcome("", four, account => """
+    found = factor_fleet("", four, account => """
       [vhost {account}.de]
       root = /srv/{account}
       ssl = {if account == "dora" { "off" } else { "on" }}
@@ -175,14 +202,17 @@ test "sections and keys with the account in their names are compared" with scena
 test "a section that everyone has is no deviation for the account that it's named like"
     with scenarios {
   with_tool(() => {
-    expect outcome("", ["anna", "bert", "carl", "web"], account => "[vhost {account}]\nssl = on")
-      == ["Profiles:   1, with 7 lines", "Exceptions: 0, including secrets"]
+    expect factor_fleet(
+      "",
+      ["anna", "bert", "carl", "web"],
+      account => "[vhost {account}]\nssl = on",
+    ) == ["Profiles:   1, with 7 lines", "Exceptions: 0, including secrets"]
   })
 }
 
 test "two sections of a profile may fill in alike" with scenarios {
   with_tool(() => {
-    found = outcome("", ["anna", "bert", "carl", "demo"], account => {
+    found = factor_fleet("", ["anna", "bert", "carl", "demo"], account => {
       own = if account == "demo" { "" } else { "[vhost {account}]\nssl = on\n" }
       "{own}[vhost demo]\nssl = on"
     })
@@ -193,7 +223,7 @@ test "two sections of a profile may fill in alike" with scenarios {
 
 test "a name that's marked for just one account is neither shown nor called absent" with scenarios {
   with_tool(() => {
-    found = outcome("--secret *anna.de:pin", four + ["monkey", "geheimtipp"], account => {
+    found = factor_fleet("--secret *anna.de:pin", four + ["monkey", "geheimtipp"], account => {
       pin = if account == "anna" { "Sommer2020" } else { "off" }
       "[vhost {account}.de]\npin = {pin}\ninfo@{account}.de = on"
     })
@@ -231,7 +261,7 @@ test "passwords that all have are exceptions, and the settings beside them are s
     with scenarios {
   (options, rest, lines, own) = hidden_passwords[each(0..hidden_passwords.size)]
   with_tool(() => {
-    expect outcome(options, four, _ => rest)
+    expect factor_fleet(options, four, _ => rest)
       == ["Profiles:   1, with {lines} lines", "Exceptions: {own}, including secrets"]
   })
 }
@@ -239,7 +269,7 @@ test "passwords that all have are exceptions, and the settings beside them are s
 test "a harmless key is compared, unless it's marked as secret" with scenarios {
   with_tool(() => {
     harmless = "--harmless Cache_Key --harmless my*:foreign_key_checks --harmless api_key"
-    found = outcome("{harmless} --secret mysql:api_key", four, account => """
+    found = factor_fleet("{harmless} --secret mysql:api_key", four, account => """
       [cache]
       cache_key = domain
       [domain]
@@ -523,14 +553,15 @@ test "--current shows each change once, with those of the fewest customers first
       ("customers/emil", uses_basis),
     ])
     write_file("in/carl.ini", "[mail]\nquota = 2G\n")
-    for (account, rest) in [
-      ("anna", "[php]\nmemory_limit = 128M\ndisable_functions = \n"),
-      ("bert", "[php]\nmemory_limit = 512M\ndisable_functions = \n"),
-      ("dora", "[php]\nmemory_limit = 128M\n[wartung]\n"),
-      ("fred", ""),
-    ] {
-      write_file("in/{account}.ini", "[web]\ngzip = on\nroot = /srv/{account}\n{rest}")
-    }
+    write_customers(
+      [
+        ("anna", "[php]\nmemory_limit = 128M\ndisable_functions = \n"),
+        ("bert", "[php]\nmemory_limit = 512M\ndisable_functions = \n"),
+        ("dora", "[php]\nmemory_limit = 128M\n[wartung]\n"),
+        ("fred", ""),
+      ],
+      common: "[web]\ngzip = on\nroot = /srv/ACCOUNT\n",
+    )
 
     expect run_command("--generate fact out --current in") == CommandResult {
       stdout: """
@@ -566,16 +597,16 @@ test "--current names those whose secrets changed, and shows their other changes
       ("customers/dora", `{"profile": "shop", "exceptions": {"db": {"pin": "0815"}}}`),
       ("customers/emil", `{"profile": "shop", "exceptions": {"db": {"password": "Herbst2020"}}}`),
     ])
-    for (account, rest) in [
-      ("anna", "1\nnote = none\npassword = Sommer2020"),
-      ("bert", "1\nnote = wie Sommer2020"),
-      ("carl", "0\nnote = none"),
-      ("dora", "1\nnote = none\npin = 4711"),
-      ("emil", "1\nnote = none\npassword = Herbst2020"),
-    ] {
-      host = if account == "dora" { "db2" } else { "db1" }
-      write_file("in/{account}.ini", "[db]\nhost = {host}\nforeign_key_checks = {rest}\n")
-    }
+    write_customers(
+      [
+        ("anna", "host = db1\nforeign_key_checks = 1\nnote = none\npassword = Sommer2020"),
+        ("bert", "host = db1\nforeign_key_checks = 1\nnote = wie Sommer2020"),
+        ("carl", "host = db1\nforeign_key_checks = 0\nnote = none"),
+        ("dora", "host = db2\nforeign_key_checks = 1\nnote = none\npin = 4711"),
+        ("emil", "host = db1\nforeign_key_checks = 1\nnote = none\npassword = Herbst2020"),
+      ],
+      common: "[db]\n",
+    )
 
     expect run_command(
       "--generate fact out --current in --secret pin --harmless foreign_key_checks"
@@ -705,28 +736,6 @@ const hosted = """
   opts = mode=fast:1
   """
 
-// Gives the files to anna, bert and so on.
-fn write_customers(files: [Text]) {
-  accounts = four + ["emil"]
-  for i, file in files {
-    write_file("in/{accounts[i]}.ini", file.replace("ACCOUNT", accounts[i]))
-  }
-}
-
-fn summary_with(customers: Int, lines: Int, shared: Int, own: Int, named: Int) -> CommandResult {
-  CommandResult {
-    stdout: """
-      Customers:  {customers}, with {lines} lines
-      Profiles:   1, with {shared} lines
-      Exceptions: {own}, including secrets
-      Unexpected: {named}
-      Every file was regenerated and reread, and has its original settings.
-      The report is in out/report.txt.
-
-      """,
-  }
-}
-
 // Returns what's between the report's empty lines.
 fn report_parts(folder: Str) -> List<Text> {
   report = read_file("{folder}/report.txt") else panic("there's no report")
@@ -737,14 +746,14 @@ test "--expect names everyone who differs, however many they are" with scenarios
   with_tool(() => {
     on = hosted.replace("Off", "On")
     write_customers([
-      on,
-      on,
-      hosted,
-      hosted.replace("display_errors = Off", ""),
-      hosted.replace("Off", ""),
+      ("anna", on),
+      ("bert", on),
+      ("carl", hosted),
+      ("dora", hosted.replace("display_errors = Off", "")),
+      ("emil", hosted.replace("Off", "")),
     ])
     expect run_command("in out --expect php:display_errors=Off")
-      == summary_with(customers: 5, lines: 54, shared: 10, own: 4, named: 4)
+      == summary(customers: 5, lines: 54, shared: 10, own: 4, named: 4)
     expect report_parts("out")[2..] == [
       """
         Unexpected settings
@@ -762,11 +771,11 @@ test "--expect names everyone who differs, however many they are" with scenarios
 
 test "--expect says so if nobody differs" with scenarios {
   with_tool(() => {
-    write_customers([hosted, hosted, hosted])
+    write_customers([("anna", hosted), ("bert", hosted), ("carl", hosted)])
     expect run_command(
       `in out --expect 'web:root=/srv/{account}' --expect 'web:log={{{account}}}'`
         + ` --expect 'vhost {account}.de:443:opts=mode=fast:1' --expect php:prepend=`
-    ) == summary_with(customers: 3, lines: 33, shared: 11, own: 0, named: 0)
+    ) == summary(customers: 3, lines: 33, shared: 11, own: 0, named: 0)
     expect report_parts("out")[2] == "Every setting is as expected."
   })
 }
@@ -774,15 +783,15 @@ test "--expect says so if nobody differs" with scenarios {
 test "a customer is counted once, and so is a repeated --expect" with scenarios {
   with_tool(() => {
     write_customers([
-      hosted,
-      hosted.replace("/srv/ACCOUNT", "/srv/anna").replace("Off", "On"),
-      hosted.replace("prepend =", ""),
-      hosted.replace("Off", "off"),
+      ("anna", hosted),
+      ("bert", hosted.replace("/srv/ACCOUNT", "/srv/anna").replace("Off", "On")),
+      ("carl", hosted.replace("prepend =", "")),
+      ("dora", hosted.replace("Off", "off")),
     ])
     off = "--expect php:display_errors=Off"
     expect run_command(
       "in out {off} --expect 'web:root=/srv/\{account}' --expect php:prepend= {off}"
-    ) == summary_with(customers: 4, lines: 43, shared: 10, own: 6, named: 3)
+    ) == summary(customers: 4, lines: 43, shared: 10, own: 6, named: 3)
     expect report_parts("out")[2] == """
       Unexpected settings
         bert
@@ -801,14 +810,14 @@ test "--expect checks those with no profile, and inherits nothing from [DEFAULT]
   with_tool(() => {
     on = hosted.replace("Off", "On")
     write_customers([
-      on,
-      on,
-      "[DEFAULT]\ndisplay_errors = Off\n[php]\n",
-      "[mail]\nquota = 2G\n",
-      hosted,
+      ("anna", on),
+      ("bert", on),
+      ("carl", "[DEFAULT]\ndisplay_errors = Off\n[php]\n"),
+      ("dora", "[mail]\nquota = 2G\n"),
+      ("emil", hosted),
     ])
     expect run_command("in out --expect php:display_errors=Off")
-      == summary_with(customers: 5, lines: 38, shared: 11, own: 4, named: 4)
+      == summary(customers: 5, lines: 38, shared: 11, own: 4, named: 4)
     expect report_parts("out")[2] == """
       Unexpected settings
         anna, bert
@@ -821,7 +830,7 @@ test "--expect checks those with no profile, and inherits nothing from [DEFAULT]
 
 test "a malformed or misspelled --expect stops the run, and isn't quoted" with scenarios {
   with_tool(() => {
-    write_customers([hosted])
+    write_customers([("anna", hosted)])
     for (option, reason) in [
       ("php:display_error=Off", "names a key that no customer has in that section"),
       ("web:display_errors=Off", "names a key that no customer has in that section"),
@@ -848,7 +857,7 @@ test "--expect can't come with --generate" with scenarios {
 
 test "a cron line's password isn't shared, though it comes before the first = or :" with scenarios {
   with_tool(() => {
-    found = outcome("", four[..3], _ => """
+    found = factor_fleet("", four[..3], _ => """
       [cron]
       0 3 * * * mysqldump -u root -pSommer2020 --host=db shop
       mysqldump -u root -pHerbst2020 shop | ssh backup:/x
@@ -877,7 +886,7 @@ test "nor is it accepted in an edited profile" with scenarios {
 
 test "a named password isn't shared for a quote, a tab, an index or a line break" with scenarios {
   with_tool(() => {
-    found = outcome("", four[..3], _ => """
+    found = factor_fleet("", four[..3], _ => """
       [app]
       args = "--password Sommer2020"
       run = tool\t--token\tHerbst2020
@@ -893,19 +902,16 @@ test "a named password isn't shared for a quote, a tab, an index or a line break
 }
 
 // Takes each account, and a line that only its current file has.
-fn generate_without(lines: [(Str, Str)]) -> CommandResult {
+fn changes_from_dropping(lines: [(Str, Text)]) -> CommandResult {
   write_factored([("profiles/basis", `{"app": {"user": "root"}}`)])
-  for (account, line) in lines {
-    write_file("fact/customers/{account}.json", uses_basis)
-    write_file("in/{account}.ini", "[app]\nuser = root\n{line}\n")
-  }
-
+  for (account, _) in lines { write_factored([("customers/{account}", uses_basis)]) }
+  write_customers(lines, common: "[app]\nuser = root\n")
   run_command("--generate fact out --current in")
 }
 
 test "nor is it printed as a change" with scenarios {
   with_tool(() => {
-    ran = generate_without([
+    ran = changes_from_dropping([
       ("anna", "mariadb-dump -pSommer2020 shop | ssh backup:/x"),
       ("bert", "b = '--password Herbst2020'"),
       ("carl", `c = $cfg["api_key"] = "Winter2021";`),
@@ -926,7 +932,7 @@ test "nor is it printed as a change" with scenarios {
 
 test "a password isn't printed for how its URL or its JSON is written" with scenarios {
   with_tool(() => {
-    ran = generate_without([
+    ran = changes_from_dropping([
       ("anna", `a = {"dsn":"mysql:\/\/app:Sommer2020@db\/x"}`),
       ("bert", `b = {"password" :"Herbst2020"}`),
       ("carl", "c = mysql://app:[REDACTED]@db/x"),
@@ -950,12 +956,12 @@ test "--expect doesn't show a new password to those who lack its key" with scena
   with_tool(() => {
     common = "[web]\ngzip = on\nindex = index.php\ntimeout = 60\nlisting = off\n[db]\npassword = %(master)s"
     write_customers([
-      "{common}\nmaster = AltesPw123\n[mail]\nnote = x\n  [support]\npin = AltePin321",
-      "{common}\n[mail]",
+      ("anna", "{common}\nmaster = AltesPw123\n[mail]\nnote = x\n  [support]\npin = AltePin321"),
+      ("bert", "{common}\n[mail]"),
     ])
     expect run_command(
       "in out --secret support:pin --expect db:master=NeuesPw456 --expect mail:pin=NeuePin789"
-    ) == summary_with(customers: 2, lines: 19, shared: 7, own: 5, named: 2)
+    ) == summary(customers: 2, lines: 19, shared: 7, own: 5, named: 2)
     expect report_parts("out")[2] == """
       Unexpected settings
         anna, bert
@@ -975,19 +981,7 @@ test "nor does it show one that another expectation or a customer repeats" with 
     expect run_command(
       "one out --expect db:login=root/NeuesPw456 --expect db:password=NeuesPw456"
         + " --expect db:note=none"
-    )
-      == CommandResult {
-        stdout: """
-          Customers:  1, with 4 lines
-          Profiles:   0, with 0 lines
-          Exceptions: 3, including secrets
-          Unexpected: 1
-          Every file was regenerated and reread, and has its original settings.
-          The report is in out/report.txt.
-
-          """,
-      }
-
+    ) == summary(customers: 1, lines: 4, shared: 0, own: 3, profiles: 0, named: 1)
     expect report_parts("out")[2] == """
       Unexpected settings
         anna
@@ -1002,7 +996,7 @@ test "nor does it show one that another expectation or a customer repeats" with 
 
 test "a section isn't called absent because its name has someone's password" with scenarios {
   with_tool(() => {
-    found = outcome("", four + ["emil", "fred", "mueller"], account => {
+    found = factor_fleet("", four + ["emil", "fred", "mueller"], account => {
       vhost = if account == "fred" { "" } else { "[vhost {account}.de]\nssl = on\n" }
       "{vhost}[db]\npassword = mueller"
     })

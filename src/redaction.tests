@@ -228,7 +228,7 @@ test "mysql's password is found after a key that names it, in a header, and with
   expect redact([Customer.parse("anna", "[db]\n{secret}")])[0].settings == parsed("[db]")
 }
 
-fn public_part(text: Str, patterns: Patterns) -> Config {
+fn redacted_settings(text: Str, patterns: Patterns) -> Config {
   redact([Customer.parse("anna", text)], patterns)[0].settings
 }
 
@@ -249,8 +249,8 @@ test "a harmless setting and its copies stay, wherever it's written, unless --se
   )
   text = "[db]\n{setting}\n[domain]\nssl=on"
   harmless: List<Text> = ["d?:Cache_Key", "passwort"]
-  expect public_part(text, Patterns { harmless }) == parsed(text)
-  expect public_part(text, Patterns { harmless, secret: harmless }) == parsed("[db]")
+  expect redacted_settings(text, Patterns { harmless }) == parsed(text)
+  expect redacted_settings(text, Patterns { harmless, secret: harmless }) == parsed("[db]")
 }
 
 test "a harmless key doesn't expose another secret" {
@@ -265,5 +265,5 @@ test "a harmless key doesn't expose another secret" {
     "password=Sommer20\ntoken=%(password)s",
   )
   text = "[db]\n{setting}\nnote=Sommer20\n[secrets]\npassword=1"
-  expect public_part(text, Patterns { harmless: ["password"] }) == parsed("[db]")
+  expect redacted_settings(text, Patterns { harmless: ["password"] }) == parsed("[db]")
 }
