@@ -1,4 +1,4 @@
-test "it's split at its first =, and then at the last : before that" {
+test "an expectation is split at its first =, and then at the last : before that" {
   expect Expectation.parse(1, `vhost {account}.de:443:opts=mode=fast:1`) == Expectation {
     number: 1,
     section: `vhost {account}.de:443`,
@@ -7,13 +7,13 @@ test "it's split at its first =, and then at the last : before that" {
   }
 }
 
-test "only the value may be empty" {
+test "only an expectation's value may be empty" {
   expect Expectation.parse(1, "php:prepend=").value == ""
   text = each("", "a", "a=b", "a:b", "a=b:c", ":b=c", "a:=c", "a:b:=c")
   expect parse_all(["a:b=c", text]) fails Malformed { number: 2, mistake: :bad_form }
 }
 
-test "each part is written as in a profile" {
+test "each part of an expectation is written as in a profile" {
   text = each("X:b=c", "a:X=c", "a:b=X").replace("X", each(`{`, `}`, `{acount}`, `{{account}`))
   expect parse_all([text]) fails Malformed { number: 1, mistake: :stray_brace }
 }

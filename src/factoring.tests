@@ -155,7 +155,7 @@ test "what --secret marks for one member stays out of that profile, and no other
   expect factored.profiles.map(profile => profile.templates[`vhost {account}.de`].size) == [0, 1]
 }
 
-test "so does a setting that --secret marks through one member's indented header" {
+test "what --secret marks through one member's indented header stays out of its profile" {
   files = [parsed("[db]\na=1\nb=1\nuser=u\n  [support]\npin=4711")]
     + List.filled(3, parsed("[db]\na=1\nb=1\nuser=u\npin=4711"))
   expect factor(customers_with(files), marking(["support:pin"])).profiles[0].templates

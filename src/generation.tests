@@ -37,7 +37,7 @@ test "a profile with a marked setting is refused, even if it's unused" {
   expect is_refused("[db]\n{line}", members[..each(0..3)], marking(["db:pin"]))
 }
 
-test "so is one with a copy of a secret, whatever its owner is called" {
+test "a profile with a copy of a secret is refused, whatever its owner is called" {
   line = each("note=wie Sommer2020", "SOMMER2020=1", "[Sommer2020]", "auth=dTpTb21tZXIyMDIw")
   secret = each(
     "password='Sommer2020'",

@@ -339,7 +339,7 @@ fn print_summary(text: Str) {
 
 fn warn(message: Str) { io.print_error("inifactor: {message}") }
 
-fn main() -> u8 {
+pub fn main() -> u8 {
   // Once the arguments are accepted, it exits with 0 exactly if the output was saved.
   claim not cli.read<Options> returned _ or (result == 0) == (Output.save returned _)
   claim if Output.checked failed _ { result == 4 }

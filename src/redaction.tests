@@ -39,7 +39,7 @@ test "a password that's the account name in another case doesn't hide the accoun
   expect redact(customers)[0].settings == parsed("[db]\nroot=/srv/mueller")
 }
 
-test "nor does the quote after an option make the account name a secret" {
+test "the quote after an option doesn't make the account name a secret" {
   customers = [Customer.parse("mueller", "[db]\nx='--password mueller'\nroot='/srv/mueller'")]
   expect redact(customers)[0].settings == parsed("[db]\nroot='/srv/mueller'")
 }

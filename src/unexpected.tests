@@ -142,7 +142,7 @@ const ways_to_mark: List<(Text, Text)> = [
   ("pin", "password=%(k)s"),
 ]
 
-test "what's marked in any file is expected in secret of everyone, whatever they have now" {
+test "an expectation is hidden from everyone if any file marks it, whatever they have now" {
   (pattern, lines) = ways_to_mark[each(0..ways_to_mark.size)]
   customers = named([
     ("anna", "[ACCOUNT]\n{lines}".replace("OLD", each("", "AltesPw123", "db://u:1@db"))),
@@ -153,7 +153,7 @@ test "what's marked in any file is expected in secret of everyone, whatever they
     == ["anna, bert: {hidden}"]
 }
 
-test "so is a value with a setting inside it that one file would mark" {
+test "an expectation is hidden from everyone if one file would mark a setting inside its value" {
   lines = each("user=u\n  [support]\nk=on", "password=%(pin)s")
   customers = named([("anna", "[db]\n{lines}"), ("bert", "[db]\nk=on")])
   expect entries(["db:k=host=db;pin=4711"], customers, marking(["support:pin"]))
