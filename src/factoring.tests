@@ -21,69 +21,6 @@ test "a secret isn't shared even if everyone has the same one" {
   expect json.encode(factored.records[2].exceptions) == `{"s":{"password":"x","pin":"1"}}`
 }
 
-// Each is a secret's setting, and a copy of that secret in another.
-const copies: List<(Text, Text)> = [
-  (`password="Sommer2020"`, "url=mysql://u:Sommer2020@db"),
-  ("password=Sommer2020 ; neu", "url=mysql://u:Sommer2020@db"),
-  ("password=Sommer2020;neu", "note=Sommer2020"),
-  ("password=Sommer2020#neu", "note=Sommer2020"),
-  ("password=Sommer2020\tneu", "note=Sommer2020"),
-  ("password=Sommer2020 // neu", "note=Sommer2020"),
-  ("password=Sommer2020 (neu)", "note=Sommer2020"),
-  ("password=So;m,m#er ; neu", "note=So;m,m#er"),
-  ("password=So;m,m#er # neu", "note=So;m,m#er"),
-  ("password='So ;mmer' ; neu", "note=So ;mmer"),
-  (`password="So\"mmer"`, `note=So"mmer`),
-  ("password=Sommer2020\n  host=db", "note=Sommer2020"),
-  ("password=\n  Winter2019\n  Sommer2020", "note=Sommer2020"),
-  ("tokens='Winter2019', 'Sommer2020' ; neu", "note=Sommer2020"),
-  ("tokens=Winter2019,Sommer2020 # neu", "note=Sommer2020"),
-  ("user=u\n  password = 'Sommer2020' ; neu", "note=Sommer2020"),
-  ("password=Som@mer/20", "url=mysql://u:[REDACTED]@db"),
-  ("password=Som%%mer", "note=Som%mer"),
-  ("password=4711", "url=mysql://u:4711@db"),
-  ("token=Sommer2020", "Sommer2020=admin"),
-  ("password=Sommer2020", "note=sommer2020"),
-  ("password=Sommer2020", "header=Basic dTpTb21tZXIyMDIw"),
-  ("password=Sommer 2020", "url=https://db/?p=Sommer+2020"),
-]
-
-test "however a secret is written, no copy is shared or reported" {
-  (secret, copied) = copies[each(0..copies.size)]
-  plain = parsed("[db]\na=1\nb=1")
-  with_copy = parsed("[db]\na=1\nb=1\n{secret}\n{copied}")
-
-  // What all have would be shared, and what one has would be reported.
-  holders = each(4, 1)
-  files = List.filled(holders, with_copy) + List.filled(4 - holders, plain)
-  factored = factor(customers_with(files))
-  expect factored.profiles.map(profile => copy profile.templates) == [plain]
-  expect factored.report.contains("There are no rare deviations.")
-}
-
-test "a password isn't shared or reported for a slight change in its name" {
-  key = each("pass_old", "pass[]", "db[pass]", "PW-FTP", "dbPassNeu", "api_keys", "Paßwort")
-  factored = factor(fleet([(each(3, 1), "[s] a=1 b=1 {key}=Sommer2020"), (2, "[s] a=1 b=1")]))
-  expect factored.profiles.map(profile => copy profile.templates) == [parsed("[s]\na=1\nb=1")]
-  expect factored.report.contains("There are no rare deviations.")
-}
-
-// Each is a secret inside a value, under no marked key of its own.
-const nested: List<Text> = [
-  "mysql://u:[REDACTED]@db",
-  "mysqldump --password [REDACTED] shop",
-  `{'pwd':'[REDACTED]'}`,
-  "['password' => '[REDACTED]']",
-  "<password>[REDACTED]</password>",
-  "Server=db;Password=[REDACTED];Port=1",
-]
-
-test "a password inside a value isn't reported, and nor is its copy" {
-  with_secret = parsed("[db]\na=1\nb=1\nx={nested[each(0..nested.size)]}\nnote=[REDACTED]")
-  customers = customers_with([with_secret] + List.filled(3, parsed("[db]\na=1\nb=1")))
-  expect factor(customers).report.contains("There are no rare deviations.")
-}
-
 test "a profile doesn't spell out a password once its blank is filled in" {
   factored = factor(fleet([
     (1, "[s] a=1 b=1 password=c0-2020! start=c0-2020!"),
@@ -91,21 +28,6 @@ test "a profile doesn't spell out a password once its blank is filled in" {
     (1, "[s] a=1 b=1 start=c2-2020!"),
   ]))
   expect factored.profiles[0].templates == parsed("[s]\na=1\nb=1")
-}
-
-test "a section whose name holds a secret isn't shared or reported" {
-  secret = each(
-    "password=Sommer2020\n[ftp Sommer2020]\nx=1",
-    "[ftp://u:Sommer2020@db]\nx=1",
-    "note=Sommer2020\n[ftp pw=Sommer2020]",
-    "[token Sommer2020]",
-  )
-  plain = parsed("[db]\na=1\nb=1")
-  holders = each(4, 1)
-  files = List.filled(holders, parsed("[db]\na=1\nb=1\n{secret}")) + List.filled(4 - holders, plain)
-  factored = factor(customers_with(files))
-  expect factored.profiles.map(profile => copy profile.templates) == [plain]
-  expect factored.report.contains("There are no rare deviations.")
 }
 
 test "a customer like no other has no profile" {
@@ -135,12 +57,6 @@ test "a section's own pin isn't reported if DEFAULT's is marked" {
   ])
   expect factor(customers, marking(["DEFAULT:pin"])).report
     .contains("There are no rare deviations.")
-}
-
-test "a password after mysql's -p, or after a bare colon, isn't reported" {
-  value = each("mysqldump -u root -pSommer2020 shop", "Passwort:Herbst2020")
-  files = [parsed("[cron]\na=1\nb=1\nx={value}")] + List.filled(3, parsed("[cron]\na=1\nb=1"))
-  expect factor(customers_with(files)).report.contains("There are no rare deviations.")
 }
 
 test "what --secret marks for one member stays out of that profile, and no other" {

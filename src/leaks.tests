@@ -1,4 +1,4 @@
-// Tries the ways to write a password inside a line on all that others may see.
+// Tries the ways to write or copy a password on all that others may see.
 import ./audit { Audit, Line }
 import ./changes
 import ./customer { Customer }
@@ -6,16 +6,22 @@ import ./factoring
 import ./samples { customers_with, marking, parsed }
 import ./secrets { Patterns }
 
-// Neither the setting nor a copy of its password is shared, reported, printed as a change, or
-// accepted in an edited profile.
-fn expect_hidden(setting: Str, password: Str, patterns: Patterns = Patterns {}) {
-  plain = parsed("[s]\na=1\nb=1")
-  leaky = parsed("[s]\na=1\nb=1\n{setting}\nlogin=root/{password}")
+// Each is how many customers have a secret, and how many lack it. What most have would be shared,
+// and what one has would be reported.
+const mixes: List<(Int, Int)> = [(2, 0), (4, 0), (3, 2), (1, 2), (1, 3)]
 
-  shared = factoring.factor(customers_with([leaky, leaky]), patterns).profiles
-  expect shared.map(profile => copy profile.templates) == [plain]
-  expect factoring.factor(customers_with([leaky, plain, plain]), patterns).report
-    .contains("There are no rare deviations.")
+// Takes the lines that end a file. None of them is shared, reported or printed as a change, and an
+// edited profile is refused for each setting that they add to its first section.
+fn expect_hidden(lines: Str, patterns: Patterns = Patterns {}) {
+  plain = parsed("[s]\na=1\nb=1")
+  leaky = parsed("[s]\na=1\nb=1\n{lines}")
+  for (having, lacking) in mixes {
+    files = List.filled(having, leaky) + List.filled(lacking, plain)
+    factored = factoring.factor(customers_with(files), patterns)
+    expect factored.profiles.map(profile => copy profile.templates) == [plain]
+    expect factored.report.contains("There are no rare deviations.")
+  }
+
   expect changes.compare(customers_with([leaky]), customers_with([plain]), patterns).write()
     == "Secrets changed: c0\nUnchanged: 0\n"
 
@@ -26,6 +32,75 @@ fn expect_hidden(setting: Str, password: Str, patterns: Patterns = Patterns {}) 
     line = Line { section: "s", key, value }
     expect known.refuses(line, [member.account]) == not plain["s"].has(key)
   }
+}
+
+fn expect_hidden_with_copy(setting: Str, password: Str, patterns: Patterns = Patterns {}) {
+  expect_hidden("{setting}\nlogin=root/{password}", patterns)
+}
+
+test "a password is hidden despite a slight change in its name" {
+  key = each("pass_old", "pass[]", "db[pass]", "PW-FTP", "dbPassNeu", "api_keys", "Paßwort")
+  expect_hidden("{key}=Sommer2020")
+}
+
+// Each is a secret's setting, and a copy of that secret in another.
+const copies: List<(Text, Text)> = [
+  (`password="Sommer2020"`, "url=mysql://u:Sommer2020@db"),
+  ("password=Sommer2020 ; neu", "url=mysql://u:Sommer2020@db"),
+  ("password=Sommer2020;neu", "note=Sommer2020"),
+  ("password=Sommer2020#neu", "note=Sommer2020"),
+  ("password=Sommer2020\tneu", "note=Sommer2020"),
+  ("password=Sommer2020 // neu", "note=Sommer2020"),
+  ("password=Sommer2020 (neu)", "note=Sommer2020"),
+  ("password=So;m,m#er ; neu", "note=So;m,m#er"),
+  ("password=So;m,m#er # neu", "note=So;m,m#er"),
+  ("password='So ;mmer' ; neu", "note=So ;mmer"),
+  (`password="So\"mmer"`, `note=So"mmer`),
+  ("password=Sommer2020\n  host=db", "note=Sommer2020"),
+  ("password=\n  Winter2019\n  Sommer2020", "note=Sommer2020"),
+  ("tokens='Winter2019', 'Sommer2020' ; neu", "note=Sommer2020"),
+  ("tokens=Winter2019,Sommer2020 # neu", "note=Sommer2020"),
+  ("user=u\n  password = 'Sommer2020' ; neu", "note=Sommer2020"),
+  ("password=Som@mer/20", "url=mysql://u:[REDACTED]@db"),
+  ("password=Som%%mer", "note=Som%mer"),
+  ("password=4711", "url=mysql://u:4711@db"),
+  ("token=Sommer2020", "Sommer2020=admin"),
+  ("password=Sommer2020", "note=sommer2020"),
+  ("password=Sommer2020", "header=Basic dTpTb21tZXIyMDIw"),
+  ("password=Sommer 2020", "url=https://db/?p=Sommer+2020"),
+]
+
+test "a secret's copy is hidden, however either of them is written" {
+  (secret, copied) = copies[each(0..copies.size)]
+  expect_hidden("{secret}\n{copied}")
+}
+
+test "a section whose name holds a secret is hidden" {
+  lines = each(
+    "password=Sommer2020\n[ftp Sommer2020]\nx=1",
+    "[ftp://u:Sommer2020@db]\nx=1",
+    "note=Sommer2020\n[ftp pw=Sommer2020]",
+    "[token Sommer2020]",
+  )
+  expect_hidden(lines)
+}
+
+// Each is a secret inside a value, under no marked key of its own.
+const nested: List<Text> = [
+  "mysql://u:[REDACTED]@db",
+  "mysqldump --password [REDACTED] shop",
+  `{'pwd':'[REDACTED]'}`,
+  "['password' => '[REDACTED]']",
+  "<password>[REDACTED]</password>",
+  "Server=db;Password=[REDACTED];Port=1",
+]
+
+test "a password inside a value is hidden, and so is its copy" {
+  expect_hidden("x={nested[each(0..nested.size)]}\nnote=[REDACTED]")
+}
+
+test "a password after mysql's -p, or after a bare colon, is hidden" {
+  expect_hidden(each("x=mysqldump -u root -pSommer2020 shop", "x=Passwort:Herbst2020"))
 }
 
 table Argument | text: Str {
@@ -54,7 +129,7 @@ test "a command's password is hidden wherever its line's first = or : falls" {
 
   // configparser refuses a line with neither.
   line = if command.has('=') or command.has(':') { copy command } else { "{command} = daily" }
-  expect_hidden(line, password.text, marking(["pin"]))
+  expect_hidden_with_copy(line, password.text, marking(["pin"]))
 }
 
 // Each ' stands for either quote, and each _ for spaces and tabs.
@@ -80,12 +155,12 @@ test "a password is hidden under any marked name, however it's quoted and spaced
     .replace("_", each(" ", "\t", " \t "))
     .replace("NAME", each("Passwort", "api_key", "pin"))
     .replace("SECRET", "Sommer2020")
-  expect_hidden("x={each("", "u\n  ")}{value}", "Sommer2020", marking(["pin"]))
+  expect_hidden_with_copy("x={each("", "u\n  ")}{value}", "Sommer2020", marking(["pin"]))
 }
 
 test "an option's password may itself have a quote before a dash, or a tab" {
   password = each("-Sommer20", "So'-mmer20", "So\tmmer20")
-  expect_hidden("x=tool --password \"{password}\"", password)
+  expect_hidden_with_copy("x=tool --password \"{password}\"", password)
 }
 
 table Syllable | text: Str {
@@ -101,12 +176,12 @@ test "a URL's password is hidden however it begins, and whichever slashes are es
   password = "{each(Syllable.all).text}{each(Syllable.all).text}mer2020"
   slashes = "{each("/", `\/`)}{each("/", `\/`)}"
   url = "mysql:{slashes}" + "app:{password}@db/x?ssl".replace("/", each("/", `\/`))
-  expect_hidden(each("URL", `x={"dsn":"URL"}`).replace("URL", url), password)
+  expect_hidden_with_copy(each("URL", `x={"dsn":"URL"}`).replace("URL", url), password)
 }
 
 test "a quoted name's password is hidden, whatever spaces are around its colon" {
   colon = "{each("", " ", "\t", " \t ")}:{each("", " ", "\t")}"
   member = "'{each("Passwort", "pin")}'{colon}'Sommer2020'"
   setting = "x=\{'host'{colon}'db',{member}}".replace("'", each("'", `"`))
-  expect_hidden(setting, "Sommer2020", marking(["pin"]))
+  expect_hidden_with_copy(setting, "Sommer2020", marking(["pin"]))
 }
