@@ -106,6 +106,17 @@ test "every unreadable file is named, without its text, and nothing is written" 
   })
 }
 
+test "a repeated password is refused by its line, and neither value is quoted" with scenarios {
+  with_tool(() => {
+    write_file("in/bert.ini", "[db]\npassword = Sommer2020\npassword = Herbst2020\n")
+    expect run_command("in out") == refusal(1, [
+      "bert.ini:3: this key is already in its section",
+      "couldn't read 1 file, so nothing was written",
+    ])
+    expect read_file("out/report.txt") is none
+  })
+}
+
 test "a UTF-8 file that was edited in Latin-1 is refused, and not garbled" with scenarios {
   with_tool(() => {
     write_file("in/carl.ini", concat(["; ge", [0xe4], "ndert\n[web]\nSchlüssel = Sommer2020\n"]))
@@ -141,6 +152,15 @@ test "the output never replaces the originals" with scenarios {
   with_tool(() => {
     expect run_command("in in") == refusal(3, ["couldn't create in: it already exists"])
     expect read_file("in/anna.ini") == anna
+  })
+}
+
+test "the output never replaces an earlier one" with scenarios {
+  with_tool(() => {
+    write_file("out/report.txt", "an earlier report\n")
+    expect run_command("in out") == refusal(3, ["couldn't create out: it already exists"])
+    expect read_file("out/report.txt") == "an earlier report\n"
+    expect read_file("out/customers/anna.json") is none
   })
 }
 

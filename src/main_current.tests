@@ -1,6 +1,8 @@
 // Whole runs of --generate with --current, which prints what changes.
-import server/scenarios { CommandResult, run_command, write_file }
-import ./runs { four, refusal, uses_basis, with_tool, write_customers, write_factored }
+import server/scenarios { CommandResult, read_file, run_command, write_file }
+import ./runs {
+  four, refusal, secret_in_basis, uses_basis, with_tool, write_customers, write_factored,
+}
 
 test "--current shows each change once, with those of the fewest customers first" with scenarios {
   with_tool(() => {
@@ -86,6 +88,28 @@ test "an unedited result changes nothing, and has no pin that's marked for one m
     ]
     expect run_command("--generate fact out --current in {secret}")
       == CommandResult { stdout: "Generated and reread: 5\nUnchanged: 5\n" }
+  })
+}
+
+test "names that fill in alike change nothing, since only the first is generated" with scenarios {
+  with_tool(() => {
+    write_factored([
+      (
+        "profiles/basis",
+        `{"vhost {account}": {"ssl": "on"}, "vhost demo": {"ssl": "off", "root": "/srv/demo"}}`,
+      ),
+      ("customers/anna", uses_basis),
+      ("customers/demo", `{"profile": "basis", "exceptions": {"vhost demo": {"index": ""}}}`),
+    ])
+    write_customers(
+      [
+        ("anna", "[vhost anna]\nssl = on\n[vhost demo]\nssl = off\nroot = /srv/demo\n"),
+        ("demo", "[vhost demo]\nssl = on\nindex =\n"),
+      ],
+      folder: "now",
+    )
+    expect run_command("--generate fact out --current now")
+      == CommandResult { stdout: "Generated and reread: 2\nUnchanged: 2\n" }
   })
 }
 
@@ -189,6 +213,51 @@ test "--current doesn't print a password, however its URL or its JSON is written
 
         """,
     }
+  })
+}
+
+test "an account's name may hide its own change, but doesn't make a profile faulty" with scenarios {
+  with_tool(() => {
+    profile = `{"vhost {account}.de": {"index": "index.php", "ssl": "on"},`
+      + `"cron": {"sync": "rsync /srv/{account} -ptgoDrl"}}`
+    current = "[vhost ACCOUNT.de]\nindex = index.php\nssl = off\n"
+      + "[cron]\nsync = rsync /srv/ACCOUNT -ptgoDrl\n"
+    write_factored([("profiles/basis", profile)])
+    for account in ["anna", "geheimtipp", "mysql01"] {
+      write_factored([("customers/{account}", uses_basis)])
+      write_customers([(account, current)], folder: "now")
+    }
+
+    expect run_command("--generate fact out --current now") == CommandResult {
+      stdout: """
+        Generated and reread: 3
+          anna, mysql01
+            [vhost \{account}.de] ssl was "off", and is now "on"
+        Secrets changed: geheimtipp
+        Unchanged: 0
+
+        """,
+    }
+  })
+}
+
+test "a profile may have a copy of a current file's secret only if its members already do"
+    with scenarios {
+  with_tool(() => {
+    write_factored([
+      ("profiles/basis", `{"web": {"note": "wie Sommer2020"}}`),
+      ("customers/anna", uses_basis),
+      ("customers/bert", uses_basis),
+    ])
+    write_customers([("fred", "[db]\npassword = Sommer2020\n")])
+    write_customers([("anna", ""), ("bert", "")], common: "[web]\nnote = none\n")
+    expect run_command("--generate fact out --current in")
+      == refusal(1, [secret_in_basis, "found 1 mistake, so nothing was written"])
+    expect read_file("out/anna.ini") is none
+
+    write_customers([("anna", ""), ("bert", "")], common: "[web]\nnote = wie Sommer2020\n")
+    expect run_command("--generate fact out --current in")
+      == CommandResult { stdout: "Generated and reread: 2\nNo record: fred\nUnchanged: 2\n" }
   })
 }
 

@@ -1,6 +1,6 @@
 // Whole runs with --expect.
 import server/scenarios { read_file, run_command, write_file }
-import ./runs { refusal, summary, with_tool, write_customers, write_factored }
+import ./runs { four, refusal, summary, with_tool, write_customers, write_factored }
 
 const hosted = """
   [web]
@@ -46,6 +46,23 @@ test "--expect names everyone who differs, however many they are" with scenarios
         """,
       "Secret settings weren't compared.\n",
     ]
+  })
+}
+
+test "--expect names all who differ alike in one entry, even if they're most of a profile"
+    with scenarios {
+  with_tool(() => {
+    common = "[web]\ngzip = on\nroot = /srv/ACCOUNT\nindex = index.php\n[php]\nversion = 8.1\n"
+    differing = four + ["emil", "fred"]
+    write_customers(differing.map(account => (account, copy "display_errors = On\n")), common)
+    write_customers([("gerd", "display_errors = Off\n")], common)
+    expect run_command("in out --expect web:gzip=on --expect php:display_errors=Off")
+      == summary(customers: 7, lines: 49, shared: 7, own: 1, named: 6)
+    expect report_parts("out")[2] == """
+      Unexpected settings
+        anna, bert, carl, dora, emil, fred
+          [php] display_errors is "On", but should be "Off"
+      """
   })
 }
 

@@ -1,7 +1,7 @@
 // Whole runs of --generate: the files that it writes, and the profiles and records that it refuses.
 import server/scenarios { CommandResult, check_all_or_nothing, read_file, run_command, write_file }
 import ./customer { Customer }
-import ./runs { basis, refusal, uses_basis, with_tool, write_factored }
+import ./runs { basis, refusal, secret_in_basis, uses_basis, with_tool, write_factored }
 import ./secrets
 
 test "--generate writes each record's profile, with its exceptions applied" with scenarios {
@@ -133,14 +133,13 @@ test "a profile with a copy of a secret is named, even beside an unreadable curr
       ("customers/anna", uses_basis),
       ("customers/bert", `{"exceptions": {"db": {"password": "Sommer2020"}}}`),
     ])
-    mistake = "profiles/basis.json:1: this is a secret or holds one, which belongs in a customer's exceptions"
     expect run_command("--generate fact out")
-      == refusal(1, [mistake, "found 1 mistake, so nothing was written"])
+      == refusal(1, [secret_in_basis, "found 1 mistake, so nothing was written"])
 
     write_file("in/carl.ini", "password = Sommer2020")
     expect run_command("--generate fact out --current in") == refusal(1, [
       "carl.ini:1: expected a [section] first",
-      mistake,
+      secret_in_basis,
       "couldn't read 1 file, so nothing was written",
     ])
     expect read_file("out/anna.ini") is none
@@ -156,10 +155,8 @@ test "a cron line's password isn't accepted in an edited profile" with scenarios
       ),
       ("customers/anna", uses_basis),
     ])
-    expect run_command("--generate fact out") == refusal(1, [
-      "profiles/basis.json:1: this is a secret or holds one, which belongs in a customer's exceptions",
-      "found 1 mistake, so nothing was written",
-    ])
+    expect run_command("--generate fact out")
+      == refusal(1, [secret_in_basis, "found 1 mistake, so nothing was written"])
   })
 }
 

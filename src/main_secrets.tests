@@ -172,6 +172,15 @@ test "a misspelled section stops the run, even if a file has [DEFAULT]" with sce
   })
 }
 
+test "a misspelled section stops the run, even if [DEFAULT] has the pattern's key" with scenarios {
+  with_tool(() => {
+    write_file("one/anna.ini", "[DEFAULT]\npin = Sommer2020\n[support]\npin = Herbst2020\n")
+    expect run_command("one out --secret suport:pin")
+      == refusal(2, ["--secret suport:pin matches no setting"])
+    expect read_file("out/report.txt") is none
+  })
+}
+
 test "a harmless key is compared, unless it's marked as secret" with scenarios {
   with_tool(() => {
     harmless = "--harmless Cache_Key --harmless my*:foreign_key_checks --harmless api_key"

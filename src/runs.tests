@@ -33,6 +33,9 @@ pub fn write_factored(files: [(Str, Str)]) {
 pub const basis: (Str, Str) = ("profiles/basis", `{"web": {"root": "/srv/{account}"}}`)
 pub const uses_basis = `{"profile": "basis"}`
 
+pub const secret_in_basis =
+  "profiles/basis.json:1: this is a secret or holds one, which belongs in a customer's exceptions"
+
 // What factoring into out prints. `shared` counts the profiles' lines, `own` the exceptions, and
 // `named` those who differ from an expectation.
 pub fn summary(
