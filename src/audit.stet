@@ -1,15 +1,12 @@
 // Finds secrets in edited profiles. Factoring may hide a setting in doubt, but this may not refuse
 // a profile for an account's name, or refuse any that factoring made.
 import ./apparent { Setting, Source }
-import ./blanks { fill_text }
+import ./blanks { anyone, fill_text }
 import ./config { Config }
 import ./customer { Customer }
 import ./references
 import ./search { Search }
 import ./secrets { Patterns }
-
-// Stands in for any account. It's a letter, but is in no built-in word.
-pub const anyone = "ŋ"
 
 // A setting, or a section's name with no key and an empty value.
 pub data Line { section: Text, key: Text?, value: Text }

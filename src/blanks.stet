@@ -1,14 +1,15 @@
-// Recognizes names and values that differ only by the account name. A template is a text in which
-// `{account}` is the blank and other braces are doubled, as for Python's str.format.
-import ./apparent { Source }
+// Makes templates and fills them in. A template is a text in which `{account}` is the blank for the
+// account name, and other braces are doubled, as for Python's str.format.
 import ./config { Config, Section }
-import ./redaction { Redacted }
 
 pub const blank = `{account}`
 
-fn escape(text: Str) -> Text { text.replace(`{`, `{{`).replace(`}`, `}}`) }
+// Stands in for any account. It's a letter, but is in no built-in word.
+pub const anyone = "ŋ"
 
-fn with_all_blanks(text: Str, account: Str) -> Text {
+pub fn escape(text: Str) -> Text { text.replace(`{`, `{{`).replace(`}`, `}}`) }
+
+pub fn with_all_blanks(text: Str, account: Str) -> Text {
   text.split_text(account).map(part => escape(part)).join(blank)
 }
 
@@ -55,170 +56,4 @@ pub fn fill(templates: Config, account: Str) -> Config {
   }
 
   settings
-}
-
-// Where a text stands. The section and the key are themselves templates.
-type Place = section_name | key_in(Text) | value_of(Text, Text)
-
-// For each place, how many customers each template fits. It leaves out those that fit just one.
-type Votes { by_place: Map<Place, Map<Text, Int>> = Map() }
-
-fn Votes.add(edit self, place: Place, text: Str, account: Str) {
-  edit counts = @by_place.get_or_insert(place, Map())
-  counts.increment(escape(text))
-  if text.contains(account) { counts.increment(with_all_blanks(text, account)) }
-}
-
-fn Votes.drop_unshared(edit self) {
-  for _, edit counts in @by_place { counts.retain((_, count) => count > 1) }
-}
-
-// Sections are settled first, then keys and then values, since each decides the next one's place.
-fn Votes.new(customers: [Redacted]) -> Votes {
-  var votes = Votes {}
-  for customer in customers {
-    for name, _ in customer.settings { votes.add(:section_name, name, customer.account) }
-  }
-
-  votes.drop_unshared()
-  for customer in customers {
-    names = votes.templates_for(:section_name, customer.settings.keys(), customer.account)
-    for name, section in customer.settings {
-      for key, _ in section { votes.add(:key_in(names[name]), key, customer.account) }
-    }
-
-    for (name, key) in customer.withheld { votes.add(:key_in(names[name]), key, customer.account) }
-  }
-
-  votes.drop_unshared()
-  for customer in customers {
-    names = votes.templates_for(:section_name, customer.settings.keys(), customer.account)
-    for name, section in customer.settings {
-      keys = votes.templates_for(:key_in(names[name]), section.keys(), customer.account)
-      for key, value in section {
-        votes.add(:value_of(names[name], keys[key]), value, customer.account)
-      }
-    }
-  }
-
-  votes.drop_unshared()
-  votes
-}
-
-// An account name may be in a text by chance, as "www" is in /var/www/www. So the template that
-// most customers agree on decides which occurrences are blanks.
-fn Votes.templates_for(self, place: Place, texts: [Text], account: Text) -> Map<Text, Text> {
-  claim every text, template in result { stands_for(template, text, account) }
-
-  var best = Map<Text, Text>(), most = Map<Text, Int>()
-  for text in texts { best[text] = with_all_blanks(text, account) }
-  if not texts.any(text => text.contains(account)) { return best }
-
-  for template, count in @by_place[place] {
-    text = fill_text(template, account)
-    if best.has(text) and count > (most.get(text) else 0) {
-      best[text] = template
-      most[text] = count
-    }
-  }
-
-  best
-}
-
-// A customer in the form in which it's compared with others: no secrets, and only templates.
-pub type Outline {
-  pub readonly account: Text,
-  pub readonly templates: Config,
-  pub readonly left_out: Int,
-  customer: Redacted,
-}
-
-// Returns the templates of a real section and key, or none if those are absent or hidden. The
-// templates are in the order of the settings.
-pub fn Outline.with_blanks(self, place: Source) -> Source? {
-  at = try @customer.settings.position(place.0)
-  section = @templates.key_at(at)
-  key = place.1 else return (section, none)
-  (section, @templates.value_at(at).key_at(try @customer.settings.value_at(at).position(key)))
-}
-
-// A namesake is another name that fills in alike.
-pub type Gap = absent | hidden | namesake
-
-// Says why the templates lack a section, or one of its keys.
-pub fn Outline.gap_at(self, section: Str, key: Text?) -> Gap {
-  real_section = fill_text(section, @account)
-  real_key = key.map(name => fill_text(name, @account))
-  if @customer.settings.get(real_section) is some(keys) {
-    name = real_key else return :namesake
-    if keys.has(name) { return :namesake }
-  }
-
-  if @customer.may_hide(real_section, real_key) { :hidden } else { :absent }
-}
-
-// Takes the templates of a setting, or of a section's name with no key and an empty value.
-pub fn Outline.forbids_sharing(self, section: Str, key: Text?, template: Str) -> Bool {
-  real_key = key.map(name => fill_text(name, @account))
-  @customer.forbids_sharing(fill_text(section, @account), real_key, fill_text(template, @account))
-}
-
-pub spec fn is_section_of(customer: Redacted, section: Text) -> Bool {
-  opaque
-  any name, _ in customer.settings { stands_for(section, name, customer.account) }
-}
-
-pub spec fn is_template_of(customer: Redacted, section: Text, key: Text, template: Text) -> Bool {
-  opaque
-  any name, settings in customer.settings {
-    stands_for(section, name, customer.account)
-      and is_setting_in(settings, key, template, customer.account)
-  }
-}
-
-spec fn is_setting_in(section: Section, key: Text, template: Text, account: Text) -> Bool {
-  opaque
-  any name, value in section {
-    stands_for(key, name, account) and stands_for(template, value, account)
-  }
-}
-
-pub spec fn Outline.is_of(self, customer: Redacted) -> Bool {
-  every name, section in @templates {
-    is_section_of(customer, name)
-      and every key, template in section { is_template_of(customer, name, key, template) }
-  }
-}
-
-// Takes the template of the section's name.
-fn Votes.blanked(self, name: Text, section: Section, account: Text) -> Section {
-  claim every key, template in result { is_setting_in(section, key, template, account) }
-
-  keys = @templates_for(:key_in(name), section.keys(), account)
-  var blanked: Section = Map()
-  for key, value in section {
-    blanked[keys[key]] = @templates_for(:value_of(name, keys[key]), [value], account)[value]
-  }
-
-  blanked
-}
-
-fn outline_of(customer: Redacted, votes: Votes) -> Outline {
-  claim result.is_of(customer)
-
-  names = votes.templates_for(:section_name, customer.settings.keys(), customer.account)
-  var templates: Config = Map()
-  for name, section in customer.settings {
-    templates[names[name]] = votes.blanked(names[name], section, customer.account)
-  }
-
-  Outline { account: customer.account, templates, left_out: customer.left_out, customer }
-}
-
-pub fn recognize(customers: [Redacted]) -> List<Outline> {
-  claim result.size == customers.size
-  claim every i, outline in result { outline.is_of(customers[i]) }
-
-  votes = Votes(customers)
-  customers.map(customer => outline_of(customer, votes))
 }

@@ -2,11 +2,11 @@
 // and all that's shown of a change comes from outlines, which hold no secrets.
 import printf
 import ./apparent { Source, places_in }
-import ./blanks { Outline }
 import ./config { Config }
 import ./customer { Customer }
 import ./deviations { State }
 import ./factoring { shares_no_secret }
+import ./outlining { Outline }
 import ./redaction
 import ./report { listed }
 import ./secrets { Patterns }
@@ -172,7 +172,7 @@ fn outlines_of(
     factoring.part_is_open(customer, i, both, patterns)
   }
 
-  (blanks.recognize(redacted[..current.size]), blanks.recognize(redacted[current.size..]))
+  (outlining.recognize(redacted[..current.size]), outlining.recognize(redacted[current.size..]))
 }
 
 spec fn Change.is_open(self, customers: [Customer], patterns: Patterns) -> Bool {

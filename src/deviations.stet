@@ -1,6 +1,6 @@
 // Finds the settings in which a few members of a group differ from the rest.
-import ./blanks { Gap, Outline }
 import ./config { line_count, lines_in_common }
+import ./outlining { Gap, Outline }
 import ./profiles { Profile }
 
 // A section is absent or present, and a key is absent or has a template.

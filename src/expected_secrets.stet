@@ -1,8 +1,7 @@
 // Finds the secrets in expectations, by putting them into each customer's file. They may be new
 // passwords, which no file has yet.
 import ./apparent { Setting, Source }
-import ./audit { anyone }
-import ./blanks { fill_text }
+import ./blanks { anyone, fill_text }
 import ./customer { Customer }
 import ./expectation { Expectation }
 import ./references

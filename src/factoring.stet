@@ -6,10 +6,11 @@ import ./customer { Customer }
 import ./deviations { Percent, default_percent }
 import ./exceptions { Exceptions }
 import ./ini { Encoding }
+import ./outlining
 import ./profiles { Profile }
+import ./redaction { Redacted }
 import ./report
 import ./secrets { Patterns, is_secret, quotes_no_secret }
-import ./redaction { Redacted }
 import ./unexpected { Outcome }
 
 // All that's kept of one customer. No profile has secrets, so they're among the exceptions.
@@ -64,14 +65,14 @@ fn publish(customers: [Redacted], rare: Percent, outcomes: [Outcome]) -> (List<P
   claim profiles.have_distinct_names(result.0)
   claim every profile in result.0 {
     every name, section in profile.templates {
-      (any customer in customers { blanks.is_section_of(customer, name) })
+      (any customer in customers { outlining.is_section_of(customer, name) })
         and every key, template in section {
-          any customer in customers { blanks.is_template_of(customer, name, key, template) }
+          any customer in customers { outlining.is_template_of(customer, name, key, template) }
         }
     }
   }
 
-  outlines = blanks.recognize(customers)
+  outlines = outlining.recognize(customers)
   usual = profiles.build(outlines)
   text = report.write(outlines, usual, rare, outcomes)
   (usual.map(profile => profile.without_marked(outlines)), text)
@@ -119,10 +120,10 @@ pub spec fn shares_no_secret(templates: Config, customers: [Customer], patterns:
 
 pub spec fn is_open(part: Redacted, customers: [Customer], patterns: Patterns) -> Bool {
   (every name: Text {
-    not blanks.is_section_of(part, name) or is_open_section(name, customers, patterns)
+    not outlining.is_section_of(part, name) or is_open_section(name, customers, patterns)
   })
     and every name: Text, key: Text, template: Text {
-      not blanks.is_template_of(part, name, key, template)
+      not outlining.is_template_of(part, name, key, template)
         or is_open_setting(name, key, template, customers, patterns)
     }
 }

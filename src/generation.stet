@@ -1,7 +1,7 @@
 // Works out each customer's settings from the profiles and records in FACTORED.
 import ./apparent
 import ./audit { Audit }
-import ./blanks
+import ./blanks { anyone }
 import ./customer { Customer }
 import ./edited { Fault, Profile }
 import ./exceptions
@@ -147,7 +147,7 @@ pub fn Factored.shared_secrets(
 // each section's keys under each of its indented headers, where they may have been before
 // factoring.
 pub fn Factored.other_matches(self, generated: [Customer]) -> List<Customer> {
-  var found = @profiles.map((_, profile) => blanks.fill(profile.templates, audit.anyone))
+  var found = @profiles.map((_, profile) => blanks.fill(profile.templates, anyone))
   for customer in generated {
     for _, section in customer.settings {
       for header in section.values().flat_map(value => apparent.headers_in(value)) {
@@ -156,5 +156,5 @@ pub fn Factored.other_matches(self, generated: [Customer]) -> List<Customer> {
     }
   }
 
-  found.map(settings => Customer { account: audit.anyone, settings })
+  found.map(settings => Customer { account: anyone, settings })
 }

@@ -1,7 +1,7 @@
 // Finds groups of customers with largely the same settings. Each customer starts alone, and the two
 // groups that save the most lines by sharing a profile are merged, until no merge saves any.
 // A poor grouping would make the exception lists longer, but can't make them wrong.
-import ./blanks { Outline }
+import ./outlining { Outline }
 
 // A section's header, which has no key and an empty template, or one of its settings.
 data Line { section: Text, key: Text?, template: Text }

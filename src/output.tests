@@ -1,4 +1,4 @@
-import ./samples { Line, config_of, fleet, parsed }
+import ./samples { Line, config_of, fleet }
 
 fn three_customers() -> List<Customer> { fleet([(2, "[s] a=1 b=1 c="), (1, "[s] a=1 b=1")]) }
 

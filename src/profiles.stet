@@ -1,7 +1,7 @@
 // Builds the profile that each group shares.
-import ./blanks { Outline }
 import ./config { Config }
 import ./groups
+import ./outlining { Outline }
 
 // The members are positions in the list of customers.
 pub data Profile { name: Text, members: List<Size>, templates: Config }

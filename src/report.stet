@@ -1,8 +1,8 @@
 // Writes the report. It's given only outlines, profiles and outcomes, which hold no secrets.
 import json
 import printf
-import ./blanks { Outline }
 import ./deviations { Deviation, Percent, State }
+import ./outlining { Outline }
 import ./profiles { Profile }
 import ./unexpected { Finding, Outcome }
 

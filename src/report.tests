@@ -1,4 +1,4 @@
-import ./config { Config }
+import ./config { Config, Section }
 import ./customer { Customer }
 import ./factoring
 import ./samples { Line, Value, config_of, customers_with, fleet, marking }
@@ -115,7 +115,7 @@ test "whether a secret is there, and what it is, changes neither profiles nor re
 }
 
 // One of the sample values has an indented [b].
-fn is_under_b(section: config.Section, key: Str) -> Bool {
+fn is_under_b(section: Section, key: Str) -> Bool {
   at = section.position(key) else panic("the section has the key")
   section.values()[..at].has(Value.lines.text)
 }

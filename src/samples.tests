@@ -1,8 +1,8 @@
 // Settings for the other tests, written by hand or generated.
-import ./blanks { Outline }
 import ./config { Config }
 import ./customer { Customer }
 import ./ini { Ini }
+import ./outlining { Outline }
 import ./redaction
 import ./secrets { Patterns }
 
@@ -11,7 +11,7 @@ pub fn parsed(text: Str) -> Config { Ini.parse(text, :utf8) }
 pub fn marking(secret: [Text]) -> Patterns { Patterns { secret } }
 
 pub fn outlines_of(customers: [Customer]) -> List<Outline> {
-  blanks.recognize(redaction.redact(customers))
+  outlining.recognize(redaction.redact(customers))
 }
 
 // There are few names and values, so that generated files overlap.

@@ -1,7 +1,7 @@
 // Finds who differs from each expectation. Real names and values decide that, secrets included, and
 // a finding keeps only what may be shown.
-import ./audit { Line, anyone }
-import ./blanks { Outline, fill_text }
+import ./audit { Line }
+import ./blanks { anyone, fill_text }
 import ./changes { Side, is_state_in }
 import ./config { Config }
 import ./customer { Customer }
@@ -9,6 +9,7 @@ import ./deviations { State }
 import ./expectation { Expectation, has_setting }
 import ./expected_secrets { ExpectedSecrets, quotes_no_expected_secret }
 import ./factoring { shares_no_secret }
+import ./outlining { Outline }
 import ./redaction
 import ./secrets { Patterns, Secrets, quotes_no_secret }
 
@@ -270,7 +271,7 @@ pub fn find(
     factoring.part_is_open(customer, i, customers, patterns)
   }
 
-  outlines = blanks.recognize(redacted)
+  outlines = outlining.recognize(redacted)
   planned = ExpectedSecrets(expectations, customers, patterns)
   expectations.map(expected => Outcome(expected, customers, outlines, known, planned))
 }
