@@ -1,16 +1,16 @@
 // The settings that a person would see in a file, which are more than configparser finds. It takes
 // an indented line for more of the value above, and doesn't look inside `host=db;password=…`.
 import ./config { Config }
-
-// The section and key under which configparser has a text. The key is none for the section's name.
-pub type Source = (Text, Text?)
+import ./lines { Place }
 
 pub type Form =
   | keyed
   | indented  // Its key is all that's before the = or : on an indented line.
   | keyless   // It's a password because of where it stands, as in a URL.
 
-pub data Setting { section: Text, key: Text, value: Text, source: Source, form: Form = :keyed }
+// `place` is the line of configparser's that it's written in. `header` is the last one that a
+// person sees above it, which differs from that line's section if it was indented into a value.
+pub data Setting { header: Text, key: Text, value: Text, place: Place, form: Form = :keyed }
 
 const delimiters = ascii_set("=:")
 const spaces = ascii_set(" \t")
@@ -28,24 +28,6 @@ const dropped_delimiters: List<Text> = ["=", ":", "= ", ": ", " "]
 
 // A password with more parts between @ signs is found by its beginning.
 const max_url_parts = 8
-
-pub fn places_in(settings: Config) -> List<Source> {
-  claim every place in result {
-    settings.get(place.0) is some(section) and if place.1 is some(key) { section.has(key) }
-  }
-
-  claim every name, section in settings {
-    result.has((name, none)) and every key, _ in section { result.has((name, key)) }
-  }
-
-  var places = List<Source>()
-  for name, section in settings {
-    places.push((name, none))
-    for key, _ in section { places.push((name, key)) }
-  }
-
-  places
-}
 
 fn header_in(line: Str) -> Str? {
   (name, some(_)) = (try line.strip_prefix("[")).cut_last(']') else return none
@@ -240,51 +222,45 @@ fn mysql_passwords_in(line: Str) -> List<Text> {
 fn as_settings(
   pairs: [(Text, Text)],
   passwords: [Text],
-  section: Str,
-  source: Source,
+  header: Str,
+  place: Place,
 ) -> List<Setting> {
-  pairs.map(((key, value)) => Setting { section, key, value, source })
-    + passwords.map(value => Setting { section, key: "password", value, source, form: :keyless })
+  pairs.map(((key, value)) => Setting { header, key, value, place })
+    + passwords.map(value => Setting { header, key: "password", value, place, form: :keyless })
 }
 
-fn settings_within(line: Str, section: Str, source: Source) -> List<Setting> {
+fn settings_within(line: Str, header: Str, place: Place) -> List<Setting> {
   pairs = assignments_in(line) + labeled_in(line) + options_in(line) + elements_in(line)
-  as_settings(pairs, url_passwords_in(line) + mysql_passwords_in(line), section, source)
+  as_settings(pairs, url_passwords_in(line) + mysql_passwords_in(line), header, place)
 }
 
 // If a command is a line of its own, as in a crontab, configparser takes its beginning for the key.
-fn in_command(key: Str, value: Str, section: Str, source: Source) -> List<Setting> {
+fn in_command(key: Str, value: Str, header: Str, place: Place) -> List<Setting> {
   may_have_option = key.has('-') and key.find_in(spaces) is not none
   if not names_mysql(key) and not may_have_option { return [] }
   dropped_delimiters.flat_map(delimiter => {
     line = "{key}{delimiter}{value.cut('\n').0}"
-    as_settings(options_in(line), mysql_passwords_in(line), section, source)
+    as_settings(options_in(line), mysql_passwords_in(line), header, place)
   })
 }
 
 // `header` is the last one that a person has seen, which may have been indented into a value.
 fn inside_value(section: Text, key: Text, value: Str, edit header: Text) -> List<Setting> {
-  source: Source = (section, key)
+  place = Place { section, key }
   elements = long_elements_in(value)
-  var found = in_command(key, value, header, source)
+  var found = in_command(key, value, header, place)
   for number, line in value.lines() {
     if number > 0 and header_in(line) is some(name) { header = name }
-    var settings = settings_within(line, header, source)
+    var settings = settings_within(line, header, place)
     if number > 0
         and setting_in(line) is some(pair)
         and not settings.any(other => (other.key, other.value) == pair) {
-      settings.push(Setting {
-        section: header,
-        key: pair.0,
-        value: pair.1,
-        source,
-        form: :indented,
-      })
+      settings.push(Setting { header, key: pair.0, value: pair.1, place, form: :indented })
     }
 
     found.append(settings)
     if elements.get(number) is some((name, content)) {
-      found.push(Setting { section: header, key: name, value: content, source })
+      found.push(Setting { header, key: name, value: content, place })
     }
   }
 
@@ -293,21 +269,21 @@ fn inside_value(section: Text, key: Text, value: Str, edit header: Text) -> List
 
 pub fn settings_under(header: Text, section: Text, key: Text, value: Text) -> List<Setting> {
   var latest = copy header
-  [Setting { section: header, key, value, source: (section, key) }]
+  [Setting { header, key, value, place: Place { section, key } }]
     + inside_value(section, key, value, edit latest)
 }
 
 // Returns the settings in one of configparser's, or in a section's name if there's no key, whatever
 // stands above it in a file.
 pub fn settings_at(section: Text, key: Text?, value: Text) -> List<Setting> {
-  name = key else return settings_within(section, section, (section, none))
+  name = key else return settings_within(section, section, Place { section })
   settings_under(section, section, name, value)
 }
 
 pub spec fn lists(settings: [Setting], section: Str, key: Str, value: Str) -> Bool {
   any setting in settings {
     setting.form is :keyed
-      and setting.source.0 == section
+      and setting.place.section == section
       and setting.key == key
       and setting.value == value
   }
@@ -321,10 +297,10 @@ pub fn settings_of(settings: Config) -> List<Setting> {
 
   var found = List<Setting>()
   for name, section in settings {
-    found.append(settings_within(name, name, (name, none)))
+    found.append(settings_within(name, name, Place { section: name }))
     var header = copy name
     for key, value in section {
-      found.push(Setting { section: header, key, value, source: (name, key) })
+      found.push(Setting { header, key, value, place: Place { section: name, key } })
       found.append(inside_value(name, key, value, edit header))
     }
   }

@@ -1,7 +1,7 @@
 import ./samples { parsed }
 
 fn seen_in(text: Str) -> List<Text> {
-  settings_of(parsed(text)).map(setting => "[{setting.section}] {setting.key}={setting.value}")
+  settings_of(parsed(text)).map(setting => "[{setting.header}] {setting.key}={setting.value}")
 }
 
 test "an indented line is a setting too" {

@@ -1,9 +1,10 @@
 // Finds secrets in edited profiles. Factoring may hide a setting in doubt, but this may not refuse
 // a profile for an account's name, or refuse any that factoring made.
-import ./apparent { Setting, Source }
+import ./apparent { Setting }
 import ./blanks { anyone, fill_text }
 import ./config { Config }
 import ./customer { Customer }
+import ./lines { Place }
 import ./references
 import ./search { Search }
 import ./secrets { Patterns }
@@ -42,7 +43,7 @@ fn without_account(name: Str, account: Str) -> Text {
 
 // Whether a marked setting would also be marked if its customer had another name.
 fn is_marked_for_anyone(setting: Setting, owner: Customer) -> Bool {
-  (section, key) = setting.source
+  Place { section, key } = setting.place
   if setting.form is :keyless and apparent.names_mysql(owner.account) {
     value = key.map(name => copy owner.settings[section][name]) else ""
     others = apparent.settings_at(
@@ -57,16 +58,16 @@ fn is_marked_for_anyone(setting: Setting, owner: Customer) -> Bool {
     Patterns {},
     Setting {
       ..setting,
-      section: without_account(setting.section, owner.account),
+      header: without_account(setting.header, owner.account),
       key: without_account(setting.key, owner.account),
-      source: (without_account(section, owner.account), none),
+      place: Place { section: without_account(section, owner.account) },
     },
   )
 }
 
 // The texts that would give some files' secrets away, and the account and place of each setting
 // that a secret refers to.
-data Found { giveaways: List<Text> = [], referred: Set<(Text, Source)> = Set() }
+data Found { giveaways: List<Text> = [], referred: Set<(Text, Place)> = Set() }
 
 fn Found.add(edit self, owner: Customer, settings: [Setting], patterns: Patterns) {
   marked = settings.filter(setting => {
@@ -76,7 +77,7 @@ fn Found.add(edit self, owner: Customer, settings: [Setting], patterns: Patterns
 
   referred = references.follow(marked, settings)
   @giveaways.append(secrets.giveaways_among(marked + referred, owner.account))
-  for setting in referred { @referred.add((owner.account, setting.source)) }
+  for setting in referred { @referred.add((owner.account, setting.place)) }
 }
 
 // A profile's keys come before the exceptions, so a key may have moved below an indented header.
@@ -92,7 +93,7 @@ fn settings_in_any_order(settings: Config) -> List<Setting> {
 
 pub type Audit {
   patterns: Patterns,
-  referred: Set<(Text, Source)>,
+  referred: Set<(Text, Place)>,
   generated_secrets: Search,
   current_secrets: Search,
   current: Map<Text, Config>,
@@ -145,7 +146,7 @@ fn Audit.is_requested_for(self, template: Line, account: Str) -> Bool {
 
 fn Audit.is_referred_for(self, template: Line, account: Text) -> Bool {
   line = template.filled(account)
-  @referred.has((account, (line.section, line.key)))
+  @referred.has((account, Place { section: line.section, key: line.key }))
 }
 
 // Takes a line of a profile, and the accounts whose records name that profile.

@@ -1,18 +1,17 @@
 // Compares the generated files with the current ones. Real names and values decide what changed,
 // and all that's shown of a change comes from outlines, which hold no secrets.
 import printf
-import ./apparent { Source, places_in }
 import ./config { Config }
 import ./customer { Customer }
-import ./deviations { State }
 import ./factoring { shares_no_secret }
+import ./lines { Place, State, is_state_in, places_in, state_at }
 import ./outlining { Outline }
 import ./redaction
-import ./report { listed }
 import ./secrets { Patterns }
+import ./wording { describe, label, listed }
 
-// Its texts are templates. The key is none if a section comes or goes.
-data Change { section: Text, key: Text?, before: State, after: State }
+// Its texts are templates.
+data Change { place: Place, before: State, after: State }
 
 // Each list is of accounts.
 pub type Comparison {
@@ -23,34 +22,29 @@ pub type Comparison {
   unchanged: List<Text> = [],
 }
 
-fn state_at(settings: Config, place: Source) -> State {
-  section = settings.get(place.0) else return :absent
-  key = place.1 else return :present
-  if section.get(key) is some(value) { :value(value) } else { :absent }
-}
-
 proof fn same_states(before: Config, after: Config) {
-  require every place: Source { state_at(before, place) == state_at(after, place) }
+  require every place: Place { state_at(before, place) == state_at(after, place) }
   claim before == after
 
   prove every name: Text { before.has(name) == after.has(name) } by {
-    prove state_at(before, (name, none)) == state_at(after, (name, none))
+    prove state_at(before, Place { section: name }) == state_at(after, Place { section: name })
   }
 
   prove every name: Text, key: Text {
     if before.has(name) { before[name].get(key) == after[name].get(key) }
   } by {
-    prove state_at(before, (name, key)) == state_at(after, (name, key))
+    prove state_at(before, Place { section: name, key })
+      == state_at(after, Place { section: name, key })
   }
 }
 
-proof fn other_state(before: Config, after: Config, place: Source) {
+proof fn other_state(before: Config, after: Config, place: Place) {
   require state_at(before, place) != state_at(after, place)
   claim before != after
 }
 
-fn differences(before: Config, after: Config) -> List<Source> {
-  claim every place: Source {
+fn differences(before: Config, after: Config) -> List<Place> {
+  claim every place: Place {
     result.has(place) == (state_at(before, place) != state_at(after, place))
   }
 
@@ -69,12 +63,8 @@ fn differences(before: Config, after: Config) -> List<Source> {
 // One of a customer's two files, and what may be shown of it.
 pub data Side { settings: read Config, outline: read Outline }
 
-pub spec fn is_state_in(state: State, templates: Config) -> Bool {
-  state is :absent or any place: Source { state_at(templates, place) == state }
-}
-
 // Returns none if there's a secret at that place.
-pub fn Side.shown_at(self, place: Source) -> State? {
+pub fn Side.shown_at(self, place: Place) -> State? {
   if state_at(@settings, place) is :absent { return :absent }
   state_at(@outline.templates, try @outline.with_blanks(place))
 }
@@ -82,20 +72,19 @@ pub fn Side.shown_at(self, place: Source) -> State? {
 // Each of its texts is in one of those templates.
 spec fn Change.comes_from(self, before: Config, after: Config) -> Bool {
   opaque
-  place: Source = (@section, @key)
-  (state_at(before, place) is not :absent or state_at(after, place) is not :absent)
+  (state_at(before, @place) is not :absent or state_at(after, @place) is not :absent)
     and is_state_in(@before, before)
     and is_state_in(@after, after)
 }
 
 // Returns none if either side has a secret there.
-fn change_at(place: Source, before: Side, after: Side) -> Change? {
+fn change_at(place: Place, before: Side, after: Side) -> Change? {
   claim if result is some(change) {
     change.comes_from(before.outline.templates, after.outline.templates)
   }
 
-  (section, key) = try (after.outline.with_blanks(place) else before.outline.with_blanks(place))
-  Change { section, key, before: try before.shown_at(place), after: try after.shown_at(place) }
+  blanked = try (after.outline.with_blanks(place) else before.outline.with_blanks(place))
+  Change { place: blanked, before: try before.shown_at(place), after: try after.shown_at(place) }
 }
 
 spec fn Comparison.mentions(self, account: Text) -> Bool {
@@ -223,9 +212,8 @@ pub fn compare(current: [Customer], generated: [Customer], patterns: Patterns) -
 }
 
 fn Change.line(self) -> Text {
-  key = if @key is some(name) { " {name}" } else { "" }
   printf.replace_control_chars(
-    "[{@section}]{key} was {report.describe(@before)}, and is now {report.describe(@after)}"
+    "{label(@place)} was {describe(@before)}, and is now {describe(@after)}"
   )
 }
 

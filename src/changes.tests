@@ -62,13 +62,13 @@ fn replayed(customer: Customer, comparison: Comparison) -> Config {
   var settings = copy customer.settings, removed = List<Text>()
   for change, accounts in comparison.entries {
     if not accounts.has(customer.account) { continue }
-    expect unescaped(change.before) == state_at(customer.settings, (change.section, change.key))
+    expect unescaped(change.before) == state_at(customer.settings, change.place)
     expect change.before != change.after
-    edit section = settings.get_or_insert(change.section, Map())
-    match (change.key, unescaped(change.after)) {
+    edit section = settings.get_or_insert(change.place.section, Map())
+    match (change.place.key, unescaped(change.after)) {
       (some(key), :value(value)) => section[key] = value
       (some(key), _) => section.swap_remove(key)
-      (none, :absent) => removed.push(change.section)
+      (none, :absent) => removed.push(change.place.section)
       (none, _) => {}
     }
   }

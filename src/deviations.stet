@@ -1,15 +1,12 @@
 // Finds the settings in which a few members of a group differ from the rest.
 import ./config { line_count, lines_in_common }
+import ./lines { Place, State }
 import ./outlining { Gap, Outline }
 import ./profiles { Profile }
 
-// A section is absent or present, and a key is absent or has a template.
-pub type State = absent | present | value(Text)
-
-// The key is none if the deviation is a whole section.
+// Its texts are templates.
 pub data Deviation {
-  section: Text,
-  key: Text?,
+  place: Place,
   state: State,
   accounts: List<Text>,
   usual: State,
@@ -26,12 +23,7 @@ fn is_rare(holders: Int, compared: Int, percent: Percent) -> Bool {
 }
 
 // Takes the accounts that hold each state of one section or key.
-fn rare_among(
-  holders: Map<State, List<Text>>,
-  section: Str,
-  key: Text?,
-  percent: Percent,
-) -> List<Deviation> {
+fn rare_among(holders: Map<State, List<Text>>, place: Place, percent: Percent) -> List<Deviation> {
   states = holders.entry_list()
   usual = states.max_by(state => state.value.size) else return []
   compared = states.sum(state => state.value.size)
@@ -43,8 +35,7 @@ fn rare_among(
   }
 
   rare.map(state => Deviation {
-    section,
-    key,
+    place,
     state: state.key,
     accounts: state.value,
     usual: usual.key,
@@ -66,23 +57,18 @@ fn names_in(outlines: [Outline], members: [Size]) -> Map<Text, Set<Text>> {
 }
 
 // Returns none for a key of a missing section, which is reported once and not for each of its keys.
-fn state_of(outline: Outline, section: Str, key: Text?) -> State? {
-  name = key else return if outline.templates.has(section) { :present } else { :absent }
-  templates = try outline.templates.get(section)
-  if templates.get(name) is some(template) { :value(template) } else { :absent }
+fn state_of(outline: Outline, place: Place) -> State? {
+  key = place.key else return if outline.templates.has(place.section) { :present } else { :absent }
+  templates = try outline.templates.get(place.section)
+  if templates.get(key) is some(template) { :value(template) } else { :absent }
 }
 
-fn holders_of(
-  outlines: [Outline],
-  members: [Size],
-  section: Str,
-  key: Text?,
-) -> Map<State, List<Text>> {
+fn holders_of(outlines: [Outline], members: [Size], place: Place) -> Map<State, List<Text>> {
   var holders = Map<State, List<Text>>(), namesakes = List<Text>(), compared = 0
   for member in members {
     outline = outlines[member]
-    state = state_of(outline, section, key) else continue
-    gap: Gap? = if state is :absent { outline.gap_at(section, key) } else { none }
+    state = state_of(outline, place) else continue
+    gap: Gap? = if state is :absent { outline.gap_at(place) } else { none }
     match gap {
       some(:hidden) => continue
       some(:namesake) => namesakes.push(outline.account)
@@ -105,8 +91,8 @@ fn in_group(outlines: [Outline], members: [Size], percent: Percent) -> List<Devi
   var found = List<Deviation>()
   for section, keys in names_in(outlines, members) {
     for key in [none] + keys.map(key => some(copy key)) {
-      holders = holders_of(outlines, members, section, key)
-      found.append(rare_among(holders, section, key, percent))
+      place = Place { section, key }
+      found.append(rare_among(holders_of(outlines, members, place), place, percent))
     }
   }
 
@@ -128,7 +114,7 @@ fn nearest(profile: Profile, candidates: [Profile]) -> Profile? {
 // `base` is the larger profile whose members were compared too, if there was one.
 pub data Finding { profile: Text, base: Text?, deviation: Deviation }
 
-fn Deviation.subject(self) -> (Text, Text?, State) { (@section, @key, @state) }
+fn Deviation.subject(self) -> (Place, State) { (@place, @state) }
 
 // A fix that was copied often enough gets a profile of its own, in which it's the usual setting. So
 // a profile that's rare beside a like one is compared with that too. The largest have to come

@@ -3,11 +3,12 @@ import ./samples { fleet, outlines_of }
 // Takes all of the files as one group.
 fn found_in(files: [(Int, Str)], percent: Percent = 5) -> List<Text> {
   outlines = outlines_of(fleet(files))
-  in_group(outlines, List.filled_by(outlines.size, i => Size(i)), percent)
-    .map(found => "{found.accounts.join(" ")} {found.key else found.section} {label(found.state)}")
+  in_group(outlines, List.filled_by(outlines.size, i => Size(i)), percent).map(
+    found => "{found.accounts.join(" ")} {found.place.key else found.place.section} {state_text(found.state)}"
+  )
 }
 
-fn label(state: State) -> Text {
+fn state_text(state: State) -> Text {
   if state is :value(template) { "={template}" } else { "{state}" }
 }
 

@@ -1,9 +1,9 @@
 // Reads a profile or a record that a person may have edited, and finds the mistakes in it.
 import json { Json }
-import ./apparent { Source }
 import ./blanks
 import ./config { Config }
 import ./factoring { Record }
+import ./lines { Place }
 
 pub table Mistake  | message: Str {
   bad_json         | "this isn't valid JSON"
@@ -45,7 +45,7 @@ fn decode<T: Json + Owned>(contents: [u8]) -> T {
 pub fn parse_record(contents: [u8]) -> Record { decode<Record>(contents) }
 
 // `lines` says where each section's name and each key is.
-pub data Profile { templates: Config, lines: Map<Source, Int> }
+pub data Profile { templates: Config, lines: Map<Place, Int> }
 
 // Returns the line of each string in valid JSON, in which none can span two lines.
 fn lines_of_strings(contents: [u8]) -> List<Int> {
@@ -61,12 +61,12 @@ fn lines_of_strings(contents: [u8]) -> List<Int> {
 pub fn Profile.parse(contents: [u8]) -> Profile {
   templates = decode<Config>(contents)
   strings = lines_of_strings(contents)
-  var lines = Map<Source, Int>(), next = 0
+  var lines = Map<Place, Int>(), next = 0
   for name, section in templates {
-    lines[(name, none)] = strings[next]
+    lines[Place { section: name }] = strings[next]
     next += 1
     for key, _ in section {
-      lines[(name, key)] = strings[next]
+      lines[Place { section: name, key }] = strings[next]
       next += 2
     }
   }
@@ -85,7 +85,7 @@ fn brace_mistake(template: Str) -> Mistake? {
 }
 
 pub fn Profile.brace_faults(self) -> List<Fault> {
-  @lines.filter_map(((section, key), line) => {
+  @lines.filter_map((Place { section, key }, line) => {
     mistake = brace_mistake(key else section) else brace_mistake(@template_at(section, key))
     Fault { line, mistake: try mistake }
   })

@@ -1,15 +1,16 @@
 // Finds the secrets in expectations, by putting them into each customer's file. They may be new
 // passwords, which no file has yet.
-import ./apparent { Setting, Source }
+import ./apparent { Setting }
 import ./blanks { anyone, fill_text }
 import ./customer { Customer }
 import ./expectation { Expectation }
+import ./lines { Place }
 import ./references
 import ./search { Search }
 import ./secrets { Patterns, marks_setting }
 
-fn place_of(expected: Expectation, account: Str) -> Source {
-  (fill_text(expected.section, account), fill_text(expected.key, account))
+fn place_of(expected: Expectation, account: Str) -> Place {
+  Place { section: expected.section, key: expected.key }.filled(account)
 }
 
 // `header` is an indented one above the setting.
@@ -30,8 +31,8 @@ fn marked_by_name(
   }
 
   place = place_of(expected, account)
-  header: Text? = match file.first_where(setting => setting.source == place) {
-    some(found) if found.section != place.0 => found.section
+  header: Text? = match file.first_where(setting => setting.place == place) {
+    some(found) if found.header != place.section => found.header
     else => none
   }
 
@@ -143,7 +144,7 @@ pub fn ExpectedSecrets.new(
     giveaways.append(secrets.giveaways_among(settings, customer.account))
     for expected in expectations {
       place = place_of(expected, customer.account)
-      if settings.any(setting => setting.source == place) { marked.add(expected.number) }
+      if settings.any(setting => setting.place == place) { marked.add(expected.number) }
     }
   }
 

@@ -6,6 +6,7 @@ import ./customer { Customer }
 import ./edited { Fault, Profile }
 import ./exceptions
 import ./factoring { Record }
+import ./lines { Place }
 import ./listing { Listing }
 import ./secrets { Patterns }
 
@@ -129,7 +130,7 @@ pub fn Factored.shared_secrets(
   var mistakes = List<Text>()
   for name, profile in @profiles {
     members = @records.keys().filter(account => @records[account].profile == name)
-    for (section, key), line in profile.lines {
+    for Place { section, key }, line in profile.lines {
       if known.refuses(
         audit.Line { section, key, value: profile.template_at(section, key) },
         members,

@@ -3,7 +3,7 @@ import server/scenarios { CommandResult, read_file, run_command, write_file }
 import ./runs { factor_fleet, four, refusal, with_tool }
 
 // Where a secret is written, and how. SECRET stands for its text.
-table Place             | text: Str {
+table Position          | text: Str {
   own_line              | "password = SECRET"
   indented              | "user = u\n  password = SECRET"
   by_pattern            | "user = u\n  pin: SECRET"
@@ -20,7 +20,7 @@ table Spelling | text: Str {
   continued    | "SECRET\n  port = 1"
 }
 
-data SecretUse { place: Place, spelling: Spelling, has_copy: Bool }
+data SecretUse { position: Position, spelling: Spelling, has_copy: Bool }
 
 // Returns all that others may see of a run on four like files that share one secret.
 fn visible_output(
@@ -32,7 +32,7 @@ fn visible_output(
   write_file("{folder}/other.ini", "[db]\npin = 1")
   for i, file in files {
     url = if file.has_copy { "db://u:{secret.percent_encode()}@db" } else { "db://db" }
-    setting = file.place.text.replace("SECRET", file.spelling.text).replace("SECRET", secret)
+    setting = file.position.text.replace("SECRET", file.spelling.text).replace("SECRET", secret)
     write_file("{folder}/c{i}.ini", "[db]\na = 1\nb = 1\nc = 1\nurl = {url}\n{setting}")
   }
 

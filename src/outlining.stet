@@ -1,7 +1,7 @@
 // Recognizes names and values that differ only by the account name, and turns them into templates.
-import ./apparent { Source }
 import ./blanks { fill_text, stands_for }
 import ./config { Config, Section }
+import ./lines { Place }
 import ./redaction { Redacted }
 
 // Where a text stands. The section and the key are themselves templates.
@@ -80,28 +80,28 @@ pub type Outline {
   customer: Redacted,
 }
 
-// Returns the templates of a real section and key, or none if those are absent or hidden. The
-// templates are in the order of the settings.
-pub fn Outline.with_blanks(self, place: Source) -> Source? {
-  at = try @customer.settings.position(place.0)
+// Returns the templates of a real place, or none if it's absent or hidden. The templates are in the
+// order of the settings.
+pub fn Outline.with_blanks(self, place: Place) -> Place? {
+  at = try @customer.settings.position(place.section)
   section = @templates.key_at(at)
-  key = place.1 else return (section, none)
-  (section, @templates.value_at(at).key_at(try @customer.settings.value_at(at).position(key)))
+  key = place.key else return Place { section }
+  position = try @customer.settings.value_at(at).position(key)
+  Place { section, key: @templates.value_at(at).key_at(position) }
 }
 
 // A namesake is another name that fills in alike.
 pub type Gap = absent | hidden | namesake
 
-// Says why the templates lack a section, or one of its keys.
-pub fn Outline.gap_at(self, section: Str, key: Text?) -> Gap {
-  real_section = fill_text(section, @account)
-  real_key = key.map(name => fill_text(name, @account))
-  if @customer.settings.get(real_section) is some(keys) {
-    name = real_key else return :namesake
-    if keys.has(name) { return :namesake }
+// Says why the templates have nothing at a place.
+pub fn Outline.gap_at(self, template: Place) -> Gap {
+  place = template.filled(@account)
+  if @customer.settings.get(place.section) is some(section) {
+    key = place.key else return :namesake
+    if section.has(key) { return :namesake }
   }
 
-  if @customer.may_hide(real_section, real_key) { :hidden } else { :absent }
+  if @customer.may_hide(place) { :hidden } else { :absent }
 }
 
 // Takes the templates of a setting, or of a section's name with no key and an empty value.

@@ -1,7 +1,7 @@
 // Takes the secrets out. Profiles and the report are made from what's left.
-import ./apparent { Source }
 import ./config { Config, Section }
 import ./customer { Customer }
+import ./lines { Place, places_in }
 import ./secrets { Patterns, Secrets, is_secret, quotes_no_secret }
 
 // What may be shared or shown of a customer. Only this module can make one.
@@ -18,7 +18,7 @@ pub type Redacted {
 
   // The unmarked sections and keys that were left out. Their names may hold secrets, so only
   // `may_hide` reads them.
-  hidden_names: Set<Source>,
+  hidden_names: Set<Place>,
 
   // This also counts those whose key or section can't be shown.
   pub readonly left_out: Int,
@@ -28,11 +28,11 @@ pub type Redacted {
 // Takes a name that another customer shows, which may be marked or have a copy of a secret once it
 // has this account in it. A marked one counts even if the file lacks it, so that this doesn't tell
 // who has a secret.
-pub fn Redacted.may_hide(self, section: Str, key: Text?) -> Bool {
-  if @hidden_names.has((section, key)) { return true }
-  name = key else return secrets.has_secret_word(section)
-  (section.contains(@account) or name.contains(@account))
-    and secrets.is_marked(@patterns, section, name)
+pub fn Redacted.may_hide(self, place: Place) -> Bool {
+  if @hidden_names.has(place) { return true }
+  key = place.key else return secrets.has_secret_word(place.section)
+  (place.section.contains(@account) or key.contains(@account))
+    and secrets.is_marked(@patterns, place.section, key)
 }
 
 // Takes a setting that some customer shows, and says whether --secret marks it for this one, or
@@ -52,23 +52,24 @@ fn requested_among(
   withheld.keys().filter(((section, key)) => known.requested.has((account, section, key)))
 }
 
-fn hidden_names_in(whole: Config, kept: Config, patterns: Patterns) -> Set<Source> {
+fn hidden_names_in(whole: Config, kept: Config, patterns: Patterns) -> Set<Place> {
   // These don't tell the report who has a marked section or key.
   claim every place in result {
-    match place.1 {
-      some(key) => not secrets.is_marked(patterns, place.0, key)
-      none => not secrets.has_secret_word(place.0)
+    match place.key {
+      some(key) => not secrets.is_marked(patterns, place.section, key)
+      none => not secrets.has_secret_word(place.section)
     }
   }
 
-  Set.of(apparent.places_in(whole).filter(place => is_hidden_name(place, kept, patterns)))
+  Set.of(places_in(whole).filter(place => is_hidden_name(place, kept, patterns)))
 }
 
-fn is_hidden_name(place: Source, kept: Config, patterns: Patterns) -> Bool {
-  key = place.1 else return not kept.has(place.0) and not secrets.has_secret_word(place.0)
-  kept.get(place.0) is some(shown)
+fn is_hidden_name(place: Place, kept: Config, patterns: Patterns) -> Bool {
+  key = place.key
+    else return not kept.has(place.section) and not secrets.has_secret_word(place.section)
+  kept.get(place.section) is some(shown)
     and not shown.has(key)
-    and not secrets.is_marked(patterns, place.0, key)
+    and not secrets.is_marked(patterns, place.section, key)
 }
 
 fn count_left_out(customer: Customer, kept: Config, known: Secrets) -> Int {
@@ -129,9 +130,11 @@ spec fn Redacted.accounts_for(self, customer: Customer) -> Bool {
   every name, section in customer.settings {
     match @settings.get(name) {
       some(kept) => every key, _ in section {
-        kept.has(key) or @may_hide(name, key) or secrets.is_marked(@patterns, name, key)
+        kept.has(key)
+          or @may_hide(Place { section: name, key })
+          or secrets.is_marked(@patterns, name, key)
       }
-      none => @may_hide(name, none)
+      none => @may_hide(Place { section: name })
     }
   }
 }

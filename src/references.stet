@@ -18,7 +18,7 @@ type Index = Map<Text, Map<Text, List<Setting>>>
 fn index_of(settings: [Setting]) -> Index {
   var index: Index = Map()
   for setting in settings {
-    for section in Set.of([copy setting.source.0, copy setting.section]) {
+    for section in Set.of([copy setting.place.section, copy setting.header]) {
       edit keys = index.get_or_insert(section, Map())
       keys.get_or_insert(unicode.name_key(setting.key), []).push(setting)
     }

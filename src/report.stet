@@ -1,10 +1,10 @@
 // Writes the report. It's given only outlines, profiles and outcomes, which hold no secrets.
-import json
 import printf
-import ./deviations { Deviation, Percent, State }
+import ./deviations { Deviation, Percent }
 import ./outlining { Outline }
 import ./profiles { Profile }
 import ./unexpected { Finding, Outcome }
+import ./wording { describe, label, listed }
 
 // A profile this small may itself be a fix that was copied, so its members are named.
 const max_named_members = 5
@@ -35,20 +35,10 @@ fn profile_lines(outlines: [Outline], shared: [Profile]) -> List<Text> {
   lines
 }
 
-pub fn describe(state: State) -> Text {
-  match state {
-    :absent => "absent"
-    :present => "present"
-    :value("") => "empty"
-    :value(template) => json.quote(template)
-  }
-}
-
 fn deviation_line(deviation: Deviation) -> Text {
-  key = if deviation.key is some(name) { " {name}" } else { "" }
   found = "{describe(deviation.state)} ({deviation.accounts.size} of {deviation.compared})"
   usual = "{describe(deviation.usual)} ({deviation.usual_holders})"
-  "    [{deviation.section}]{key} is {found}, but usually {usual}"
+  "    {label(deviation.place)} is {found}, but usually {usual}"
 }
 
 // The rarest come first, since a change that was copied many times is likelier to be meant.
@@ -65,10 +55,6 @@ fn deviation_lines(outlines: [Outline], shared: [Profile], percent: Percent) -> 
   }
 
   lines
-}
-
-pub fn listed(accounts: [Text]) -> Text {
-  printf.replace_control_chars(accounts.sorted().join(", "))
 }
 
 fn finding_line(finding: Finding) -> Text {

@@ -1,8 +1,9 @@
 // Decides which settings are secret, and which others would give a secret away.
 import glob
 import unicode
-import ./apparent { Setting, Source }
+import ./apparent { Setting }
 import ./customer { Customer }
+import ./lines { Place }
 import ./references
 import ./search { Search }
 import ./spellings
@@ -138,15 +139,15 @@ fn is_marked_in(section: Str, setting: Setting, patterns: Patterns) -> Bool {
 // Under an indented header, a setting is in one section for a person and another for configparser.
 // Either can mark it.
 pub fn marks_setting(patterns: Patterns, setting: Setting) -> Bool {
-  is_marked_in(setting.source.0, setting, patterns)
-    or (setting.section != setting.source.0 and is_marked_in(setting.section, setting, patterns))
+  is_marked_in(setting.place.section, setting, patterns)
+    or (setting.header != setting.place.section and is_marked_in(setting.header, setting, patterns))
 }
 
 // Whether --secret marks the setting, and not just a built-in word or a reference.
 pub fn is_requested(setting: Setting, patterns: Patterns) -> Bool {
   patterns.secret.any(pattern => {
-    matches(pattern, setting.source.0, setting.key)
-      or matches(pattern, setting.section, setting.key)
+    matches(pattern, setting.place.section, setting.key)
+      or matches(pattern, setting.header, setting.key)
   })
 }
 
@@ -158,8 +159,7 @@ pub fn holds_requested(patterns: Patterns, section: Text, key: Text?, value: Tex
 
 fn has_section(customer: Customer, pattern: Str) -> Bool {
   customer.settings.any((name, _) => matches_name(pattern, name))
-    or apparent.settings_of(customer.settings)
-      .any(setting => matches_name(pattern, setting.section))
+    or apparent.settings_of(customer.settings).any(setting => matches_name(pattern, setting.header))
 }
 
 // A pattern that marks nothing is probably misspelled, and would leave a secret exposed.
@@ -170,8 +170,8 @@ pub fn marks_anything(pattern: Str, customers: [Customer]) -> Bool {
   }
 
   customers.any(customer => apparent.settings_of(customer.settings).any(setting => {
-    matches(pattern, setting.section, setting.key)
-      or matches(pattern, setting.source.0, setting.key)
+    matches(pattern, setting.header, setting.key)
+      or matches(pattern, setting.place.section, setting.key)
   }))
 }
 
@@ -188,8 +188,8 @@ pub fn Patterns.widened_for(self, customers: [Customer]) -> Patterns {
 pub fn calls_anything_harmless(pattern: Str, customers: [Customer]) -> Bool {
   customers.any(customer => apparent.settings_of(customer.settings).any(setting => {
     setting.form is not :keyless
-      and (matches_harmless(pattern, setting.section, setting.key)
-        or matches_harmless(pattern, setting.source.0, setting.key))
+      and (matches_harmless(pattern, setting.header, setting.key)
+        or matches_harmless(pattern, setting.place.section, setting.key))
   }))
 }
 
@@ -290,8 +290,8 @@ pub type Secrets {
   pub readonly patterns: Patterns,
   pub readonly giveaways: Search,
 
-  // The account and the source of each text in which a person would see a marked setting.
-  pub readonly sources: Set<(Text, Source)>,
+  // The account and the place of each text in which a person would see a marked setting.
+  pub readonly sources: Set<(Text, Place)>,
 
   // The account, section and key of each setting that a marked value refers to.
   referred: Set<(Text, Text, Text)>,
@@ -329,7 +329,7 @@ pub fn Secrets.new(customers: [Customer], patterns: Patterns) -> Secrets {
   claim result.patterns == patterns
   claim result.cover(customers)
 
-  var giveaways = List<Text>(), sources = Set<(Text, Source)>()
+  var giveaways = List<Text>(), sources = Set<(Text, Place)>()
   var referred = Set<(Text, Text, Text)>(), requested = Set<(Text, Text, Text)>()
   for done, customer in customers {
     invariant every i in 0..done { lists_secrets_of(giveaways, customers[i], patterns) }
@@ -338,19 +338,19 @@ pub fn Secrets.new(customers: [Customer], patterns: Patterns) -> Secrets {
     marks = marks_in(customer, patterns)
     referred.extend(
       marks.by_reference.map(
-        setting => (copy customer.account, copy setting.source.0, copy setting.key)
+        setting => (copy customer.account, copy setting.place.section, copy setting.key)
       )
     )
 
     for setting in marks.by_name {
-      if setting.source.1 == setting.key and is_requested(setting, patterns) {
-        requested.add((customer.account, setting.source.0, setting.key))
+      if setting.place.key == setting.key and is_requested(setting, patterns) {
+        requested.add((customer.account, setting.place.section, setting.key))
       }
     }
 
     marked = marks.by_name + marks.by_reference
     giveaways.append(giveaways_among(marked, customer.account))
-    for setting in marked { sources.add((customer.account, setting.source)) }
+    for setting in marked { sources.add((customer.account, setting.place)) }
   }
 
   Secrets { patterns, giveaways: Search(giveaways), sources, referred, requested }
@@ -389,7 +389,7 @@ pub fn Secrets.hides_section(self, account: Text, name: Text) -> Bool {
   claim result or not @occur_in(name)
 
   has_secret_word(name)
-    or @sources.has((account, (name, none)))
+    or @sources.has((account, Place { section: name }))
     or reveals(name, @giveaways, account)
 }
 
@@ -403,7 +403,7 @@ pub fn Secrets.verdict(self, account: Text, section: Text, key: Text, value: Tex
 
   if is_marked(@patterns, section, key) or reveals(key, @giveaways, account) { return :secret }
   if @referred.has((account, section, key)) { return :withheld }
-  if @sources.has((account, (section, key))) or reveals(value, @giveaways, account) {
+  if @sources.has((account, Place { section, key })) or reveals(value, @giveaways, account) {
     :withheld
   } else {
     :public

@@ -2,13 +2,13 @@
 // a finding keeps only what may be shown.
 import ./audit { Line }
 import ./blanks { anyone, fill_text }
-import ./changes { Side, is_state_in }
+import ./changes { Side }
 import ./config { Config }
 import ./customer { Customer }
-import ./deviations { State }
 import ./expectation { Expectation, has_setting }
 import ./expected_secrets { ExpectedSecrets, quotes_no_expected_secret }
 import ./factoring { shares_no_secret }
+import ./lines { Place, State, is_state_in }
 import ./outlining { Outline }
 import ./redaction
 import ./secrets { Patterns, Secrets, quotes_no_secret }
@@ -182,7 +182,10 @@ fn finding_for(
     return :withheld(expected)
   }
 
-  match Side { settings: customer.settings, outline }.shown_at((line.section, line.key)) {
+  match Side { settings: customer.settings, outline }.shown_at(Place {
+    section: line.section,
+    key: line.key,
+  }) {
     some(state) => :shown(expected, state)
     none => :withheld(expected)
   }
