@@ -1,7 +1,7 @@
 // The settings that a person would see in a file, which are more than configparser finds. It takes
 // an indented line for more of the value above, and doesn't look inside `host=db;password=…`.
 import ./config { Config }
-import ./lines { Place }
+import ./lines { Line, Place }
 
 pub type Form =
   | keyed
@@ -267,17 +267,13 @@ fn inside_value(section: Text, key: Text, value: Str, edit header: Text) -> List
   found
 }
 
-pub fn settings_under(header: Text, section: Text, key: Text, value: Text) -> List<Setting> {
-  var latest = copy header
-  [Setting { header, key, value, place: Place { section, key } }]
-    + inside_value(section, key, value, edit latest)
-}
-
-// Returns the settings in one of configparser's, or in a section's name if there's no key, whatever
-// stands above it in a file.
-pub fn settings_at(section: Text, key: Text?, value: Text) -> List<Setting> {
-  name = key else return settings_within(section, section, Place { section })
-  settings_under(section, section, name, value)
+// Returns the settings in one line. `indented_header` is one that a person sees above it.
+pub fn settings_in(line: Line, indented_header: Text? = none) -> List<Setting> {
+  Line { place, value } = line
+  var header: Text = indented_header else place.section
+  key = place.key else return settings_within(place.section, header, place)
+  own = Setting { header, key, value, place }
+  [own] + inside_value(place.section, key, value, edit header)
 }
 
 pub spec fn lists(settings: [Setting], section: Str, key: Str, value: Str) -> Bool {

@@ -1,39 +1,18 @@
 // Finds secrets in edited profiles. Factoring may hide a setting in doubt, but this may not refuse
 // a profile for an account's name, or refuse any that factoring made.
 import ./apparent { Setting }
-import ./blanks { anyone, fill_text }
+import ./blanks { anyone }
 import ./config { Config }
 import ./customer { Customer }
-import ./lines { Place }
+import ./lines { Line, Place, line_at, lines_in }
 import ./references
 import ./search { Search }
 import ./secrets { Patterns }
 
-// A setting, or a section's name with no key and an empty value.
-pub data Line { section: Text, key: Text?, value: Text }
-
-pub fn Line.filled(self, account: Str) -> Line {
-  Line {
-    section: fill_text(@section, account),
-    key: @key.map(key => fill_text(key, account)),
-    value: fill_text(@value, account),
-  }
-}
-
-fn Line.is_in(self, settings: Config) -> Bool {
-  section = settings.get(@section) else return false
-  section.get(@key else return true) == @value
-}
-
-pub fn Line.is_marked(self, patterns: Patterns) -> Bool {
-  secrets.has_secret_word(@section)
-    or apparent.settings_at(@section, @key, @value)
-      .any(setting => secrets.marks_setting(patterns, setting))
-}
-
-pub fn Line.has_copy(self, giveaways: Search, account: Str) -> Bool {
-  secrets.reveals(@key else @section, giveaways, account)
-    or secrets.reveals(@value, giveaways, account)
+// A copy in a section's name is that line's mistake, and not one of each setting below it.
+fn has_copy(line: Line, giveaways: Search, account: Str) -> Bool {
+  secrets.reveals(line.place.key else line.place.section, giveaways, account)
+    or secrets.reveals(line.value, giveaways, account)
 }
 
 // The account `pass` is in `password` only by chance.
@@ -43,15 +22,9 @@ fn without_account(name: Str, account: Str) -> Text {
 
 // Whether a marked setting would also be marked if its customer had another name.
 fn is_marked_for_anyone(setting: Setting, owner: Customer) -> Bool {
-  Place { section, key } = setting.place
   if setting.form is :keyless and apparent.names_mysql(owner.account) {
-    value = key.map(name => copy owner.settings[section][name]) else ""
-    others = apparent.settings_at(
-      section.replace(owner.account, anyone),
-      key.map(name => name.replace(owner.account, anyone)),
-      value.replace(owner.account, anyone),
-    )
-    return others.any(other => other.form is :keyless)
+    line = line_at(owner.settings, setting.place).replace(owner.account, anyone)
+    return apparent.settings_in(line).any(other => other.form is :keyless)
   }
 
   secrets.marks_setting(
@@ -60,7 +33,7 @@ fn is_marked_for_anyone(setting: Setting, owner: Customer) -> Bool {
       ..setting,
       header: without_account(setting.header, owner.account),
       key: without_account(setting.key, owner.account),
-      place: Place { section: without_account(section, owner.account) },
+      place: Place { section: without_account(setting.place.section, owner.account) },
     },
   )
 }
@@ -82,13 +55,7 @@ fn Found.add(edit self, owner: Customer, settings: [Setting], patterns: Patterns
 
 // A profile's keys come before the exceptions, so a key may have moved below an indented header.
 fn settings_in_any_order(settings: Config) -> List<Setting> {
-  var found = List<Setting>()
-  for name, section in settings {
-    found.append(apparent.settings_at(name, none, ""))
-    for key, value in section { found.append(apparent.settings_at(name, key, value)) }
-  }
-
-  found
+  lines_in(settings).flat_map(line => apparent.settings_in(line))
 }
 
 pub type Audit {
@@ -134,30 +101,24 @@ pub fn Audit.new(
 fn Audit.is_secret_for(self, template: Line, account: Str) -> Bool {
   line = template.filled(account)
   is_installed = @current.get(account) is some(settings) and line.is_in(settings)
-  line.is_marked(@patterns)
-    or line.has_copy(@generated_secrets, account)
-    or (not is_installed and line.has_copy(@current_secrets, account))
-}
-
-fn Audit.is_requested_for(self, template: Line, account: Str) -> Bool {
-  line = template.filled(account)
-  secrets.holds_requested(@patterns, line.section, line.key, line.value)
-}
-
-fn Audit.is_referred_for(self, template: Line, account: Text) -> Bool {
-  line = template.filled(account)
-  @referred.has((account, Place { section: line.section, key: line.key }))
+  secrets.holds_marked(@patterns, line)
+    or has_copy(line, @generated_secrets, account)
+    or (not is_installed and has_copy(line, @current_secrets, account))
 }
 
 // Takes a line of a profile, and the accounts whose records name that profile.
 pub fn Audit.refuses(self, template: Line, members: [Text]) -> Bool {
-  if members.any(account => @is_requested_for(template, account)) { return true }
+  if members.any(account => secrets.holds_requested(@patterns, template.filled(account))) {
+    return true
+  }
+
   is_suspect = @is_secret_for(template, anyone)
   if members.is_empty() { return is_suspect }
 
   // Factoring shares what more than half of the members can show, as when --harmless names theirs.
   hiding = members.count(account => {
-    @is_referred_for(template, account) or (is_suspect and @is_secret_for(template, account))
+    @referred.has((account, template.place.filled(account)))
+      or (is_suspect and @is_secret_for(template, account))
   })
 
   2 * hiding >= members.size

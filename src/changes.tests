@@ -1,4 +1,4 @@
-import ./samples { Line, config_of, customers_with, fleet, marking }
+import ./samples { SampleLine, config_of, customers_with, fleet, marking }
 
 // Takes each account's current file and its generated one.
 fn lines_for(files: [(Str, Str, Str)]) -> List<Text> {
@@ -82,7 +82,7 @@ fn unescaped(state: State) -> State {
 }
 
 test "the changes that are shown give the generated file, exactly if no secret changed" (
-  files: List<(List<Line>, List<Line>, List<Line>)>,
+  files: List<(List<SampleLine>, List<SampleLine>, List<SampleLine>)>,
 ) {
   current = customers_with(files.map(file => config_of(file.0 + file.1)))
   generated = customers_with(files.map(file => config_of(file.0 + file.2)))

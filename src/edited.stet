@@ -3,7 +3,7 @@ import json { Json }
 import ./blanks
 import ./config { Config }
 import ./factoring { Record }
-import ./lines { Place }
+import ./lines { Line, lines_in }
 
 pub table Mistake  | message: Str {
   bad_json         | "this isn't valid JSON"
@@ -44,8 +44,8 @@ fn decode<T: Json + Owned>(contents: [u8]) -> T {
 
 pub fn parse_record(contents: [u8]) -> Record { decode<Record>(contents) }
 
-// `lines` says where each section's name and each key is.
-pub data Profile { templates: Config, lines: Map<Place, Int> }
+// `line_numbers` says where in the JSON each section's name and each key is.
+pub data Profile { templates: Config, line_numbers: List<(Line, Int)> }
 
 // Returns the line of each string in valid JSON, in which none can span two lines.
 fn lines_of_strings(contents: [u8]) -> List<Int> {
@@ -61,22 +61,13 @@ fn lines_of_strings(contents: [u8]) -> List<Int> {
 pub fn Profile.parse(contents: [u8]) -> Profile {
   templates = decode<Config>(contents)
   strings = lines_of_strings(contents)
-  var lines = Map<Place, Int>(), next = 0
-  for name, section in templates {
-    lines[Place { section: name }] = strings[next]
-    next += 1
-    for key, _ in section {
-      lines[Place { section: name, key }] = strings[next]
-      next += 2
-    }
+  var line_numbers = List<(Line, Int)>(), next = 0
+  for line in lines_in(templates) {
+    line_numbers.push((line, strings[next]))
+    next += if line.place.key is none { 1 } else { 2 }
   }
 
-  Profile { templates, lines }
-}
-
-// A section's name has an empty one.
-pub fn Profile.template_at(self, section: Text, key: Text?) -> Str {
-  if key is some(name) { @templates[section][name] } else { "" }
+  Profile { templates, line_numbers }
 }
 
 fn brace_mistake(template: Str) -> Mistake? {
@@ -85,8 +76,8 @@ fn brace_mistake(template: Str) -> Mistake? {
 }
 
 pub fn Profile.brace_faults(self) -> List<Fault> {
-  @lines.filter_map((Place { section, key }, line) => {
-    mistake = brace_mistake(key else section) else brace_mistake(@template_at(section, key))
+  @line_numbers.filter_map(((Line { place, value }, line)) => {
+    mistake = brace_mistake(place.key else place.section) else brace_mistake(value)
     Fault { line, mistake: try mistake }
   })
 }

@@ -1,5 +1,5 @@
 import json
-import ./samples { Line, config_of, parsed }
+import ./samples { SampleLine, config_of, parsed }
 
 fn patch(base: Str, wanted: Str) -> Text { json.encode(between(parsed(base), parsed(wanted))) }
 
@@ -20,7 +20,10 @@ test "a removed or an empty section counts once" {
   expect count(between(parsed("[a]\nx=1\ny=2"), parsed("[b]\n[c]\nx=1\ny=2"))) == 4
 }
 
-test "exceptions lead from any file to any other" (base_lines: List<Line>, lines: List<Line>) {
+test "exceptions lead from any file to any other" (
+  base_lines: List<SampleLine>,
+  lines: List<SampleLine>,
+) {
   base = config_of(base_lines)
   expect apply(base, between(base, config_of(lines))) == config_of(lines)
 }

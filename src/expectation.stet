@@ -1,6 +1,7 @@
 // A setting that every customer should have, as --expect gives it.
 import ./blanks { fill_text }
 import ./customer { Customer }
+import ./lines { Line }
 
 // Its texts are templates. They may hold a secret, so it's known by its number, which counts the
 // --expect options from 1.
@@ -51,6 +52,8 @@ pub fn parse_all(texts: [Text]) -> List<Expectation> {
 
   parsed
 }
+
+pub fn Expectation.line(self) -> Line { Line.setting(@section, @key, @value) }
 
 // Returns the customer's real value, or none if the key or its section is absent.
 pub fn Expectation.found_in(self, customer: Customer) -> Text? {

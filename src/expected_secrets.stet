@@ -4,20 +4,9 @@ import ./apparent { Setting }
 import ./blanks { anyone, fill_text }
 import ./customer { Customer }
 import ./expectation { Expectation }
-import ./lines { Place }
 import ./references
 import ./search { Search }
 import ./secrets { Patterns, marks_setting }
-
-fn place_of(expected: Expectation, account: Str) -> Place {
-  Place { section: expected.section, key: expected.key }.filled(account)
-}
-
-// `header` is an indented one above the setting.
-fn settings_in(expected: Expectation, account: Str, header: Text?) -> List<Setting> {
-  (section, key) = (fill_text(expected.section, account), fill_text(expected.key, account))
-  apparent.settings_under(header else section, section, key, fill_text(expected.value, account))
-}
 
 // Returns the settings in an expectation that their names would mark in that account's file.
 fn marked_by_name(
@@ -30,16 +19,16 @@ fn marked_by_name(
     any setting in result { setting.value == fill_text(expected.value, account) }
   }
 
-  place = place_of(expected, account)
-  header: Text? = match file.first_where(setting => setting.place == place) {
-    some(found) if found.header != place.section => found.header
+  line = expected.line().filled(account)
+  header: Text? = match file.first_where(setting => setting.place == line.place) {
+    some(found) if found.header != line.place.section => found.header
     else => none
   }
 
   // A built-in word that's only in the account's name is there by chance.
-  is_marked_for_anyone =
-    settings_in(expected, anyone, header).any(setting => marks_setting(patterns, setting))
-  settings_in(expected, account, header).filter(setting => {
+  is_marked_for_anyone = apparent.settings_in(expected.line().filled(anyone), header)
+    .any(setting => marks_setting(patterns, setting))
+  apparent.settings_in(line, header).filter(setting => {
     secrets.is_requested(setting, patterns)
       or (is_marked_for_anyone and marks_setting(patterns, setting))
   })
@@ -102,7 +91,7 @@ fn marks_in(customer: Customer, expectations: [Expectation], patterns: Patterns)
   by_name = expectations.flat_map(expected => marked_by_name(expected, account, file, patterns))
   referring =
     file.filter(setting => references.has_any(setting) and marks_setting(patterns, setting))
-  added = expectations.flat_map(expected => settings_in(expected, account, none))
+  added = expectations.flat_map(expected => apparent.settings_in(expected.line().filled(account)))
   by_name + references.follow(by_name + referring, file + added)
 }
 
@@ -143,7 +132,7 @@ pub fn ExpectedSecrets.new(
     settings = marks_in(customer, expectations, patterns)
     giveaways.append(secrets.giveaways_among(settings, customer.account))
     for expected in expectations {
-      place = place_of(expected, customer.account)
+      place = expected.line().place.filled(customer.account)
       if settings.any(setting => setting.place == place) { marked.add(expected.number) }
     }
   }

@@ -1,5 +1,5 @@
 import ./config { line_count }
-import ./samples { Line, config_of, customers_with, fleet, marking, parsed }
+import ./samples { SampleLine, config_of, customers_with, fleet, marking, parsed }
 
 test "a profile has what most members have, and the rest are exceptions" {
   factored =
@@ -35,7 +35,10 @@ test "a customer like no other has no profile" {
   expect json.encode(factored.records[2]) == `{"encoding":"utf8","exceptions":{"t":{"b":"1"}}}`
 }
 
-test "factoring never makes the whole longer" (common: List<Line>, files: List<List<Line>>) {
+test "factoring never makes the whole longer" (
+  common: List<SampleLine>,
+  files: List<List<SampleLine>>,
+) {
   customers = customers_with(files.map(lines => config_of(common + lines)))
   factored = factor(customers)
   before = customers.sum(customer => line_count(customer.settings))

@@ -6,7 +6,6 @@ import ./customer { Customer }
 import ./edited { Fault, Profile }
 import ./exceptions
 import ./factoring { Record }
-import ./lines { Place }
 import ./listing { Listing }
 import ./secrets { Patterns }
 
@@ -130,11 +129,8 @@ pub fn Factored.shared_secrets(
   var mistakes = List<Text>()
   for name, profile in @profiles {
     members = @records.keys().filter(account => @records[account].profile == name)
-    for Place { section, key }, line in profile.lines {
-      if known.refuses(
-        audit.Line { section, key, value: profile.template_at(section, key) },
-        members,
-      ) {
+    for (template, line) in profile.line_numbers {
+      if known.refuses(template, members) {
         mistakes.push(describe("profiles", name, Fault { line, mistake: :secret }))
       }
     }

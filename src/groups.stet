@@ -1,20 +1,8 @@
 // Finds groups of customers with largely the same settings. Each customer starts alone, and the two
 // groups that save the most lines by sharing a profile are merged, until no merge saves any.
 // A poor grouping would make the exception lists longer, but can't make them wrong.
+import ./lines { Line, Place, lines_in }
 import ./outlining { Outline }
-
-// A section's header, which has no key and an empty template, or one of its settings.
-data Line { section: Text, key: Text?, template: Text }
-
-fn lines_of(outline: Outline) -> List<Line> {
-  var lines = List<Line>()
-  for section, templates in outline.templates {
-    lines.push(Line { section, key: none, template: "" })
-    for key, template in templates { lines.push(Line { section, key, template }) }
-  }
-
-  lines
-}
 
 // How many of a group's members have a line. Lines are numbered, as are their names (a section and
 // a key), since every pair of groups is compared.
@@ -85,18 +73,18 @@ fn Group.is_like(self, other: Group) -> Bool {
 }
 
 fn single_groups(outlines: [Outline]) -> List<Group> {
-  var holders = Map<Line, Int>(), names = Map<(Text, Text?), Int>(), groups = List<Group>()
+  var holders = Map<Line, Int>(), names = Map<Place, Int>(), groups = List<Group>()
   for outline in outlines {
-    for line in lines_of(outline) {
+    for line in lines_in(outline.templates) {
       holders.increment(line)
-      names.increment((line.section, line.key))
+      names.increment(line.place)
     }
   }
 
   for member, outline in outlines {
     var tallies = List<Tally>()
-    for line in lines_of(outline) {
-      name = names.position((line.section, line.key)) else panic("every name was counted")
+    for line in lines_in(outline.templates) {
+      name = names.position(line.place) else panic("every name was counted")
 
       // A name that nobody else has never affects a saving, and would slow down a large group.
       if names.value_at(name) == 1 { continue }

@@ -26,7 +26,7 @@ test "account names don't keep customers apart" {
   ]) == [[0, 3], [1, 2]]
 }
 
-test "no customer is in two groups" (files: List<List<samples.Line>>) {
+test "no customer is in two groups" (files: List<List<samples.SampleLine>>) {
   found = find(outlines_of(customers_with(files.map(lines => config_of(lines)))))
   members = found.flat_map(group => copy group)
   expect Set.of(members).size == members.size and members.all(member => member < files.size)

@@ -1,5 +1,5 @@
 import json
-import ./samples { Line, config_of, parsed }
+import ./samples { SampleLine, config_of, parsed }
 
 fn as_json(contents: [u8]) -> Text { json.encode(Ini.parse(contents, encoding_of(contents))) }
 
@@ -36,7 +36,7 @@ test "a mistake is refused with its line number" {
   expect as_json(concat(["[a]\n", [0x81]])) fails Malformed { line: 2, mistake: :bad_encoding }
 }
 
-test "what's written reads back" (lines: List<Line>, encoding: Encoding) {
+test "what's written reads back" (lines: List<SampleLine>, encoding: Encoding) {
   settings = config_of(lines)
   expect Ini.parse(Ini.render(settings, encoding), encoding) == settings
 }

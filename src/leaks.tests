@@ -1,8 +1,9 @@
 // Tries the ways to write or copy a password on all that others may see.
-import ./audit { Audit, Line }
+import ./audit { Audit }
 import ./changes
 import ./customer { Customer }
 import ./factoring
+import ./lines { Line }
 import ./samples { customers_with, marking, parsed }
 import ./secrets { Patterns }
 
@@ -29,7 +30,7 @@ fn expect_hidden(lines: Str, patterns: Patterns = Patterns {}) {
   member = Customer { account: "mysql01", settings: leaky }
   known = Audit([member], [], patterns, _ => true)
   for key, value in leaky["s"] {
-    line = Line { section: "s", key, value }
+    line = Line.setting("s", key, value)
     expect known.refuses(line, [member.account]) == not plain["s"].has(key)
   }
 }

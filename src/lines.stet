@@ -29,6 +29,53 @@ pub fn places_in(settings: Config) -> List<Place> {
   places
 }
 
+// A section's name has an empty value.
+pub data Line { place: Place, value: Text = "" }
+
+pub fn Line.header(section: Text) -> Line { Line { place: Place { section } } }
+
+pub fn Line.setting(section: Text, key: Text, value: Text) -> Line {
+  Line { place: Place { section, key }, value }
+}
+
+pub fn Line.filled(self, account: Str) -> Line {
+  Line { place: @place.filled(account), value: fill_text(@value, account) }
+}
+
+pub fn Line.replace(self, text: Str, other: Str) -> Line {
+  key = @place.key.map(name => name.replace(text, other))
+  Line {
+    place: Place { section: @place.section.replace(text, other), key },
+    value: @value.replace(text, other),
+  }
+}
+
+// Whether its section, its key or its value passes the test.
+pub fn Line.any_text(self, passes: fn(Text) -> Bool) -> Bool {
+  passes(@place.section) or (@place.key is some(key) and passes(key)) or passes(@value)
+}
+
+pub fn Line.is_in(self, settings: Config) -> Bool {
+  section = settings.get(@place.section) else return false
+  section.get(@place.key else return true) == @value
+}
+
+// The file has to have that place.
+pub fn line_at(settings: Config, place: Place) -> Line {
+  key = place.key else return Line { place }
+  Line { place, value: settings[place.section][key] }
+}
+
+pub fn lines_in(settings: Config) -> List<Line> {
+  var lines = List<Line>()
+  for name, section in settings {
+    lines.push(Line.header(name))
+    for key, value in section { lines.push(Line.setting(name, key, value)) }
+  }
+
+  lines
+}
+
 // What a file has at a place. A section is absent or present, and a key is absent or has a value.
 pub type State = absent | present | value(Text)
 

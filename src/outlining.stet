@@ -1,7 +1,7 @@
 // Recognizes names and values that differ only by the account name, and turns them into templates.
 import ./blanks { fill_text, stands_for }
 import ./config { Config, Section }
-import ./lines { Place }
+import ./lines { Line, Place }
 import ./redaction { Redacted }
 
 // Where a text stands. The section and the key are themselves templates.
@@ -104,10 +104,8 @@ pub fn Outline.gap_at(self, template: Place) -> Gap {
   if @customer.may_hide(place) { :hidden } else { :absent }
 }
 
-// Takes the templates of a setting, or of a section's name with no key and an empty value.
-pub fn Outline.forbids_sharing(self, section: Str, key: Text?, template: Str) -> Bool {
-  real_key = key.map(name => fill_text(name, @account))
-  @customer.forbids_sharing(fill_text(section, @account), real_key, fill_text(template, @account))
+pub fn Outline.forbids_sharing(self, template: Line) -> Bool {
+  @customer.forbids_sharing(template.filled(@account))
 }
 
 pub spec fn is_section_of(customer: Redacted, section: Text) -> Bool {

@@ -1,4 +1,4 @@
-import ./samples { Line, config_of, fleet }
+import ./samples { SampleLine, config_of, fleet }
 
 fn three_customers() -> List<Customer> { fleet([(2, "[s] a=1 b=1 c="), (1, "[s] a=1 b=1")]) }
 
@@ -36,8 +36,8 @@ test "a file that Python wrote wrongly is caught" {
 const accounts: List<Text> = ["anna", "bert", "n", "account", `{`, "€"]
 
 test "every generated customer is regenerated exactly" (
-  common: List<Line>,
-  files: [(Bool, List<Line>, ini.Encoding); 6],
+  common: List<SampleLine>,
+  files: [(Bool, List<SampleLine>, ini.Encoding); 6],
 ) {
   customers = List.filled_by(accounts.size, i => {
     (is_copy, own, encoding) = files[i]

@@ -1,6 +1,7 @@
 // Builds the profile that each group shares.
 import ./config { Config }
 import ./groups
+import ./lines { Line }
 import ./outlining { Outline }
 
 // The members are positions in the list of customers.
@@ -66,14 +67,8 @@ pub fn build(outlines: [Outline]) -> List<Profile> {
   profiles
 }
 
-fn is_forbidden(
-  outlines: [Outline],
-  members: [Size],
-  section: Str,
-  key: Text?,
-  template: Str,
-) -> Bool {
-  members.any(member => outlines[member].forbids_sharing(section, key, template))
+fn Profile.may_share(self, template: Line, outlines: [Outline]) -> Bool {
+  not @members.any(member => outlines[member].forbids_sharing(template))
 }
 
 // Leaves out what --secret marks for any member, whose secret the others' value might give away.
@@ -83,9 +78,9 @@ pub fn Profile.without_marked(self, outlines: [Outline]) -> Profile {
 
   var templates: Config = Map()
   for name, section in @templates {
-    if is_forbidden(outlines, @members, name, none, "") { continue }
+    if not @may_share(Line.header(name), outlines) { continue }
     var kept = copy section
-    kept.retain((key, template) => not is_forbidden(outlines, @members, name, key, template))
+    kept.retain((key, template) => @may_share(Line.setting(name, key, template), outlines))
     templates[name] = kept
   }
 

@@ -1,7 +1,7 @@
 // Takes the secrets out. Profiles and the report are made from what's left.
 import ./config { Config, Section }
 import ./customer { Customer }
-import ./lines { Place, places_in }
+import ./lines { Line, Place, places_in }
 import ./secrets { Patterns, Secrets, is_secret, quotes_no_secret }
 
 // What may be shared or shown of a customer. Only this module can make one.
@@ -35,13 +35,12 @@ pub fn Redacted.may_hide(self, place: Place) -> Bool {
     and secrets.is_marked(@patterns, place.section, key)
 }
 
-// Takes a setting that some customer shows, and says whether --secret marks it for this one, or
+// Takes a line that some customer shows, and says whether --secret marks it for this one, or
 // would if this one had it. Only an indented header or the account name can make that difference.
-pub fn Redacted.forbids_sharing(self, section: Text, key: Text?, value: Text) -> Bool {
-  has_account =
-    section.contains(@account) or (key else "").contains(@account) or value.contains(@account)
-  (key is some(name) and @requested.has((section, name)))
-    or (has_account and secrets.holds_requested(@patterns, section, key, value))
+pub fn Redacted.forbids_sharing(self, line: Line) -> Bool {
+  has_account = line.any_text(text => text.contains(@account))
+  (line.place.key is some(key) and @requested.has((line.place.section, key)))
+    or (has_account and secrets.holds_requested(@patterns, line))
 }
 
 fn requested_among(

@@ -1,7 +1,7 @@
 import ./config { Config, Section }
 import ./customer { Customer }
 import ./factoring
-import ./samples { Line, Value, config_of, customers_with, fleet, marking }
+import ./samples { SampleLine, Value, config_of, customers_with, fleet, marking }
 
 fn report_on(customers: [Customer]) -> Text { factoring.factor(customers).report }
 
@@ -99,8 +99,8 @@ test "the report says so if a setting was left out for its name" {
 }
 
 test "whether a secret is there, and what it is, changes neither profiles nor report" (
-  common: List<Line>,
-  files: List<(List<Line>, u8?)>,
+  common: List<SampleLine>,
+  files: List<(List<SampleLine>, u8?)>,
 ) {
   without = customers_with(files.map(file => config_of(common + file.0)))
   var with_pins = copy without
@@ -131,7 +131,7 @@ fn is_referred(settings: Config, name: Str, key: Str) -> Bool {
   })
 }
 
-test "every unmarked setting is either compared or counted" (files: List<List<Line>>) {
+test "every unmarked setting is either compared or counted" (files: List<List<SampleLine>>) {
   var customers = customers_with(files.map(lines => config_of(lines)))
 
   // These are in a section's name, a key and a value of the samples.

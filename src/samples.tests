@@ -40,9 +40,9 @@ pub table Value | text: Str {
 }
 
 // A line with no setting only adds its section.
-pub data Line { section: SectionName, setting: (KeyName, Value)? }
+pub data SampleLine { section: SectionName, setting: (KeyName, Value)? }
 
-pub fn config_of(lines: [Line]) -> Config {
+pub fn config_of(lines: [SampleLine]) -> Config {
   var settings: Config = Map()
   for line in lines {
     edit section = settings.get_or_insert(line.section.text, Map())

@@ -3,7 +3,7 @@ import glob
 import unicode
 import ./apparent { Setting }
 import ./customer { Customer }
-import ./lines { Place }
+import ./lines { Line, Place }
 import ./references
 import ./search { Search }
 import ./spellings
@@ -151,10 +151,16 @@ pub fn is_requested(setting: Setting, patterns: Patterns) -> Bool {
   })
 }
 
-// Whether --secret marks this setting, or one that's written inside it or in this section's name.
-pub fn holds_requested(patterns: Patterns, section: Text, key: Text?, value: Text) -> Bool {
+// Whether --secret marks this line, or a setting that's written inside it.
+pub fn holds_requested(patterns: Patterns, line: Line) -> Bool {
   not patterns.secret.is_empty()
-    and apparent.settings_at(section, key, value).any(setting => is_requested(setting, patterns))
+    and apparent.settings_in(line).any(setting => is_requested(setting, patterns))
+}
+
+// Whether the line is marked, or has a marked setting written inside it.
+pub fn holds_marked(patterns: Patterns, line: Line) -> Bool {
+  has_secret_word(line.place.section)
+    or apparent.settings_in(line).any(setting => marks_setting(patterns, setting))
 }
 
 fn has_section(customer: Customer, pattern: Str) -> Bool {

@@ -1,4 +1,4 @@
-import ./samples { Line, SectionName, config_of, customers_with, marking }
+import ./samples { SampleLine, SectionName, config_of, customers_with, marking }
 
 test "the usual names are secret without being asked for" {
   expect is_marked(
@@ -69,7 +69,7 @@ test "a misspelled pattern marks nothing" {
 }
 
 test "a pattern is accepted exactly if a file has its section, and there's a key to mark" (
-  files: List<List<Line>>,
+  files: List<List<SampleLine>>,
   section: SectionName,
   key: samples.KeyName?,
 ) {

@@ -1,6 +1,5 @@
 // Finds who differs from each expectation. Real names and values decide that, secrets included, and
 // a finding keeps only what may be shown.
-import ./audit { Line }
 import ./blanks { anyone, fill_text }
 import ./changes { Side }
 import ./config { Config }
@@ -8,7 +7,7 @@ import ./customer { Customer }
 import ./expectation { Expectation, has_setting }
 import ./expected_secrets { ExpectedSecrets, quotes_no_expected_secret }
 import ./factoring { shares_no_secret }
-import ./lines { Place, State, is_state_in }
+import ./lines { Line, Place, State, is_state_in }
 import ./outlining { Outline }
 import ./redaction
 import ./secrets { Patterns, Secrets, quotes_no_secret }
@@ -40,10 +39,6 @@ spec fn differs(account: Text, expected: Expectation, customers: [Customer]) -> 
   }
 }
 
-fn line_of(expected: Expectation) -> Line {
-  Line { section: expected.section, key: expected.key, value: expected.value }
-}
-
 // Whether the expected setting would be marked in that account's file, or have a copy of a secret.
 fn holds_secret(expected: Expectation, account: Text, known: Secrets) -> Bool {
   claim every customers: [Customer] {
@@ -52,11 +47,10 @@ fn holds_secret(expected: Expectation, account: Text, known: Secrets) -> Bool {
     }
   }
 
-  setting = line_of(expected).filled(account)
-  header = Line { section: setting.section, key: none, value: "" }
-  [header, setting].any(
-    line => line.is_marked(known.patterns) or line.has_copy(known.giveaways, account)
-  )
+  setting = expected.line().filled(account)
+  header = Line.header(setting.place.section)
+  [header, setting].any(line => secrets.holds_marked(known.patterns, line))
+    or setting.any_text(text => secrets.reveals(text, known.giveaways, account))
 }
 
 // A secret with two braces in a row may have been pasted in without doubling them.
@@ -169,7 +163,7 @@ fn finding_for(
     not result.shows(text, customer) or not planned.occur_in(text)
   }
 
-  line = line_of(expected).filled(customer.account)
+  line = expected.line().filled(customer.account)
   if holds_secret(expected, customer.account, known)
       or [expected.section, expected.key, expected.value].any(template => {
         planned.are_revealed_by(fill_text(template, customer.account), customer.account)
@@ -182,10 +176,7 @@ fn finding_for(
     return :withheld(expected)
   }
 
-  match Side { settings: customer.settings, outline }.shown_at(Place {
-    section: line.section,
-    key: line.key,
-  }) {
+  match Side { settings: customer.settings, outline }.shown_at(line.place) {
     some(state) => :shown(expected, state)
     none => :withheld(expected)
   }

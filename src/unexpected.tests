@@ -101,7 +101,7 @@ fn as_template(text: Str) -> Text {
 
 test "the report names exactly those who differ, and nothing else changes" (
   wanted: (SectionName, KeyName, Value),
-  files: [(Bool, List<samples.Line>); 5],
+  files: [(Bool, List<samples.SampleLine>); 5],
 ) {
   (section, key, value) = wanted
   accounts = ["anna", "bert", "geheimtipp", "on", `{account}`]
