@@ -3,10 +3,9 @@
 import printf
 import ./config { Config }
 import ./customer { Customer }
-import ./factoring { shares_no_secret }
 import ./lines { Place, State, is_state_in, places_in, state_at }
 import ./outlining { Outline }
-import ./redaction
+import ./public { shares_no_secret }
 import ./secrets { Patterns }
 import ./wording { describe, label, listed }
 
@@ -61,13 +60,7 @@ fn differences(before: Config, after: Config) -> List<Place> {
 }
 
 // One of a customer's two files, and what may be shown of it.
-pub data Side { settings: read Config, outline: read Outline }
-
-// Returns none if there's a secret at that place.
-pub fn Side.shown_at(self, place: Place) -> State? {
-  if state_at(@settings, place) is :absent { return :absent }
-  state_at(@outline.templates, try @outline.with_blanks(place))
-}
+data Side { settings: read Config, outline: read Outline }
 
 // Each of its texts is in one of those templates.
 spec fn Change.comes_from(self, before: Config, after: Config) -> Bool {
@@ -84,7 +77,11 @@ fn change_at(place: Place, before: Side, after: Side) -> Change? {
   }
 
   blanked = try (after.outline.with_blanks(place) else before.outline.with_blanks(place))
-  Change { place: blanked, before: try before.shown_at(place), after: try after.shown_at(place) }
+  Change {
+    place: blanked,
+    before: try before.outline.shown_at(place, before.settings),
+    after: try after.outline.shown_at(place, after.settings),
+  }
 }
 
 spec fn Comparison.mentions(self, account: Text) -> Bool {
@@ -155,16 +152,11 @@ fn outlines_of(
     shares_no_secret(outline.templates, current + generated, patterns)
   }
 
-  both = current + generated
-  redacted = redaction.redact(both, patterns)
-  prove every i, customer in redacted { factoring.is_open(customer, both, patterns) } by {
-    factoring.part_is_open(customer, i, both, patterns)
-  }
-
+  redacted = public.parts_of(current + generated, patterns)
   (outlining.recognize(redacted[..current.size]), outlining.recognize(redacted[current.size..]))
 }
 
-spec fn Change.is_open(self, customers: [Customer], patterns: Patterns) -> Bool {
+spec fn Change.is_public(self, customers: [Customer], patterns: Patterns) -> Bool {
   opaque
   any before: Config, after: Config {
     @comes_from(before, after)
@@ -184,7 +176,7 @@ pub fn compare(current: [Customer], generated: [Customer], patterns: Patterns) -
 
   // An entry shows only what a profile could share: no marked setting of any file, and no copy of
   // one.
-  claim every change, _ in result.entries { change.is_open(current + generated, patterns) }
+  claim every change, _ in result.entries { change.is_public(current + generated, patterns) }
 
   (old_outlines, new_outlines) = outlines_of(current, generated, patterns)
   var comparison = Comparison {}

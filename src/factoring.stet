@@ -1,6 +1,6 @@
 // Reduces the customers' files to shared profiles and a record of exceptions for each customer.
 import json { Json }
-import ./blanks { stands_for }
+import ./blanks
 import ./config { Config }
 import ./customer { Customer }
 import ./deviations { Percent, default_percent }
@@ -8,9 +8,10 @@ import ./exceptions { Exceptions }
 import ./ini { Encoding }
 import ./outlining
 import ./profiles { Profile }
+import ./public { shares_no_secret }
 import ./redaction { Redacted }
 import ./report
-import ./secrets { Patterns, is_secret, quotes_no_secret }
+import ./secrets { Patterns }
 import ./unexpected { Outcome }
 
 // All that's kept of one customer. No profile has secrets, so they're among the exceptions.
@@ -78,63 +79,6 @@ fn publish(customers: [Redacted], rare: Percent, outcomes: [Outcome]) -> (List<P
   (usual.map(profile => profile.without_marked(outlines)), text)
 }
 
-// The template stands for the name of a customer's section, and no secret is in that.
-spec fn is_open_section(section: Text, customers: [Customer], patterns: Patterns) -> Bool {
-  opaque
-  any customer in customers {
-    any name, _ in customer.settings {
-      stands_for(section, name, customer.account) and quotes_no_secret(name, customers, patterns)
-    }
-  }
-}
-
-// The templates stand for a customer's setting that isn't marked, and no secret is in that.
-spec fn is_open_setting(
-  section: Text,
-  key: Text,
-  template: Text,
-  customers: [Customer],
-  patterns: Patterns,
-) -> Bool {
-  opaque
-  any customer in customers {
-    any real_name, settings in customer.settings {
-      stands_for(section, real_name, customer.account) and any real_key, value in settings {
-        stands_for(key, real_key, customer.account)
-          and stands_for(template, value, customer.account)
-          and not is_secret(customer, patterns, real_name, real_key, value)
-          and quotes_no_secret(real_key, customers, patterns)
-          and quotes_no_secret(value, customers, patterns)
-      }
-    }
-  }
-}
-
-pub spec fn shares_no_secret(templates: Config, customers: [Customer], patterns: Patterns) -> Bool {
-  every name, section in templates {
-    is_open_section(name, customers, patterns) and every key, template in section {
-      is_open_setting(name, key, template, customers, patterns)
-    }
-  }
-}
-
-pub spec fn is_open(part: Redacted, customers: [Customer], patterns: Patterns) -> Bool {
-  (every name: Text {
-    not outlining.is_section_of(part, name) or is_open_section(name, customers, patterns)
-  })
-    and every name: Text, key: Text, template: Text {
-      not outlining.is_template_of(part, name, key, template)
-        or is_open_setting(name, key, template, customers, patterns)
-    }
-}
-
-pub proof fn part_is_open(part: Redacted, i: Size, customers: [Customer], patterns: Patterns) {
-  require i < customers.size, part.is_part_of(customers[i])
-  require redaction.has_no_copies(part.settings, customers, patterns)
-  require redaction.has_none_marked(part.settings, customers[i], patterns)
-  claim is_open(part, customers, patterns)
-}
-
 pub fn factor(
   customers: [Customer],
   patterns: Patterns = Patterns {},
@@ -159,11 +103,7 @@ pub fn factor(
     publish(redaction.redact(customers, patterns), rare, outcomes),
   )
 
-  redacted = redaction.redact(customers, patterns)
-  prove every i, customer in redacted { is_open(customer, customers, patterns) } by {
-    part_is_open(customer, i, customers, patterns)
-  }
-
+  redacted = public.parts_of(customers, patterns)
   (shared, text) = publish(redacted, rare, outcomes)
   records = List.filled_by(customers.size, i => record_for(customers[i], i, shared))
   Factoring { profiles: shared, records, report: text }

@@ -1,7 +1,7 @@
 // Recognizes names and values that differ only by the account name, and turns them into templates.
 import ./blanks { fill_text, stands_for }
 import ./config { Config, Section }
-import ./lines { Line, Place }
+import ./lines { Line, Place, State, state_at }
 import ./redaction { Redacted }
 
 // Where a text stands. The section and the key are themselves templates.
@@ -88,6 +88,13 @@ pub fn Outline.with_blanks(self, place: Place) -> Place? {
   key = place.key else return Place { section }
   position = try @customer.settings.value_at(at).position(key)
   Place { section, key: @templates.value_at(at).key_at(position) }
+}
+
+// Returns what may be shown at a real place of the customer's whole file, or none if there's a
+// secret.
+pub fn Outline.shown_at(self, place: Place, whole: Config) -> State? {
+  if state_at(whole, place) is :absent { return :absent }
+  state_at(@templates, try @with_blanks(place))
 }
 
 // A namesake is another name that fills in alike.

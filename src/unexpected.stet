@@ -1,15 +1,13 @@
 // Finds who differs from each expectation. Real names and values decide that, secrets included, and
 // a finding keeps only what may be shown.
 import ./blanks { anyone, fill_text }
-import ./changes { Side }
 import ./config { Config }
 import ./customer { Customer }
 import ./expectation { Expectation, has_setting }
 import ./expected_secrets { ExpectedSecrets, quotes_no_expected_secret }
-import ./factoring { shares_no_secret }
-import ./lines { Line, Place, State, is_state_in }
+import ./lines { Line, State, is_state_in }
 import ./outlining { Outline }
-import ./redaction
+import ./public { shares_no_secret }
 import ./secrets { Patterns, Secrets, quotes_no_secret }
 
 pub type Finding =
@@ -43,7 +41,7 @@ spec fn differs(account: Text, expected: Expectation, customers: [Customer]) -> 
 fn holds_secret(expected: Expectation, account: Text, known: Secrets) -> Bool {
   claim every customers: [Customer] {
     if known.cover(customers) {
-      result or is_open(expected, account, customers, known.patterns)
+      result or is_public(expected, account, customers, known.patterns)
     }
   }
 
@@ -62,7 +60,7 @@ fn has_copy_as_written(expected: Expectation, known: Secrets, planned: ExpectedS
 }
 
 // With that account's name filled in, it isn't marked and has no copy of anyone's secret.
-spec fn is_open(
+spec fn is_public(
   expected: Expectation,
   account: Text,
   customers: [Customer],
@@ -76,7 +74,7 @@ spec fn is_open(
     and quotes_no_secret(fill_text(expected.value, account), customers, patterns)
 }
 
-spec fn Finding.is_open_for(
+spec fn Finding.is_public_for(
   self,
   account: Text,
   customers: [Customer],
@@ -84,18 +82,18 @@ spec fn Finding.is_open_for(
 ) -> Bool {
   opaque
   match self {
-    :shown(expected, state) => is_open(expected, account, customers, patterns)
+    :shown(expected, state) => is_public(expected, account, customers, patterns)
       and any templates: Config {
         is_state_in(state, templates) and shares_no_secret(templates, customers, patterns)
       }
-    :withheld(expected) => is_open(expected, account, customers, patterns)
+    :withheld(expected) => is_public(expected, account, customers, patterns)
     :secret(_) => true
   }
 }
 
 spec fn Outcome.shows_no_secret(self, customers: [Customer], patterns: Patterns) -> Bool {
   every finding, accounts in @entries {
-    every account in accounts { finding.is_open_for(account, customers, patterns) }
+    every account in accounts { finding.is_public_for(account, customers, patterns) }
   }
 }
 
@@ -155,7 +153,7 @@ fn finding_for(
 ) -> Finding {
   claim every customers: [Customer] {
     if known.cover(customers) and shares_no_secret(outline.templates, customers, known.patterns) {
-      result.is_open_for(customer.account, customers, known.patterns)
+      result.is_public_for(customer.account, customers, known.patterns)
     }
   }
 
@@ -176,7 +174,7 @@ fn finding_for(
     return :withheld(expected)
   }
 
-  match Side { settings: customer.settings, outline }.shown_at(line.place) {
+  match outline.shown_at(line.place, customer.settings) {
     some(state) => :shown(expected, state)
     none => :withheld(expected)
   }
@@ -260,11 +258,7 @@ pub fn find(
 
   if expectations.is_empty() { return [] }
   known = Secrets(customers, patterns)
-  redacted = redaction.redact(customers, patterns)
-  prove every i, customer in redacted { factoring.is_open(customer, customers, patterns) } by {
-    factoring.part_is_open(customer, i, customers, patterns)
-  }
-
+  redacted = public.parts_of(customers, patterns)
   outlines = outlining.recognize(redacted)
   planned = ExpectedSecrets(expectations, customers, patterns)
   expectations.map(expected => Outcome(expected, customers, outlines, known, planned))
