@@ -6,6 +6,7 @@ import ./config { Config }
 import ./customer { Customer }
 import ./lines { Line, Place, line_at, lines_in }
 import ./references
+import ./scanning
 import ./search { Search }
 import ./secrets { Patterns }
 
@@ -22,7 +23,7 @@ fn without_account(name: Str, account: Str) -> Text {
 
 // Whether a marked setting would also be marked if its customer had another name.
 fn is_marked_for_anyone(setting: Setting, owner: Customer) -> Bool {
-  if setting.form is :keyless and apparent.names_mysql(owner.account) {
+  if setting.form is :keyless and scanning.names_mysql(owner.account) {
     line = line_at(owner.settings, setting.place).replace(owner.account, anyone)
     return apparent.settings_in(line).any(other => other.form is :keyless)
   }

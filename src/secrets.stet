@@ -5,6 +5,7 @@ import ./apparent { Setting }
 import ./customer { Customer }
 import ./lines { Line, Place }
 import ./references
+import ./scanning
 import ./search { Search }
 import ./spellings
 
@@ -113,7 +114,7 @@ pub fn is_marked(patterns: Patterns, section: Str, key: Str) -> Bool {
 
 // As in `SET foreign_key_checks`, where no other word is a built-in one.
 fn ends_harmlessly(patterns: Patterns, section: Str, words: Str) -> Bool {
-  key = apparent.key_at_end(words)
+  key = scanning.key_at_end(words)
   if key.is_empty() or not is_harmless(patterns, section, key) { return false }
   pieces = words.split_text(key)
   others = pieces[..pieces.size - 1].join(key)

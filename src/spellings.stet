@@ -2,7 +2,7 @@
 // indented lines as part of it, and a copy may be escaped.
 import codec
 import unicode
-import ./apparent { quoted_start }
+import ./scanning { quoted_start }
 
 const quotes = ascii_set("\"' \t")
 
