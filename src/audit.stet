@@ -5,10 +5,12 @@ import ./blanks { anyone }
 import ./config { Config }
 import ./customer { Customer }
 import ./lines { Line, Place, line_at, lines_in }
+import ./patterns { Patterns }
 import ./references
 import ./scanning
 import ./search { Search }
-import ./secrets { Patterns }
+import ./secrets
+import ./words { has_word_around }
 
 // A copy in a section's name is that line's mistake, and not one of each setting below it.
 fn has_copy(line: Line, giveaways: Search, account: Str) -> Bool {
@@ -18,7 +20,7 @@ fn has_copy(line: Line, giveaways: Search, account: Str) -> Bool {
 
 // The account `pass` is in `password` only by chance.
 fn without_account(name: Str, account: Str) -> Text {
-  if secrets.has_word_around(name, account) { name } else { name.replace(account, anyone) }
+  if has_word_around(name, account) { name } else { name.replace(account, anyone) }
 }
 
 // Whether a marked setting would also be marked if its customer had another name.

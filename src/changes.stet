@@ -5,8 +5,8 @@ import ./config { Config }
 import ./customer { Customer }
 import ./lines { Place, State, is_state_in, places_in, state_at }
 import ./outlining { Outline }
+import ./patterns { Patterns }
 import ./public { shares_no_secret }
-import ./secrets { Patterns }
 import ./wording { describe, label, listed }
 
 // Its texts are templates.

@@ -4,9 +4,10 @@ import ./apparent { Setting }
 import ./blanks { anyone, fill_text }
 import ./customer { Customer }
 import ./expectation { Expectation }
+import ./patterns { Patterns }
 import ./references
 import ./search { Search }
-import ./secrets { Patterns, marks_setting }
+import ./secrets { is_marked, marks_setting }
 
 // Returns the settings in an expectation that their names would mark in that account's file.
 fn marked_by_name(
@@ -35,11 +36,7 @@ fn marked_by_name(
 }
 
 spec fn has_marked_name(expected: Expectation, account: Str, patterns: Patterns) -> Bool {
-  secrets.is_marked(
-    patterns,
-    fill_text(expected.section, account),
-    fill_text(expected.key, account),
-  )
+  is_marked(patterns, fill_text(expected.section, account), fill_text(expected.key, account))
 }
 
 // Its name is marked, and not just through the account's, and its value can't be anywhere by

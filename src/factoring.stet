@@ -7,11 +7,11 @@ import ./deviations { Percent, default_percent }
 import ./exceptions { Exceptions }
 import ./ini { Encoding }
 import ./outlining
+import ./patterns { Patterns }
 import ./profiles { Profile }
 import ./public { shares_no_secret }
 import ./redaction { Redacted }
 import ./report
-import ./secrets { Patterns }
 import ./unexpected { Outcome }
 
 // All that's kept of one customer. No profile has secrets, so they're among the exceptions.

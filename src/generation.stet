@@ -7,7 +7,7 @@ import ./edited { Fault, Profile }
 import ./exceptions
 import ./factoring { Record }
 import ./listing { Listing }
-import ./secrets { Patterns }
+import ./patterns { Patterns }
 
 // It has the files that could be parsed, by their names, and a message for each mistake.
 pub data Factored { profiles: Map<Text, Profile>, records: Map<Text, Record>, mistakes: List<Text> }

@@ -79,9 +79,9 @@ test "an account's name doesn't make a profile faulty, except through --secret" 
 test "a key that --harmless reaches for most members may be shared" {
   profile = "[vhost \{account}]\ncache_key=domain"
   members: List<(Str, Str)> = [("k1", ""), ("k2", "")]
-  expect not is_refused(profile, members, Patterns { harmless: ["vhost k*:cache_key"] })
-  expect is_refused(profile, members, Patterns { harmless: ["vhost k1:cache_key"] })
-  expect is_refused(profile, members, Patterns { harmless: ["cache_key"], secret: ["cache_key"] })
+  expect not is_refused(profile, members, Patterns(harmless: ["vhost k*:cache_key"]))
+  expect is_refused(profile, members, Patterns(harmless: ["vhost k1:cache_key"]))
+  expect is_refused(profile, members, Patterns(secret: ["cache_key"], harmless: ["cache_key"]))
 }
 
 test "a key that passwords refer to is refused, unless factoring would have shared it" {

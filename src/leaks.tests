@@ -4,8 +4,8 @@ import ./changes
 import ./customer { Customer }
 import ./factoring
 import ./lines { Line }
+import ./patterns { Patterns }
 import ./samples { customers_with, marking, parsed }
-import ./secrets { Patterns }
 
 // Each is how many customers have a secret, and how many lack it. What most have would be shared,
 // and what one has would be reported.

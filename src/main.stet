@@ -16,7 +16,7 @@ import ./generation { Factored }
 import ./ini { Ini }
 import ./listing { Listing }
 import ./output { Output }
-import ./secrets { Patterns }
+import ./patterns { Patterns, are_written_as }
 import ./unexpected { Outcome }
 
 // The only way in which this program changes any file is by saving a checked Output.
@@ -51,9 +51,9 @@ Options is cli.Cli {
 
 fn Options.patterns(self) -> Patterns {
   // The claim on `run` calls this too, so it wouldn't notice if a pattern were dropped here.
-  claim result.secret == @secret and result.harmless == @harmless
+  claim are_written_as(result.secret, @secret) and are_written_as(result.harmless, @harmless)
 
-  Patterns { secret: @secret, harmless: @harmless }
+  Patterns(@secret, @harmless)
 }
 
 table Cause     | exit_code: u8 {
@@ -147,21 +147,27 @@ fn read_customers(folder: Path) -> List<Customer> {
 
 fn check_patterns(patterns: Patterns, customers: [Customer]) {
   for pattern in patterns.secret {
-    if not secrets.marks_anything(pattern, customers) {
-      fail Failure { cause: :bad_arguments, message: "--secret {pattern} matches no setting" }
+    if not pattern.marks_anything(customers) {
+      fail Failure {
+        cause: :bad_arguments,
+        message: "--secret {pattern.text()} matches no setting",
+      }
     }
   }
 
   for pattern in patterns.harmless {
-    if secrets.has_wildcard_key(pattern) {
+    if pattern.has_wildcard_key() {
       fail Failure {
         cause: :bad_arguments,
-        message: "--harmless {pattern} has a wildcard in its key, which could expose passwords",
+        message: "--harmless {pattern.text()} has a wildcard in its key, which could expose passwords",
       }
     }
 
-    if not secrets.calls_anything_harmless(pattern, customers) {
-      fail Failure { cause: :bad_arguments, message: "--harmless {pattern} matches no setting" }
+    if not pattern.calls_anything_harmless(customers) {
+      fail Failure {
+        cause: :bad_arguments,
+        message: "--harmless {pattern.text()} matches no setting",
+      }
     }
   }
 }

@@ -1,8 +1,8 @@
 // Whole runs of --generate: the files that it writes, and the profiles and records that it refuses.
 import server/scenarios { CommandResult, check_all_or_nothing, read_file, run_command, write_file }
 import ./customer { Customer }
+import ./patterns { Pattern }
 import ./runs { basis, refusal, secret_in_basis, uses_basis, with_tool, write_factored }
-import ./secrets
 
 test "--generate writes each record's profile, with its exceptions applied" with scenarios {
   with_tool(() => {
@@ -58,10 +58,10 @@ test "an unedited result is accepted, and gives its regenerated files" (
 
     var options = ""
     for pattern in ["*anna:pin", "support:index"] {
-      if secrets.marks_anything(pattern, customers) { options.add(" --secret {pattern}") }
+      if Pattern(pattern).marks_anything(customers) { options.add(" --secret {pattern}") }
     }
 
-    if secrets.calls_anything_harmless("*m*:cache_key", customers) {
+    if Pattern("*m*:cache_key").calls_anything_harmless(customers) {
       options.add(" --harmless *m*:cache_key")
     }
 

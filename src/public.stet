@@ -4,8 +4,9 @@ import ./blanks { stands_for }
 import ./config { Config }
 import ./customer { Customer }
 import ./outlining
+import ./patterns { Patterns }
 import ./redaction { Redacted }
-import ./secrets { Patterns, is_secret, quotes_no_secret }
+import ./secrets { is_secret, quotes_no_secret }
 
 // The template stands for the name of a customer's section, and no secret is in that.
 spec fn is_public_section(section: Text, customers: [Customer], patterns: Patterns) -> Bool {

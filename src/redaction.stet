@@ -2,7 +2,9 @@
 import ./config { Config, Section }
 import ./customer { Customer }
 import ./lines { Line, Place, places_in }
-import ./secrets { Patterns, Secrets, is_secret, quotes_no_secret }
+import ./patterns { Patterns }
+import ./secrets { Secrets, is_marked, is_secret, quotes_no_secret }
+import ./words { has_secret_word }
 
 // What may be shared or shown of a customer. Only this module can make one.
 pub type Redacted {
@@ -30,9 +32,9 @@ pub type Redacted {
 // who has a secret.
 pub fn Redacted.may_hide(self, place: Place) -> Bool {
   if @hidden_names.has(place) { return true }
-  key = place.key else return secrets.has_secret_word(place.section)
+  key = place.key else return has_secret_word(place.section)
   (place.section.contains(@account) or key.contains(@account))
-    and secrets.is_marked(@patterns, place.section, key)
+    and is_marked(@patterns, place.section, key)
 }
 
 // Takes a line that some customer shows, and says whether --secret marks it for this one, or
@@ -55,8 +57,8 @@ fn hidden_names_in(whole: Config, kept: Config, patterns: Patterns) -> Set<Place
   // These don't tell the report who has a marked section or key.
   claim every place in result {
     match place.key {
-      some(key) => not secrets.is_marked(patterns, place.section, key)
-      none => not secrets.has_secret_word(place.section)
+      some(key) => not is_marked(patterns, place.section, key)
+      none => not has_secret_word(place.section)
     }
   }
 
@@ -64,11 +66,10 @@ fn hidden_names_in(whole: Config, kept: Config, patterns: Patterns) -> Set<Place
 }
 
 fn is_hidden_name(place: Place, kept: Config, patterns: Patterns) -> Bool {
-  key = place.key
-    else return not kept.has(place.section) and not secrets.has_secret_word(place.section)
+  key = place.key else return not kept.has(place.section) and not has_secret_word(place.section)
   kept.get(place.section) is some(shown)
     and not shown.has(key)
-    and not secrets.is_marked(patterns, place.section, key)
+    and not is_marked(patterns, place.section, key)
 }
 
 fn count_left_out(customer: Customer, kept: Config, known: Secrets) -> Int {
@@ -129,9 +130,7 @@ spec fn Redacted.accounts_for(self, customer: Customer) -> Bool {
   every name, section in customer.settings {
     match @settings.get(name) {
       some(kept) => every key, _ in section {
-        kept.has(key)
-          or @may_hide(Place { section: name, key })
-          or secrets.is_marked(@patterns, name, key)
+        kept.has(key) or @may_hide(Place { section: name, key }) or is_marked(@patterns, name, key)
       }
       none => @may_hide(Place { section: name })
     }

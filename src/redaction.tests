@@ -1,7 +1,7 @@
 import codec
 import unicode
+import ./patterns { Pattern }
 import ./samples { marking, parsed }
-import ./secrets { marks_anything }
 
 test "a marked setting is left out even if it's empty, and its section stays" {
   customers = [Customer.parse("anna", "[db]\npassword=\n[web]\npin=1\nroot=")]
@@ -66,7 +66,8 @@ test "a secret inside a value is searched for elsewhere" {
 
 test "a header marks the settings below it even if it's indented" {
   customers = [Customer.parse("anna", "[db]\nuser=u\n  [support]\npin=1\n[web]\npin=2")]
-  expect marks_anything("support:pin", customers) and marks_anything("db:pin", customers)
+  expect Pattern("support:pin").marks_anything(customers)
+    and Pattern("db:pin").marks_anything(customers)
   expect redact(customers, marking(["support:pin"]))[0].settings
     == parsed("[db]\nuser=u\n  [support]\n[web]\npin=2")
 }
@@ -249,8 +250,8 @@ test "a harmless setting and its copies stay, wherever it's written, unless --se
   )
   text = "[db]\n{setting}\n[domain]\nssl=on"
   harmless: List<Text> = ["d?:Cache_Key", "passwort"]
-  expect redacted_settings(text, Patterns { harmless }) == parsed(text)
-  expect redacted_settings(text, Patterns { harmless, secret: harmless }) == parsed("[db]")
+  expect redacted_settings(text, Patterns(harmless: harmless)) == parsed(text)
+  expect redacted_settings(text, Patterns(secret: harmless, harmless: harmless)) == parsed("[db]")
 }
 
 test "a harmless key doesn't expose another secret" {
@@ -265,5 +266,5 @@ test "a harmless key doesn't expose another secret" {
     "password=Sommer20\ntoken=%(password)s",
   )
   text = "[db]\n{setting}\nnote=Sommer20\n[secrets]\npassword=1"
-  expect redacted_settings(text, Patterns { harmless: ["password"] }) == parsed("[db]")
+  expect redacted_settings(text, Patterns(harmless: ["password"])) == parsed("[db]")
 }

@@ -3,12 +3,12 @@ import ./config { Config }
 import ./customer { Customer }
 import ./ini { Ini }
 import ./outlining { Outline }
+import ./patterns { Patterns }
 import ./redaction
-import ./secrets { Patterns }
 
 pub fn parsed(text: Str) -> Config { Ini.parse(text, :utf8) }
 
-pub fn marking(secret: [Text]) -> Patterns { Patterns { secret } }
+pub fn marking(secret: [Text]) -> Patterns { Patterns(secret) }
 
 pub fn outlines_of(customers: [Customer]) -> List<Outline> {
   outlining.recognize(redaction.redact(customers))

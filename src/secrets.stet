@@ -1,26 +1,14 @@
 // Decides which settings are secret, and which others would give a secret away.
-import glob
 import unicode
 import ./apparent { Setting }
 import ./customer { Customer }
 import ./lines { Line, Place }
+import ./patterns { Patterns }
 import ./references
 import ./scanning
 import ./search { Search }
 import ./spellings
-
-// A section or a key is secret if its name contains one of these.
-const secret_words: List<Text> = [
-  "password", "passwort", "passwd", "passphrase", "kennwort", "passwört", "passwoert", "kennwört",
-  "kennwoert", "secret", "geheim", "token", "credential", "zugangsdaten", "schlüssel", "schluessel",
-]
-
-// These also begin harmless words, such as "passive" and "keyboard", so they have to end one of a
-// key's words.
-const secret_endings: List<Text> = ["pass", "pw", "pwd", "key", "keys", "salt"]
-
-// A key such as `key_size` only describes a secret.
-const describing_endings: List<Text> = ["_size", "_length", "_type", "_file", "_path", "_dir"]
+import ./words { has_secret_ending, has_secret_word }
 
 // A shorter secret would turn up in other values by chance.
 const min_searched_bytes = 6
@@ -30,104 +18,29 @@ const switch_words: List<Text> = [
   "enabled", "disabled", "required", "optional", "default", "aktiviert", "deaktiviert",
 ]
 
-// A word ends before anything but a letter, and before the capital in `passOld` or `PWOld`.
-fn ends_word(name: [u8], at: Size) -> Bool {
-  match name[at..] {
-    ['A'..='Z', 'a'..='z', ..] => true
-    ['A'..='Z', ..] => name[..at].last() is some('a'..='z')
-    ['a'..='z' | 0x80..=0xff, ..] => false
-    else => true
-  }
-}
-
-fn has_secret_ending(key: Str) -> Bool {
-  // A switch such as `bypass_cache` is just what a forgotten fix looks like.
-  name = key.trim_prefix("bypass_").bytes
-  lower = name.lower_ascii()
-  if describing_endings.any(ending => lower.ends_with(ending)) { return false }
-  for at in 0..=name.size {
-    if ends_word(name, at) and secret_endings.any(ending => lower[..at].ends_with(ending)) {
-      return true
-    }
-  }
-
-  false
-}
-
-pub fn has_secret_word(name: Str) -> Bool {
-  folded = unicode.name_key(name)
-  secret_words.any(word => folded.contains(word))
-}
-
-// Whether the name has a built-in word of which `part` is only a part.
-pub fn has_word_around(name: Str, part: Str) -> Bool {
-  (folded, piece) = (unicode.name_key(name), unicode.name_key(part))
-  (secret_words + secret_endings).any(
-    word => word != piece and word.contains(piece) and folded.contains(word)
-  )
-}
-
-// What the command line says about names.
-pub data Patterns { secret: List<Text> = [], harmless: List<Text> = [] }
-
-// A pattern is KEY or SECTION:KEY, with * and ?, in any case. No key can contain a colon.
-pub fn matches(pattern: Str, section: Str, key: Str) -> Bool {
-  (first, second) = pattern.cut_last(':')
-  key_pattern = second else return matches_name(first, key)
-
-  // Every section inherits the keys of [DEFAULT], so its secret may be written there, and it may
-  // override one that is.
-  (section == "DEFAULT" or names_default(first) or matches_name(first, section))
-    and matches_name(key_pattern, key)
-}
-
-fn names_default(pattern: Str) -> Bool { pattern.equals_no_case_ascii("DEFAULT") }
-
-fn matches_name(pattern: Str, name: Str) -> Bool {
-  glob.matches_wildcard(unicode.nfc(unicode.lower(pattern)), unicode.nfc(unicode.lower(name)))
-}
-
-// Unlike `matches`, this has no special case for [DEFAULT], which would expose more than was asked.
-fn matches_harmless(pattern: Str, section: Str, key: Str) -> Bool {
-  (first, second) = pattern.cut_last(':')
-  key_pattern = second else return matches_name(first, key)
-  matches_name(first, section) and matches_name(key_pattern, key)
-}
-
-fn is_harmless(patterns: Patterns, section: Str, key: Str) -> Bool {
-  patterns.harmless.any(pattern => matches_harmless(pattern, section, key))
-}
-
-pub fn has_wildcard_key(pattern: Str) -> Bool {
-  key = pattern.cut_last(':').1 else pattern
-  key.has('*') or key.has('?')
-}
-
 pub fn is_marked(patterns: Patterns, section: Str, key: Str) -> Bool {
   // Nothing overrules --secret.
-  claim every pattern in patterns.secret { result or not matches(pattern, section, key) }
+  claim every pattern in patterns.secret { result or not pattern.marks(section, key) }
 
   is_built_in = has_secret_word(section) or has_secret_word(key) or has_secret_ending(key)
-  patterns.secret.any(pattern => matches(pattern, section, key))
-    or (is_built_in and not is_harmless(patterns, section, key))
+  patterns.call_secret(section, key) or (is_built_in and not patterns.call_harmless(section, key))
 }
 
 // As in `SET foreign_key_checks`, where no other word is a built-in one.
 fn ends_harmlessly(patterns: Patterns, section: Str, words: Str) -> Bool {
   key = scanning.key_at_end(words)
-  if key.is_empty() or not is_harmless(patterns, section, key) { return false }
+  if key.is_empty() or not patterns.call_harmless(section, key) { return false }
   pieces = words.split_text(key)
   others = pieces[..pieces.size - 1].join(key)
   not has_secret_word(others)
     and not has_secret_ending(others)
-    and not patterns.secret.any(
-      pattern => matches(pattern, section, words) or matches(pattern, section, key)
-    )
+    and not patterns.call_secret(section, words)
+    and not patterns.call_secret(section, key)
 }
 
 fn is_marked_in(section: Str, setting: Setting, patterns: Patterns) -> Bool {
   // Nor is --secret overruled inside a value.
-  claim every pattern in patterns.secret { result or not matches(pattern, section, setting.key) }
+  claim every pattern in patterns.secret { result or not pattern.marks(section, setting.key) }
 
   match setting.form {
     :keyed => is_marked(patterns, section, setting.key)
@@ -146,10 +59,8 @@ pub fn marks_setting(patterns: Patterns, setting: Setting) -> Bool {
 
 // Whether --secret marks the setting, and not just a built-in word or a reference.
 pub fn is_requested(setting: Setting, patterns: Patterns) -> Bool {
-  patterns.secret.any(pattern => {
-    matches(pattern, setting.place.section, setting.key)
-      or matches(pattern, setting.header, setting.key)
-  })
+  patterns.call_secret(setting.place.section, setting.key)
+    or patterns.call_secret(setting.header, setting.key)
 }
 
 // Whether --secret marks this line, or a setting that's written inside it.
@@ -162,42 +73,6 @@ pub fn holds_requested(patterns: Patterns, line: Line) -> Bool {
 pub fn holds_marked(patterns: Patterns, line: Line) -> Bool {
   has_secret_word(line.place.section)
     or apparent.settings_in(line).any(setting => marks_setting(patterns, setting))
-}
-
-fn has_section(customer: Customer, pattern: Str) -> Bool {
-  customer.settings.any((name, _) => matches_name(pattern, name))
-    or apparent.settings_of(customer.settings).any(setting => matches_name(pattern, setting.header))
-}
-
-// A pattern that marks nothing is probably misspelled, and would leave a secret exposed.
-pub fn marks_anything(pattern: Str, customers: [Customer]) -> Bool {
-  // The keys of [DEFAULT] match whatever section is named, so that has to be looked for by itself.
-  if pattern.cut_last(':') is (section, some(_)) and not names_default(section) {
-    if not customers.any(customer => has_section(customer, section)) { return false }
-  }
-
-  customers.any(customer => apparent.settings_of(customer.settings).any(setting => {
-    matches(pattern, setting.header, setting.key)
-      or matches(pattern, setting.place.section, setting.key)
-  }))
-}
-
-// A key may have moved out from under the indented header that its pattern names. It's then marked
-// wherever it is.
-pub fn Patterns.widened_for(self, customers: [Customer]) -> Patterns {
-  claim result.harmless == @harmless and every pattern in @secret { result.secret.has(pattern) }
-
-  idle = @secret.filter(pattern => not marks_anything(pattern, customers))
-  keys = idle.filter_map(pattern => pattern.cut_last(':').1.map(key => copy key))
-  Patterns { secret: @secret + keys, harmless: @harmless }
-}
-
-pub fn calls_anything_harmless(pattern: Str, customers: [Customer]) -> Bool {
-  customers.any(customer => apparent.settings_of(customer.settings).any(setting => {
-    setting.form is not :keyless
-      and (matches_harmless(pattern, setting.header, setting.key)
-        or matches_harmless(pattern, setting.place.section, setting.key))
-  }))
 }
 
 // A file's marked settings.

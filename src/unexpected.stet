@@ -7,8 +7,9 @@ import ./expectation { Expectation, has_setting }
 import ./expected_secrets { ExpectedSecrets, quotes_no_expected_secret }
 import ./lines { Line, State, is_state_in }
 import ./outlining { Outline }
+import ./patterns { Patterns }
 import ./public { shares_no_secret }
-import ./secrets { Patterns, Secrets, quotes_no_secret }
+import ./secrets { Secrets, is_marked, quotes_no_secret }
 
 pub type Finding =
   | shown(Expectation, State)
@@ -68,7 +69,7 @@ spec fn is_public(
 ) -> Bool {
   opaque
   (section, key) = (fill_text(expected.section, account), fill_text(expected.key, account))
-  not secrets.is_marked(patterns, section, key)
+  not is_marked(patterns, section, key)
     and quotes_no_secret(section, customers, patterns)
     and quotes_no_secret(key, customers, patterns)
     and quotes_no_secret(fill_text(expected.value, account), customers, patterns)

@@ -91,7 +91,7 @@ test "a built-in word in one account's name hides nothing of the others" {
 
 test "a harmless key is shown" {
   customers = fleet([(1, "[s] cache_key=domain"), (1, "[s] cache_key=path")])
-  expect entries(["s:cache_key=domain"], customers, Patterns { harmless: ["cache_key"] })
+  expect entries(["s:cache_key=domain"], customers, Patterns(harmless: ["cache_key"]))
     == [`c1: [s] cache_key is "path", but should be "domain"`]
 }
 
@@ -199,6 +199,6 @@ test "an expectation hides no copies if it's short, harmless or marked by an acc
     (`{account}:backend=localhost`, "localhost"),
   )
   customers = named([("geheimtipp", "[s]\nk=none"), ("bert", "[s]\nk={value}")])
-  expect entries([option, "s:k=none"], customers, Patterns { harmless: ["cache_key"] }).last()
+  expect entries([option, "s:k=none"], customers, Patterns(harmless: ["cache_key"])).last()
     == "bert: [s] k is \"{value}\", but should be \"none\""
 }
