@@ -29,6 +29,13 @@ pub fn places_in(settings: Config) -> List<Place> {
   places
 }
 
+// A place in one account's file.
+pub data Location { account: Text, place: Place }
+
+pub fn Location.new(account: Text, section: Text, key: Text?) -> Location {
+  Location { account, place: Place { section, key } }
+}
+
 // A section's name has an empty value.
 pub data Line { place: Place, value: Text = "" }
 

@@ -1,5 +1,5 @@
+import ./marked_names { is_marked }
 import ./samples { SampleLine, SectionName, config_of, customers_with, marking }
-import ./secrets { is_marked }
 
 test "a pattern marks a key anywhere, or in one section and in DEFAULT" {
   expect is_marked(marking(["iban"]), "billing", "IBAN")

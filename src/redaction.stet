@@ -1,9 +1,10 @@
 // Takes the secrets out. Profiles and the report are made from what's left.
 import ./config { Config, Section }
 import ./customer { Customer }
-import ./lines { Line, Place, places_in }
+import ./lines { Line, Location, Place, places_in }
+import ./marked_names { holds_requested, is_marked }
 import ./patterns { Patterns }
-import ./secrets { Secrets, is_marked, is_secret, quotes_no_secret }
+import ./secrets { Secrets, is_secret, quotes_no_secret }
 import ./words { has_secret_word }
 
 // What may be shared or shown of a customer. Only this module can make one.
@@ -42,7 +43,7 @@ pub fn Redacted.may_hide(self, place: Place) -> Bool {
 pub fn Redacted.forbids_sharing(self, line: Line) -> Bool {
   has_account = line.any_text(text => text.contains(@account))
   (line.place.key is some(key) and @requested.has((line.place.section, key)))
-    or (has_account and secrets.holds_requested(@patterns, line))
+    or (has_account and holds_requested(@patterns, line))
 }
 
 fn requested_among(
@@ -50,7 +51,7 @@ fn requested_among(
   account: Text,
   known: Secrets,
 ) -> List<(Text, Text)> {
-  withheld.keys().filter(((section, key)) => known.requested.has((account, section, key)))
+  withheld.keys().filter(((section, key)) => known.requested.has(Location(account, section, key)))
 }
 
 fn hidden_names_in(whole: Config, kept: Config, patterns: Patterns) -> Set<Place> {

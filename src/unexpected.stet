@@ -6,10 +6,11 @@ import ./customer { Customer }
 import ./expectation { Expectation, has_setting }
 import ./expected_secrets { ExpectedSecrets, quotes_no_expected_secret }
 import ./lines { Line, State, is_state_in }
+import ./marked_names { holds_marked, is_marked }
 import ./outlining { Outline }
 import ./patterns { Patterns }
 import ./public { shares_no_secret }
-import ./secrets { Secrets, is_marked, quotes_no_secret }
+import ./secrets { Secrets, quotes_no_secret }
 
 pub type Finding =
   | shown(Expectation, State)
@@ -48,15 +49,15 @@ fn holds_secret(expected: Expectation, account: Text, known: Secrets) -> Bool {
 
   setting = expected.line().filled(account)
   header = Line.header(setting.place.section)
-  [header, setting].any(line => secrets.holds_marked(known.patterns, line))
-    or setting.any_text(text => secrets.reveals(text, known.giveaways, account))
+  [header, setting].any(line => holds_marked(known.patterns, line))
+    or setting.any_text(text => known.giveaways.are_revealed_by(text, account))
 }
 
 // A secret with two braces in a row may have been pasted in without doubling them.
 fn has_copy_as_written(expected: Expectation, known: Secrets, planned: ExpectedSecrets) -> Bool {
   [expected.section, expected.key, expected.value].any(template => {
     text = template.replace(blanks.blank, anyone)
-    secrets.reveals(text, known.giveaways, anyone) or planned.are_revealed_by(text, anyone)
+    known.giveaways.are_revealed_by(text, anyone) or planned.giveaways.are_revealed_by(text, anyone)
   })
 }
 
@@ -159,19 +160,19 @@ fn finding_for(
   }
 
   claim every text: Text {
-    not result.shows(text, customer) or not planned.occur_in(text)
+    not result.shows(text, customer) or not planned.giveaways.occur_in(text)
   }
 
   line = expected.line().filled(customer.account)
   if holds_secret(expected, customer.account, known)
       or [expected.section, expected.key, expected.value].any(template => {
-        planned.are_revealed_by(fill_text(template, customer.account), customer.account)
+        planned.giveaways.are_revealed_by(fill_text(template, customer.account), customer.account)
       }) {
     return :secret(expected.number)
   }
 
   if expected.found_in(customer) is some(value)
-      and planned.are_revealed_by(value, customer.account) {
+      and planned.giveaways.are_revealed_by(value, customer.account) {
     return :withheld(expected)
   }
 

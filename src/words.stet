@@ -1,4 +1,5 @@
-// The built-in words that mark a name as a secret's.
+// The built-in words that mark a name as a secret's, and the values that are too common to search
+// for.
 import unicode
 
 // A section or a key is secret if its name contains one of these.
@@ -49,4 +50,20 @@ pub fn has_word_around(name: Str, part: Str) -> Bool {
   (secret_words + secret_endings).any(
     word => word != piece and word.contains(piece) and folded.contains(word)
   )
+}
+
+// A shorter secret would turn up in other values by chance.
+pub const min_searched_bytes = 6
+
+// These are the values of switches such as `password_login`, so they aren't searched for.
+const switch_words: List<Text> = [
+  "enabled", "disabled", "required", "optional", "default", "aktiviert", "deaktiviert",
+]
+
+pub fn is_distinctive(secret: Str, account: Str) -> Bool {
+  claim result or secret.size < 6 or secret == account or switch_words.has(secret.lower_ascii())
+
+  secret.size >= min_searched_bytes
+    and secret != account
+    and not switch_words.has(secret.lower_ascii())
 }

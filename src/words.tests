@@ -1,5 +1,5 @@
+import ./marked_names { is_marked }
 import ./samples { marking }
-import ./secrets { is_marked }
 
 test "the usual names are secret without being asked for" {
   expect is_marked(
