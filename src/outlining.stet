@@ -34,7 +34,11 @@ fn Votes.new(customers: [Redacted]) -> Votes {
       for key, _ in section { votes.add(:key_in(names[name]), key, customer.account) }
     }
 
-    for (name, key) in customer.withheld { votes.add(:key_in(names[name]), key, customer.account) }
+    for place in customer.withheld_keys() {
+      if place.key is some(key) {
+        votes.add(:key_in(names[place.section]), key, customer.account)
+      }
+    }
   }
 
   votes.drop_unshared()

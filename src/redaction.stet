@@ -1,10 +1,10 @@
 // Takes the secrets out. Profiles and the report are made from what's left.
 import ./config { Config, Section }
 import ./customer { Customer }
-import ./lines { Line, Location, Place, places_in }
+import ./lines { Line, Place }
 import ./marked_names { holds_requested, is_marked }
 import ./patterns { Patterns }
-import ./secrets { Secrets, is_secret, quotes_no_secret }
+import ./secrets { Reason, Secrets, is_secret, quotes_no_secret }
 import ./words { has_secret_word }
 
 // What may be shared or shown of a customer. Only this module can make one.
@@ -12,27 +12,29 @@ pub type Redacted {
   pub readonly account: Text,
   pub readonly settings: Config,
 
-  // The sections and keys of settings whose names aren't marked, but that were left out for
-  // containing a secret, or because a secret refers to them.
-  pub readonly withheld: Set<(Text, Text)>,
+  // The unmarked sections and keys that were left out. This is private, since some of their names
+  // hold secrets.
+  omitted: Map<Place, Reason>,
 
-  // Those of them that --secret marks, through an indented header.
-  requested: List<(Text, Text)>,
-
-  // The unmarked sections and keys that were left out. Their names may hold secrets, so only
-  // `may_hide` reads them.
-  hidden_names: Set<Place>,
-
-  // This also counts those whose key or section can't be shown.
+  // How many unmarked settings were left out, including those of a section that can't be shown.
   pub readonly left_out: Int,
   patterns: Patterns,
+}
+
+// Returns the keys that may be shown, though their values were left out.
+pub fn Redacted.withheld_keys(self) -> List<Place> {
+  claim every place in result { @omitted.get(place) is some(:withheld | :requested) }
+
+  @omitted.keys().filter(place => @omitted[place] is not :secret_in_name)
 }
 
 // Takes a name that another customer shows, which may be marked or have a copy of a secret once it
 // has this account in it. A marked one counts even if the file lacks it, so that this doesn't tell
 // who has a secret.
 pub fn Redacted.may_hide(self, place: Place) -> Bool {
-  if @hidden_names.has(place) { return true }
+  claim if @omitted.has(place) or (place.key is none and has_secret_word(place.section)) { result }
+
+  if @omitted.has(place) { return true }
   key = place.key else return has_secret_word(place.section)
   (place.section.contains(@account) or key.contains(@account))
     and is_marked(@patterns, place.section, key)
@@ -42,35 +44,7 @@ pub fn Redacted.may_hide(self, place: Place) -> Bool {
 // would if this one had it. Only an indented header or the account name can make that difference.
 pub fn Redacted.forbids_sharing(self, line: Line) -> Bool {
   has_account = line.any_text(text => text.contains(@account))
-  (line.place.key is some(key) and @requested.has((line.place.section, key)))
-    or (has_account and holds_requested(@patterns, line))
-}
-
-fn requested_among(
-  withheld: Set<(Text, Text)>,
-  account: Text,
-  known: Secrets,
-) -> List<(Text, Text)> {
-  withheld.keys().filter(((section, key)) => known.requested.has(Location(account, section, key)))
-}
-
-fn hidden_names_in(whole: Config, kept: Config, patterns: Patterns) -> Set<Place> {
-  // These don't tell the report who has a marked section or key.
-  claim every place in result {
-    match place.key {
-      some(key) => not is_marked(patterns, place.section, key)
-      none => not has_secret_word(place.section)
-    }
-  }
-
-  Set.of(places_in(whole).filter(place => is_hidden_name(place, kept, patterns)))
-}
-
-fn is_hidden_name(place: Place, kept: Config, patterns: Patterns) -> Bool {
-  key = place.key else return not kept.has(place.section) and not has_secret_word(place.section)
-  kept.get(place.section) is some(shown)
-    and not shown.has(key)
-    and not is_marked(patterns, place.section, key)
+  @omitted.get(line.place) is some(:requested) or (has_account and holds_requested(@patterns, line))
 }
 
 fn count_left_out(customer: Customer, kept: Config, known: Secrets) -> Int {
@@ -107,33 +81,30 @@ pub spec fn Redacted.is_part_of(self, customer: Customer) -> Bool {
   }
 }
 
-// It has exactly the customer's public sections and settings, and only the keys of withheld ones.
+// It has exactly the customer's public sections and settings, and only the names of omitted ones.
 pub spec fn Redacted.is_public_part(self, customer: Customer, known: Secrets) -> Bool {
   @account == customer.account
     and @patterns == known.patterns
-    and @requested == requested_among(@withheld, @account, known)
     and (every name, _ in @settings { customer.settings.has(name) })
     and (every name, section in customer.settings {
       @settings.has(name) != known.hides_section(@account, name)
         and (not @settings.has(name)
           or is_public_section(@settings[name], @account, name, section, known))
     })
-    and every place in @withheld {
-      @settings.has(place.0)
-        and customer.settings.get(place.0) is some(section)
-        and is_withheld(place, @account, section, known)
-    }
+    and every place, reason in @omitted { is_omitted(place, reason, customer, known) }
 }
 
-// Each of the customer's names is shown, or else isn't compared. No customer shows a marked key.
+// Each of the customer's names is shown, omitted or marked.
 spec fn Redacted.accounts_for(self, customer: Customer) -> Bool {
   opaque
   every name, section in customer.settings {
     match @settings.get(name) {
       some(kept) => every key, _ in section {
-        kept.has(key) or @may_hide(Place { section: name, key }) or is_marked(@patterns, name, key)
+        kept.has(key)
+          or @omitted.has(Place { section: name, key })
+          or is_marked(@patterns, name, key)
       }
-      none => @may_hide(Place { section: name })
+      none => @omitted.has(Place { section: name }) or has_secret_word(name)
     }
   }
 }
@@ -151,9 +122,28 @@ spec fn is_public_section(
   }
 }
 
-spec fn is_withheld(place: (Text, Text), account: Text, section: Section, known: Secrets) -> Bool {
-  section.get(place.1) is some(value)
-    and known.verdict(account, place.0, place.1, value) is :withheld
+// The customer has that line, whose name isn't marked, and it's left out for that reason. The keys
+// of a hidden section aren't listed.
+spec fn is_omitted(place: Place, reason: Reason, customer: Customer, known: Secrets) -> Bool {
+  section = customer.settings.get(place.section) else return false
+  if known.hides_section(customer.account, place.section) {
+    place.key is none and reason is :secret_in_name and not has_secret_word(place.section)
+  } else {
+    is_omitted_key(place, reason, customer.account, section, known)
+  }
+}
+
+spec fn is_omitted_key(
+  place: Place,
+  reason: Reason,
+  account: Text,
+  section: Section,
+  known: Secrets,
+) -> Bool {
+  place.key is some(key)
+    and section.get(key) is some(value)
+    and not is_marked(known.patterns, place.section, key)
+    and known.verdict(account, place.section, key, value) == :omitted(reason)
 }
 
 fn redact_section(
@@ -161,12 +151,20 @@ fn redact_section(
   name: Text,
   section: Section,
   known: Secrets,
-  edit withheld: Set<(Text, Text)>,
+  edit omitted: Map<Place, Reason>,
 ) -> Section {
   claim is_public_section(result, account, name, section, known)
   claim every key, value in result { known.are_absent_from(account, name, key, value) }
-  claim every place in withheld {
-    (old withheld).has(place) or (place.0 == name and is_withheld(place, account, section, known))
+  claim every place, reason in omitted {
+    (old omitted).get(place) == reason
+      or (place.section == name and is_omitted_key(place, reason, account, section, known))
+  }
+
+  claim every place, _ in old omitted { omitted.has(place) }
+  claim every key, _ in section {
+    result.has(key)
+      or omitted.has(Place { section: name, key })
+      or is_marked(known.patterns, name, key)
   }
 
   var kept: Section = Map()
@@ -177,8 +175,8 @@ fn redact_section(
 
     match known.verdict(account, name, key, value) {
       :public => kept[key] = value
-      :withheld => withheld.add((name, key))
-      :secret => {}
+      :omitted(reason) => omitted[Place { section: name, key }] = reason
+      :marked => {}
     }
   }
 
@@ -188,30 +186,23 @@ fn redact_section(
 fn redact_one(customer: Customer, known: Secrets) -> Redacted {
   claim result.is_public_part(customer, known)
   claim result.accounts_for(customer)
-  claim result.hidden_names == hidden_names_in(customer.settings, result.settings, known.patterns)
   claim result.left_out == count_left_out(customer, result.settings, known)
   claim every name, section in result.settings {
     not known.occur_in(name)
       and every key, value in section { known.are_absent_from(customer.account, name, key, value) }
   }
 
-  var settings: Config = Map(), withheld = Set<(Text, Text)>()
+  var settings: Config = Map(), omitted = Map<Place, Reason>()
   for name, section in customer.settings {
-    if known.hides_section(customer.account, name) { continue }
-    settings[name] = redact_section(customer.account, name, section, known, edit withheld)
+    if not known.hides_section(customer.account, name) {
+      settings[name] = redact_section(customer.account, name, section, known, edit omitted)
+    } else if not has_secret_word(name) {
+      omitted[Place { section: name }] = :secret_in_name
+    }
   }
 
   left_out = count_left_out(customer, settings, known)
-  requested = requested_among(withheld, customer.account, known)
-  Redacted {
-    account: customer.account,
-    settings,
-    withheld,
-    requested,
-    hidden_names: hidden_names_in(customer.settings, settings, known.patterns),
-    left_out,
-    patterns: known.patterns,
-  }
+  Redacted { account: customer.account, settings, omitted, left_out, patterns: known.patterns }
 }
 
 proof fn keeps_none_marked(part: Redacted, customer: Customer, known: Secrets) {
@@ -239,9 +230,14 @@ pub fn redact(customers: [Customer], patterns: Patterns = Patterns {}) -> List<R
     result[i].left_out == count_left_out(customer, result[i].settings, Secrets(customers, patterns))
   }
 
-  // Nor can the hidden names.
-  claim every i, customer in customers {
-    result[i].hidden_names == hidden_names_in(customer.settings, result[i].settings, patterns)
+  // The omitted names don't tell it who has a marked section or key.
+  claim every part in result {
+    every place, _ in part.omitted {
+      match place.key {
+        some(key) => not is_marked(patterns, place.section, key)
+        none => not has_secret_word(place.section)
+      }
+    }
   }
 
   // What's left has no marked setting, and no copy of anyone's.

@@ -13,7 +13,8 @@ test "a copy of anyone's secret is withheld" {
   bert = Customer.parse("bert", "[db]\npassword=sesam1")
   redacted = redact([anna, bert])
   expect redacted[0].settings == parsed("[db]\nhint=sesam")
-  expect redacted[0].withheld.keys() == [("db", "url"), ("db", "note")]
+  expect redacted[0].withheld_keys()
+    == [Place { section: "db", key: "url" }, Place { section: "db", key: "note" }]
 }
 
 test "a short value, a switch or the account name doesn't hide other settings" {
@@ -55,7 +56,8 @@ test "a value with a marked setting inside it is withheld, however short that is
     "host=db;pwd=x",
   )
   redacted = redact([Customer.parse("anna", "[db]\nuser={value}")], marking(["db:pin"]))
-  expect redacted[0].settings == parsed("[db]") and redacted[0].withheld.keys() == [("db", "user")]
+  expect redacted[0].settings == parsed("[db]")
+  expect redacted[0].withheld_keys() == [Place { section: "db", key: "user" }]
 }
 
 test "a secret inside a value is searched for elsewhere" {

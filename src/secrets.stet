@@ -46,7 +46,7 @@ pub type Secrets {
   referred: Set<Location>,
 
   // The keys that --secret marks, perhaps only through an indented header above them.
-  pub readonly requested: Set<Location>,
+  requested: Set<Location>,
 }
 
 // The text doesn't contain the value of anyone's marked setting. That leaves out other spellings,
@@ -136,23 +136,26 @@ pub fn Secrets.hides_section(self, account: Text, name: Text) -> Bool {
     or @giveaways.are_revealed_by(name, account)
 }
 
-// A secret setting's key is marked, or has a copy of a secret. A withheld one is left out for any
-// other reason.
-pub type Verdict = public | withheld | secret
+// Why a line is left out, though its own name isn't marked.
+pub type Reason =
+  | secret_in_name  // So not even its name may be shown.
+  | withheld        // Its value holds a secret, or a reference or an indented header marks it.
+  | requested       // The same, where --secret names that header.
+
+pub type Verdict = public | marked | omitted(Reason)
 
 pub fn Secrets.verdict(self, account: Text, section: Text, key: Text, value: Text) -> Verdict {
-  claim result is :secret or not (is_marked(@patterns, section, key) or @occur_in(key))
+  claim (result is :marked) == is_marked(@patterns, section, key)
+  claim result is :marked | :omitted(:secret_in_name) or not @occur_in(key)
   claim if result is :public { @are_absent_from(account, section, key, value) }
 
-  if is_marked(@patterns, section, key) or @giveaways.are_revealed_by(key, account) {
-    return :secret
-  }
+  if is_marked(@patterns, section, key) { return :marked }
+  if @giveaways.are_revealed_by(key, account) { return :omitted(:secret_in_name) }
 
   location = Location(account, section, key)
-  if @referred.has(location) { return :withheld }
-  if @marked_lines.has(location) or @giveaways.are_revealed_by(value, account) {
-    :withheld
-  } else {
-    :public
-  }
+  is_withheld = @referred.has(location)
+    or @marked_lines.has(location)
+    or @giveaways.are_revealed_by(value, account)
+  if not is_withheld { return :public }
+  :omitted(if @requested.has(location) { :requested } else { :withheld })
 }
