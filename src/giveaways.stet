@@ -2,6 +2,7 @@
 // another's connection string.
 import unicode
 import ./apparent { Setting }
+import ./lines { Line }
 import ./marks { Marks }
 import ./search { Search }
 import ./spellings
@@ -73,4 +74,8 @@ pub fn Giveaways.are_revealed_by(self, text: Text, account: Str) -> Bool {
   @search.finds_any_in(text)
     or spellings.readings_of(text).any(reading => @search.finds_any_in(reading))
     or spellings.likenesses_of(text, account).any(likeness => @search.finds_any_in(likeness))
+}
+
+pub fn Giveaways.are_in(self, line: Line, account: Str) -> Bool {
+  line.any_text(text => @are_revealed_by(text, account))
 }

@@ -1,9 +1,10 @@
 // Writes the report. It's given only outlines, profiles and outcomes, which hold no secrets.
 import printf
 import ./deviations { Deviation, Percent }
+import ./disclosure { Disclosure }
 import ./outlining { Outline }
 import ./profiles { Profile }
-import ./unexpected { Finding, Outcome }
+import ./unexpected { Outcome }
 import ./wording { describe, label, listed }
 
 // A profile this small may itself be a fix that was copied, so its members are named.
@@ -57,8 +58,8 @@ fn deviation_lines(outlines: [Outline], shared: [Profile], percent: Percent) -> 
   lines
 }
 
-fn finding_line(finding: Finding) -> Text {
-  (expected, found) = match finding {
+fn disclosure_line(disclosure: Disclosure) -> Text {
+  (expected, found) = match disclosure {
     :shown(setting, state) => (setting, "is {describe(state)}")
     :withheld(setting) => (setting, "holds a secret")
     :secret(number) => return "--expect number {number} isn't met, and involves a secret"
@@ -77,7 +78,7 @@ fn unexpected_lines(outcomes: [Outcome]) -> List<Text> {
   var lines: List<Text> = ["Unexpected settings"]
   for outcome in outcomes {
     entries = outcome.entries.map(
-      (finding, accounts) => (accounts.size, finding_line(finding), listed(accounts))
+      (disclosure, accounts) => (accounts.size, disclosure_line(disclosure), listed(accounts))
     )
     for (_, line, accounts) in entries.sorted() { lines.append(["  {accounts}", "    {line}"]) }
   }
