@@ -1,5 +1,6 @@
 // Reads each NAME.json in one of FACTORED's folders.
 import io
+import ./folders { path_in, stem_of }
 
 // Both Maps go by the file's name without .json. `unreadable` has each one's reason.
 pub data Listing {
@@ -8,20 +9,10 @@ pub data Listing {
   skipped: List<Text> = [],
 }
 
-fn path_in(folder: Path, name: Str) -> Path { "{folder}/{name}" }
-
 spec fn is_json_file(name: Str) -> Bool { name.size > 5 and name.ends_with(".json") }
 
-fn stem_of(name: Str) -> Str? {
-  claim (result is not none) == is_json_file(name)
-  claim if result is some(stem) { name == "{stem}.json" }
-
-  stem = try name.strip_suffix(".json")
-  if stem.is_empty() { none } else { stem }
-}
-
 spec fn Listing.covers(self, name: Text) -> Bool {
-  not is_json_file(name) or (stem_of(name) is some(stem) and @files.has(stem))
+  not is_json_file(name) or (stem_of(name, ".json") is some(stem) and @files.has(stem))
 }
 
 pub fn Listing.read(folder: Path) -> Listing {
@@ -37,7 +28,7 @@ pub fn Listing.read(folder: Path) -> Listing {
   for done, name in names {
     invariant not listing.unreadable.is_empty() or every i in 0..done { listing.covers(names[i]) }
 
-    stem = stem_of(name) else {
+    stem = stem_of(name, ".json") else {
       listing.skipped.push(name)
       continue
     }

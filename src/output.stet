@@ -10,7 +10,7 @@ import ./ini { Ini }
 // The contents of each file, by its path.
 type Files = Map<Text, List<u8>>
 
-// Only `Output.checked` and `Output.generated` make one, so nothing unchecked can be saved.
+// Only `Output.factored` and `Output.generated` make one, so nothing unchecked can be saved.
 pub type Output { folders: List<Text>, files: Files }
 
 pub data Mismatch { account: Text }
@@ -85,7 +85,7 @@ pub spec fn Output.was_reread(self, customer: Customer) -> Bool {
   }
 }
 
-pub fn Output.checked(customers: [Customer], factored: Factoring) -> Output {
+pub fn Output.factored(customers: [Customer], factored: Factoring) -> Output {
   require factored.records.size == customers.size
   claim if succeeds { result.holds(customers, factored) }
   claim if succeeds {

@@ -4,7 +4,7 @@ fn three_customers() -> List<Customer> { fleet([(2, "[s] a=1 b=1 c="), (1, "[s] 
 
 test "there are no files but the report, the profiles, and two for each customer" {
   customers = fleet([(2, "[s] a=1"), (1, "")])
-  expect Output.checked(customers, factoring.factor(customers)).files.keys().sorted() == [
+  expect Output.factored(customers, factoring.factor(customers)).files.keys().sorted() == [
     "customers/c0.json", "customers/c1.json", "customers/c2.json", "profiles/profile-1.json",
     "regenerated/c0.ini", "regenerated/c1.ini", "regenerated/c2.ini", "report.txt",
   ]
@@ -14,22 +14,22 @@ test "an absent setting that came back empty is caught" {
   customers = three_customers()
   var factored = factoring.factor(customers)
   factored.records[2].exceptions.clear()
-  expect Output.checked(customers, factored) fails Mismatch { account: "c2" }
+  expect Output.factored(customers, factored) fails Mismatch { account: "c2" }
 }
 
 test "a wrong or a missing profile is caught" {
   customers = three_customers()
   var factored = factoring.factor(customers)
   factored.profiles[0].templates["extra"] = Map()
-  expect Output.checked(customers, factored) fails Mismatch { account: "c0" }
+  expect Output.factored(customers, factored) fails Mismatch { account: "c0" }
   factored.profiles.clear()
-  expect Output.checked(customers, factored) fails Mismatch { account: "c0" }
+  expect Output.factored(customers, factored) fails Mismatch { account: "c0" }
 }
 
 test "a file that Python wrote wrongly is caught" {
   customers = three_customers()
   Ini.render.answer_next(each("", "nonsense", "[s]\na=1\nb=1", "[s]\na=1\nb=2\nc=").bytes)
-  expect Output.checked(customers, factoring.factor(customers)) fails Mismatch { account: "c0" }
+  expect Output.factored(customers, factoring.factor(customers)) fails Mismatch { account: "c0" }
 }
 
 // Some of these are in the sample values, by design or by chance.
@@ -48,7 +48,7 @@ test "every generated customer is regenerated exactly" (
     }
   })
 
-  made = Output.checked(customers, factoring.factor(customers))
+  made = Output.factored(customers, factoring.factor(customers))
   for customer in customers {
     expect Ini.parse(made.files["regenerated/{customer.account}.ini"], customer.encoding)
       == customer.settings
