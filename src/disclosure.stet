@@ -117,6 +117,7 @@ pub spec fn Screen.covers(
   customers: [Customer],
   patterns: Patterns,
 ) -> Bool {
+  opaque
   @in_files.patterns == patterns and @in_files.cover(customers) and every text: Text {
     @in_expectations.occur_in(text)
       or quotes_no_expected_secret(text, expectations, customers, patterns)
@@ -169,15 +170,17 @@ pub fn Screen.disclose(
   customer: Customer,
   outline: Outline,
 ) -> Disclosure {
-  claim every customers: [Customer] {
-    if @in_files.cover(customers)
-        and shares_no_secret(outline.templates, customers, @in_files.patterns) {
-      result.is_public_for(customer.account, customers, @in_files.patterns)
+  claim every expectations: [Expectation], customers: [Customer], patterns: Patterns {
+    if @covers(expectations, customers, patterns)
+        and shares_no_secret(outline.templates, customers, patterns) {
+      result.is_public_for(customer.account, customers, patterns)
     }
   }
 
-  claim every text: Text {
-    not result.shows(text, customer) or not @in_expectations.occur_in(text)
+  claim every expectations: [Expectation], customers: [Customer], patterns: Patterns, text: Text {
+    if @covers(expectations, customers, patterns) and result.shows(text, customer) {
+      quotes_no_expected_secret(text, expectations, customers, patterns)
+    }
   }
 
   line = expected.line().filled(customer.account)

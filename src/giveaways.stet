@@ -49,6 +49,8 @@ spec fn lists_secrets_of(texts: [Text], marks: Marks) -> Bool {
 
 pub type Giveaways { search: Search }
 
+pub spec fn Giveaways.include(self, text: Text) -> Bool { @search.texts.has(text) }
+
 pub spec fn Giveaways.cover(self, marks: Marks) -> Bool { lists_secrets_of(@search.texts, marks) }
 
 pub fn Giveaways.new(files: [Marks]) -> Giveaways {

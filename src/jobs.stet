@@ -88,6 +88,19 @@ fn read_current(options: Options) -> List<Customer> {
   if options.current is some(folder) { read_customers(folder.path()) } else { [] }
 }
 
+// The mistakes are named even if the run has to stop because the current files are unreadable.
+fn check_mistakes(mistakes: [Text], unreadable: Failure?) {
+  claim succeeds == (mistakes.is_empty() and unreadable is none)
+
+  for mistake in mistakes { warn(mistake) }
+  if unreadable is some(failure) { fail failure }
+  if mistakes.is_empty() { return }
+  fail Failure {
+    cause: :bad_input,
+    message: "found {mistakes.size.with_noun("mistake", "mistakes")}, so nothing was written",
+  }
+}
+
 pub fn generate(options: Options) {
   claim if succeeds { Output.save returned _ }
   claim never uses Console except [io.write_stdout]
@@ -107,24 +120,15 @@ pub fn generate(options: Options) {
     fail Failure { cause: :bad_input, message: "{e}" }
   }
 
-  // The mistakes are named even if the current files can't be read.
+  customers = factored.customers()
   var unreadable: Failure? = none
   current = read_current(options) catch failure {
     unreadable = failure
     []
   }
 
-  customers = factored.customers()
   mistakes = factored.mistakes + factored.shared_secrets(customers, current, options.patterns())
-  for mistake in mistakes { warn(mistake) }
-  if unreadable is some(failure) { fail failure }
-  if not mistakes.is_empty() {
-    fail Failure {
-      cause: :bad_input,
-      message: "found {mistakes.size.with_noun("mistake", "mistakes")}, so nothing was written",
-    }
-  }
-
+  check_mistakes(mistakes, unreadable)
   check_patterns(options.patterns(), customers + current + factored.other_matches(customers))
 
   checked = Output.generated(customers) catch e {

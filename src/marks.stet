@@ -25,6 +25,8 @@ fn Marks.new(
   settings: [Setting],
   other_secrets: [Setting] = [],
 ) -> Marks {
+  claim result.account == account and result.by_name == by_name
+
   by_reference = references.follow(by_name + other_secrets, settings)
   Marks { account, by_name, by_reference }
 }

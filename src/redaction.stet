@@ -99,13 +99,21 @@ spec fn Redacted.accounts_for(self, customer: Customer) -> Bool {
   opaque
   every name, section in customer.settings {
     match @settings.get(name) {
-      some(kept) => every key, _ in section {
-        kept.has(key)
-          or @omitted.has(Place { section: name, key })
-          or is_marked(@patterns, name, key)
-      }
+      some(kept) => accounts_for_keys(kept, @omitted, name, section, @patterns)
       none => @omitted.has(Place { section: name }) or has_secret_word(name)
     }
+  }
+}
+
+spec fn accounts_for_keys(
+  kept: Section,
+  omitted: Map<Place, Reason>,
+  name: Text,
+  whole: Section,
+  patterns: Patterns,
+) -> Bool {
+  every key, _ in whole {
+    kept.has(key) or omitted.has(Place { section: name, key }) or is_marked(patterns, name, key)
   }
 }
 
@@ -140,6 +148,7 @@ spec fn is_omitted_key(
   section: Section,
   known: Secrets,
 ) -> Bool {
+  opaque
   place.key is some(key)
     and section.get(key) is some(value)
     and not is_marked(known.patterns, place.section, key)
@@ -161,11 +170,7 @@ fn redact_section(
   }
 
   claim every place, _ in old omitted { omitted.has(place) }
-  claim every key, _ in section {
-    result.has(key)
-      or omitted.has(Place { section: name, key })
-      or is_marked(known.patterns, name, key)
-  }
+  claim accounts_for_keys(result, omitted, name, section, known.patterns)
 
   var kept: Section = Map()
   for key, value in section {
@@ -194,6 +199,21 @@ fn redact_one(customer: Customer, known: Secrets) -> Redacted {
 
   var settings: Config = Map(), omitted = Map<Place, Reason>()
   for name, section in customer.settings {
+    invariant every place, reason in omitted { is_omitted(place, reason, customer, known) }
+    invariant every other, kept in settings {
+      customer.settings.get(other) is some(whole)
+        and not known.hides_section(customer.account, other)
+        and is_public_section(kept, customer.account, other, whole, known)
+        and accounts_for_keys(kept, omitted, other, whole, known.patterns)
+    }
+
+    invariant every other, _ in customer.settings {
+      _rest.has(other)
+        or settings.has(other)
+        or (known.hides_section(customer.account, other)
+          and (omitted.has(Place { section: other }) or has_secret_word(other)))
+    }
+
     if not known.hides_section(customer.account, name) {
       settings[name] = redact_section(customer.account, name, section, known, edit omitted)
     } else if not has_secret_word(name) {

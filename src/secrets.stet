@@ -21,6 +21,18 @@ pub spec fn is_secret(
     or apparent.lists(Marks.in_file(owner, patterns).by_reference, section, key, value)
 }
 
+// The value of each secret setting is searched for, unless it could be anywhere by chance.
+spec fn lists_secrets_of(giveaways: Giveaways, customer: Customer, patterns: Patterns) -> Bool {
+  every name, section in customer.settings {
+    every key, value in section {
+      if is_secret(customer, patterns, name, key, value)
+          and is_distinctive(value, customer.account) {
+        giveaways.include(value)
+      }
+    }
+  }
+}
+
 spec fn lists_references_of(
   referred: Set<Location>,
   customer: Customer,
@@ -82,6 +94,10 @@ fn marked_lines_in(marks: Marks) -> List<Location> {
 }
 
 fn keys_of(settings: [Setting], account: Text) -> List<Location> {
+  claim every section: Text, key: Text, value: Text {
+    if apparent.lists(settings, section, key, value) { result.has(Location(account, section, key)) }
+  }
+
   settings.map(setting => Location(account, setting.place.section, setting.key))
 }
 
@@ -98,13 +114,21 @@ pub fn Secrets.new(customers: [Customer], patterns: Patterns) -> Secrets {
   claim result.cover(customers)
 
   files = customers.map(customer => Marks.in_file(customer, patterns))
-  Secrets {
-    patterns,
-    giveaways: Giveaways(files),
-    marked_lines: Set.of(files.flat_map(marks => marked_lines_in(marks))),
-    referred: Set.of(files.flat_map(marks => keys_of(marks.by_reference, marks.account))),
-    requested: Set.of(files.flat_map(marks => requested_keys_in(marks, patterns))),
+  var marked_lines = Set<Location>(), referred = Set<Location>(), requested = Set<Location>()
+  for done, marks in files {
+    invariant every i in 0..done { lists_references_of(referred, customers[i], patterns) }
+
+    marked_lines.extend(marked_lines_in(marks))
+    referred.extend(keys_of(marks.by_reference, marks.account))
+    requested.extend(requested_keys_in(marks, patterns))
   }
+
+  giveaways = Giveaways(files)
+  prove every i, customer in customers { lists_secrets_of(giveaways, customer, patterns) } by {
+    prove giveaways.cover(files[i])
+  }
+
+  Secrets { patterns, giveaways, marked_lines, referred, requested }
 }
 
 pub fn Secrets.include(self, account: Text, section: Text, key: Text) -> Bool {

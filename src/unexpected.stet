@@ -49,6 +49,7 @@ spec fn Outcome.shows_no_expected_secret(
 }
 
 spec fn are_public(outlines: [Outline], customers: [Customer], patterns: Patterns) -> Bool {
+  opaque
   every outline in outlines { shares_no_secret(outline.templates, customers, patterns) }
 }
 
@@ -121,6 +122,7 @@ pub fn find(
   redacted = public.parts_of(customers, patterns)
   outlines = outlining.recognize(redacted)
   screen = Screen(expectations, customers, patterns)
+  prove are_public(outlines, customers, patterns)
   expectations.map(expected => Outcome(expected, customers, outlines, screen))
 }
 
