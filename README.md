@@ -150,7 +150,7 @@ With `--current`, 900 files take about 3 seconds, and 4,000 about 15.
 
 Those proofs share these limits:
 - A secret there is the whole value of a marked setting. Hiding a password that's inside a value or a URL is
-  only tested, and REVIEWS.md has some that are missed.
+  only tested, and "Limits" has some that are missed.
 - They don't cover copies of a secret that's under 6 bytes, its owner's account name, or a switch word such as
   `enabled`. So a short PIN that's marked for one customer can be shared or shown if it's unmarked for others.
   Account names are always shown.
@@ -183,22 +183,71 @@ It's also checked that no two files of the output have the same path.
 - That the groups, blanks and deviations are the useful ones, and the exception lists short.
 - That the output never replaces a folder, and is whole or missing after a crash or a disk error.
 
-**Not found at all:**
-- A password that's neither under a marked name nor in a URL, or that follows its name inside a value
-  with only a space or a colon, as in `note = Passwort SECRET` or `note = token:SECRET`. A bare colon
-  counts only in `password:`, `passwort:` and `kennwort:`, and the password then ends at the next space.
-- `-pSECRET`, unless `mysql` or `mariadb`, in lower case, comes before it on the same line.
-- A URL's password that begins with digits and a slash, if a `?` comes before the first `@`. That's taken for
-  a port, a path and a query, as in `https://db:8443/?mail=info@a.example`. With no such `?`, it's taken for a
-  password, so `https://db:8443/@anna` is hidden too.
-- A key of `[DEFAULT]` that's secret only because a section with a built-in word inherits it. So
-  `[DEFAULT] ftp = Sommer2020` is shared, though `[Passwörter]` inherits it.
-- A copy in hex or with HTML's escapes, or a part of a secret.
-- A copy of a password that's itself inside a value, as in `host=db;password=…`, if it has an `=` in it or goes
-  on to another line.
-- In an edited profile, a copy of a secret whose only built-in word is its own account's name, such as
-  the `api_token` of the account `token`.
+## Limits
 
-Mark such a setting with `--secret`.
+### Where a secret can show
+
+Read the profiles and the report before you pass them on.
+
+- **A result doesn't remember its patterns.** Give `--generate` the same `--secret` patterns again,
+  or `--current` may print those settings, with no warning.
+- **A regenerated file can move a key above the indented header that marked it.** Once that file is
+  installed, `--secret support:pin` can miss its `pin`. Name the key alone, as in `--secret pin`, or
+  remove the indent from the header.
+- **Some passwords aren't found.** Mark the key that holds one with `--secret`. They are:
+  - Any that has no marked name and isn't a URL's password, as in `curl -u app:PW`,
+    `app:PW@tcp(db:3306)/x`, `https://TOKEN@host/x` or `Authorization: Bearer TOKEN`.
+  - One that follows its name with only a space or a colon, as in `Passwort PW` or `token:PW`.
+    `password:PW`, `passwort:PW` and `kennwort:PW` are found, unless a tab follows the colon.
+  - `-pPW`, unless `mysql` or `mariadb`, in lower case, comes before it on the same line. So it's
+    missed on the line after `mysqldump \`.
+  - A URL's password that begins with digits and a slash, if a `?` comes before the first `@`. That's
+    taken for a port, a path and a query.
+  - The key `m` behind `password = ${db:m}`, and a key of `[DEFAULT]` that's secret only because a
+    section such as `[Passwörter]` inherits it.
+  - A line that's commented out as `//pin = …`. `--secret support:pin` misses it, but
+    `--secret 'support:*pin'` doesn't.
+- **Some copies of a known password aren't found.** Mark the copy's key too. They are:
+  - A part of the password, or a copy in hex or with the escapes of HTML (`&amp;`) or JSON (`\u00fc`).
+  - A plain copy of a password that's written as `„PW“`, `{PLAIN}PW`, `$(mysql -pPW)` or
+    `(Passwort:PW)`.
+  - A copy of a password that's itself inside a value, as in `host=db;password=…`, if the password
+    has an `=` in it or goes on to another line.
+  - A copy of a secret that's under 6 bytes, its owner's account name or a switch word such as
+    `enabled`. So a short PIN that only one customer's password refers to can be in its profile.
+  - In an edited profile, a copy of a secret whose only built-in word is its own account's name,
+    such as the `api_token` of the account `token`.
+- **`--expect` on a password tells the reader who has it,** since they aren't named. It doesn't tell
+  what the password is. Keep such a report to yourself.
+
+### Where a file can be misread
+
+- **A file name in Latin-1** fills `{account}` with a wrong character, so a generated file can be
+  wrong with no warning, and `--expect` can name a customer that meets it. Rename the file in UTF-8.
+- **A Latin-1 comment in a UTF-8 file** garbles the characters that Windows-1252 lacks. `Şahin` is
+  then compared as `Åžahin`. Save the comment in UTF-8 too.
+
+### Where the report can mislead
+
+- **Another plan's files can give a customer a false deviation, and hide its real one.** That takes
+  an account name that's also in other customers' files, such as `shop` beside `[shop]`. Look at the
+  exceptions in its record, or factor each plan's files separately.
+- **A deviation can be listed twice,** and once under a profile that isn't the customer's. For an
+  entry that says `compared with`, look up each customer's profile in its record.
+- **A fix can go unreported.** If you know what to look for, `--expect` names everyone who has it.
+  - A fix that only 2 of 600 have isn't rare if they're in a group of 35 that's taken for a plan.
+  - A higher `--rare` can report less, since a setting with many rare values is taken to vary by
+    customer. Try the default too.
+  - Customers with no profile aren't compared, and nor is anything that's taken for a secret.
+- **Harmless settings can be taken for secrets.** `backend = localhost` in `[vhost geheimtipp.de]`
+  hides everyone's `localhost`, and so a fix that differs from it. The count at the report's end is
+  the only hint, and `--harmless backend` mends it. A URL such as `https://db:8443/@anna` is always
+  hidden, so compare those by hand.
+
+### Where it's slow
+
+- **Many keys that each belong to one customer,** such as mail aliases in a domain that isn't named
+  after the account, take minutes: about 3 for 2,000 files with 100 each. `--secret 'aliases:*'`
+  keeps them out of the comparison, though their values then count as secrets.
 
 NOTES.md has the open questions and the finer rules.
