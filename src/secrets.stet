@@ -172,6 +172,9 @@ pub fn Secrets.verdict(self, account: Text, section: Text, key: Text, value: Tex
   claim (result is :marked) == is_marked(@patterns, section, key)
   claim result is :marked | :omitted(:secret_in_name) or not @occur_in(key)
   claim if result is :public { @are_absent_from(account, section, key, value) }
+  claim if result is :omitted(:withheld | :requested) {
+    (result is :omitted(:requested)) == @requested.has(Location(account, section, key))
+  }
 
   if is_marked(@patterns, section, key) { return :marked }
   if @giveaways.are_revealed_by(key, account) { return :omitted(:secret_in_name) }
