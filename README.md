@@ -216,7 +216,7 @@ JSON that will be saved, reread by configparser, and compared with the original.
 writing, which isn't proved. A generated file is likewise reread, and compared with its profile and
 exceptions. It's also checked that no two files of the output have the same path.
 
-**The rest is only tested.** The tests try that:
+**The rest is only tested.** The tests check that:
 - The originals are read as they were typed, and one that mixes encodings is refused.
 - A blank is filled in as `str.format` would fill it.
 - The groups, blanks and deviations are the useful ones, and the exception lists are short.

@@ -1,6 +1,5 @@
 // Decides whether a setting is marked as secret by its name: by --secret, or by a built-in word
-// that
-// --harmless doesn't excuse.
+// that --harmless doesn't excuse.
 import ./apparent { Setting }
 import ./lines { Line }
 import ./patterns { Patterns }
