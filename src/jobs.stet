@@ -101,18 +101,13 @@ fn check_mistakes(mistakes: [Text], unreadable: Failure?) {
   }
 }
 
-pub fn generate(options: Options) {
-  claim if succeeds { Output.save returned _ }
-  claim never uses Console except [io.write_stdout]
-
-  // What's saved is a reread file for each record of a FACTORED that has no mistake.
-  claim before Output.save(saved, to) {
-    to == options.output.path() and any read_factored(from) returned factored {
+// Returns the customers that FACTORED gives, and those of --current.
+fn read_and_check(options: Options) -> (List<Customer>, List<Customer>) {
+  claim if succeeds {
+    any read_factored(from) returned factored {
       from == options.input.path()
         and factored.mistakes.is_empty()
-        and any Output.generated(customers) returned _ {
-          factored.gives_exactly(customers) and saved.is_generated_from(customers)
-        }
+        and factored.gives_exactly(result.0)
     }
   }
 
@@ -130,13 +125,36 @@ pub fn generate(options: Options) {
   mistakes = factored.mistakes + factored.shared_secrets(customers, current, options.patterns())
   check_mistakes(mistakes, unreadable)
   check_patterns(options.patterns(), customers + current + factored.other_matches(customers))
+  (customers, current)
+}
 
+pub fn generate(options: Options) {
+  claim if succeeds { Output.save returned _ }
+  claim never uses Console except [io.write_stdout]
+
+  // What's saved is a reread file for each record of a FACTORED that has no mistake.
+  claim before Output.save(saved, to) {
+    to == options.output.path() and any read_factored(from) returned factored {
+      from == options.input.path()
+        and factored.mistakes.is_empty()
+        and any Output.generated(customers) returned _ {
+          factored.gives_exactly(customers) and saved.is_generated_from(customers)
+        }
+    }
+  }
+
+  (customers, current) = read_and_check(options)
   checked = Output.generated(customers) catch e {
     names = e.accounts.sorted().map(account => "{account}.ini").join(", ")
     fail Failure {
       cause: :check_failed,
       message: "{names} wouldn't be reread exactly, so nothing was written",
     }
+  }
+
+  // Without this step, the claim on what's saved takes over a minute to prove.
+  prove any Output.generated(given) returned _ {
+    identical(given, customers) and checked.is_generated_from(given)
   }
 
   var text = "Generated and reread: {customers.size}\n"
